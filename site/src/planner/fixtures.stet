@@ -11,6 +11,9 @@ const strip_length = 5
 const appliances_per_strip = 2
 const strips_per_strip = 2
 
+// A cord that spans about this many cells is long enough to be worth following.
+const favorite_distance = 26
+
 // Cords run straight for this many cells at each end, so a strip needs that much room around it.
 pub const stub_length = 2
 
@@ -89,8 +92,6 @@ fn plug_in_nearby(
   last_strip: Int,
   capacity: fn(Int) -> Int,
 ) {
-  favorite_distance = 26
-
   here = fixtures[wiring.node_count()].plot.middle()
   var choices = List<(Int, Int)>()
   for strip in 1..=last_strip {

@@ -26,7 +26,9 @@ pub fn Terrain.index(self, cell: Cell) -> Int {
   (cell.y - @ground.y) * @ground.width + cell.x - @ground.x
 }
 
-pub fn Terrain.cover_over(self, cell: Cell) -> Int? { @covers[@index(cell)] }
+pub fn Terrain.cover_over(self, cell: Cell) -> Int? {
+  if @ground.has(cell) { @covers[@index(cell)] } else { none }
+}
 
 pub fn Terrain.is_free(self, cell: Cell) -> Bool {
   @ground.has(cell) and @lies[@index(cell)] is none

@@ -1,6 +1,8 @@
 // A fair as it has been set up. Nothing here changes during a game.
-import ./cast { Appliance }
-import ./grid { Plot }
+import ./cast { Appliance, Cover }
+import ./grid { Cell, Plot }
+import ./tangle { Cord, Tangle }
+import ./wiring { Wiring }
 
 // The houses are above the ground, and a hedge is below it.
 pub const ground_top = 10
@@ -11,3 +13,32 @@ pub type Role = the_socket | strip(letter: Char) | appliance(Appliance)
 
 // What one of the wiring's nodes is, and where it stands.
 pub data Fixture { role: Role, plot: Plot }
+
+pub data Fair {
+  ground: Plot,
+  wiring: Wiring,
+  fixtures: List<Fixture>,
+  tangle: Tangle,
+  // What stands on each of the tangle's covers.
+  covers: List<Cover>,
+  // A cord goes up a pole at one side of each of these, along the top, and down at the other side.
+  spans: List<Plot>,
+} where cords_match_wiring(tangle.cords, wiring, fixtures)
+
+// Each node but the socket has one cord, which runs from that node to the one that feeds it.
+fn cords_match_wiring(cords: [Cord], wiring: Wiring, fixtures: [Fixture]) -> Bool {
+  if not (cords.size + 1 == fixtures.size and fixtures.size == wiring.node_count()) { return false }
+  every node in 1..fixtures.size {
+    runs_between(cords[node - 1], fixtures[node].plot, fixtures[wiring.feeders[node]].plot)
+  }
+}
+
+fn runs_between(cord: Cord, from: Plot, to: Plot) -> Bool {
+  cord.cells.size > 1 and from.has(cord.cells[0]) and to.has(cord.cells[cord.cells.size - 1])
+}
+
+pub fn Fair.cord(self, node: Int) -> read Cord { @tangle.cords[node - 1] }
+
+pub fn Fair.last_step(self, node: Int) -> Int { @cord(node).cells.size - 1 }
+
+pub fn Fair.plug_cell(self, node: Int) -> Cell { @cord(node).cells[@last_step(node)] }

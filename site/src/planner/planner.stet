@@ -1,0 +1,40 @@
+// Makes a fair from its number. The same evening and number always give the same fair.
+import random { Rng }
+import ../rules/cast { Evening }
+import ../rules/fair { Fair }
+import ../rules/tangle { Color }
+import ./cabling { Cabling, stubs_of }
+import ./detours { Detour, place_covers, place_knots, place_spans, strand_over }
+import ./fixtures { NoRoom, ground_for, place_fixtures, wire }
+import ./lots { Lots }
+
+pub fn plan_fair(evening: Evening, number: Int) -> Fair {
+  var rng = random.stream(number, Int(evening))
+  loop {
+    // An attempt that runs out of room leaves the generator further on, so the next one differs.
+    return attempt_fair(edit rng, evening) catch _ { continue }
+  }
+}
+
+fn attempt_fair(edit rng: Rng, evening: Evening) -> Fair {
+  ground = ground_for(evening)
+  var lots = Lots(ground)
+  fixtures = place_fixtures(edit rng, edit lots, evening)
+  wiring = wire(edit rng, fixtures)
+  spans = place_spans(edit rng, edit lots, evening.stall_count / 3)
+  covers = place_covers(edit rng, edit lots, evening.stall_count * 3 / 2)
+  detours = place_knots(edit rng, edit lots, evening.stall_count)
+    + spans.map(span => Detour.overhead(span))
+    + List.filled_by(covers.size, cover => Detour.under(cover))
+
+  stubs = List.filled_by(fixtures.size - 1, i => stubs_of(i + 1, wiring, fixtures))
+  obstacles = fixtures.flat_map(it => it.plot.cells()) + stubs.flat_map(it => it.first + it.last)
+  var cabling = Cabling(ground, obstacles, covers.map(cover => cover.1), detours)
+  colors = List.filled_by(stubs.size, i => Color.all[i % evening.color_count])
+  for i, color in rng.sample(colors, colors.size) { cabling.run_cord(edit rng, stubs[i], color) }
+
+  tangle = cabling.tangle
+  strung = spans.filter(span => tangle.cords.any(cord => cord.cells.has(strand_over(span)[0])))
+  if strung.is_empty() { fail NoRoom {} }
+  Fair { ground, wiring, fixtures, tangle, covers: covers.map(cover => cover.0), spans: strung }
+}
