@@ -18,5 +18,5 @@ svg { stroke-linecap: round; stroke-linejoin: round; }
 .cord-blue { --cord: #4db2ff; --marking: #e4f4ff; --marking-width: 1.8; --dashes: 9 7; }
 .cord-white { --cord: #f4f1ea; --marking: #8a86a0; --marking-width: 5.5; --dashes: 1.5 5; }
 .cord-pink { --cord: #ff6fae; --marking: #fff; --marking-width: 2.2; --dashes: 2.2 6; }
-.cord-green { --cord: #56d884; --marking: #17693c; --marking-width: 1.4; --dashes: none; }
+.cord-green { --cord: #56d884; --marking: #17693c; --marking-width: 2.2; --dashes: 2.2 3 2.2 12; }
 .cord-yellow { --cord: #ffe14d; --marking: #6b5410; --marking-width: 5.5; --dashes: 4 14; }

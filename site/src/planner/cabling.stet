@@ -4,13 +4,14 @@ import ../rules/fair { Fixture }
 import ../rules/grid { Cell, Heading, Plot }
 import ../rules/tangle { Color, Cord, Tangle }
 import ../rules/wiring { Wiring, socket }
+import ./curls { add_curls }
 import ./detours { Detour, cells_to_keep_clear, strand_over }
 import ./fixtures { NoRoom, stub_length }
 import ./router { Leg, find_way }
 import ./terrain { Terrain }
 
 // How many detours to ask for, in each attempt at one cord.
-const detour_counts = [4, 4, 3, 3, 3, 2, 2, 2, 1, 1, 0, 0]
+const detour_counts = [5, 4, 4, 3, 3, 2, 2, 2, 1, 1, 0, 0]
 
 // How many cells further a cord will go for one detour, and how many more than that to climb a
 // pole.
@@ -87,6 +88,7 @@ fn Cabling.draft(self, edit rng: Rng, stubs: Stubs, color: Color, detour_count: 
   }
 
   draft.run_through(edit rng, stubs.last)
+  draft.cells = add_curls(edit rng, edit draft.terrain, draft.cells)
   draft
 }
 

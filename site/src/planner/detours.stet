@@ -14,12 +14,10 @@ const overhand = (2, 0, "sseeeesssswwwwwnnnnneeessswwww")
 
 const knots: List<Knot> = [
   Knot { size: 8, strands: [overhand, (0, 3, "eeeeeee"), (3, 0, "sssssss")] },
-  // A single curl.
-  Knot { size: 4, strands: [(0, 2, "eeennwwsss")] },
   // Two cords that hook around each other.
   Knot { size: 5, strands: [(0, 1, "eeessswww"), (4, 0, "wwwssseee")] },
   Knot { size: 7, strands: [overhand] },
-  // A wider curl, with a cord threaded through it.
+  // A curl, with a cord threaded through it.
   Knot { size: 6, strands: [(0, 4, "eeeennnwwwssss"), (2, 0, "ssesss")] },
 ]
 

@@ -38,8 +38,8 @@ pub fn place_fixtures(edit rng: Rng, edit lots: Lots, evening: Evening) -> List<
 fn place_stalls(edit rng: Rng, edit lots: Lots, count: Int) -> List<Fixture> {
   var stalls = List<Fixture>()
   for i, appliance in rng.sample(Appliance.all[..count], count) {
-    y = ground_top + if i % 2 == 0 { 3 } else { 22 }
-    area = Plot { x: i / 2 * 2 * house_width + 2, y, width: 2 * house_width - 4, height: 11 }
+    y = ground_top + if i % 2 == 0 { 1 } else { 24 }
+    area = Plot { x: i / 2 * 2 * house_width + 2, y, width: 2 * house_width - 4, height: 12 }
     plot = lots.reserve(edit rng, area, appliance.size, appliance.size + stub_length)
       else fail NoRoom {}
     stalls.push(Fixture { role: :appliance(appliance), plot: Plot { ..plot, height: plot.width } })
@@ -96,8 +96,11 @@ fn plug_in_nearby(
   var choices = List<(Int, Int)>()
   for strip in 1..=last_strip {
     if wiring.fed_by(strip).size >= capacity(strip) { continue }
-    distance = here.distance(fixtures[strip].plot.middle())
-    choices.push(((distance - favorite_distance).abs() + rng.below(12), strip))
+    there = fixtures[strip].plot.middle()
+
+    // Stalls are wired from west to east, so western strips go first, or the last cord is too long.
+    score = (here.distance(there) - favorite_distance).abs() + there.x / 2 + rng.below(12)
+    choices.push((score, strip))
   }
 
   (_, chosen) = choices.min() else panic("there's an outlet for every plug")

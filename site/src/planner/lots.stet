@@ -2,7 +2,7 @@
 import random { Rng }
 import ../rules/grid { Plot }
 
-const tries = 60
+const tries = 200
 
 pub type Lots { pub readonly ground: Plot, taken: List<Plot> = [] }
 

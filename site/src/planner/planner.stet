@@ -21,9 +21,10 @@ fn attempt_fair(edit rng: Rng, evening: Evening) -> Fair {
   var lots = Lots(ground)
   fixtures = place_fixtures(edit rng, edit lots, evening)
   wiring = wire(edit rng, fixtures)
-  spans = place_spans(edit rng, edit lots, evening.stall_count / 3)
+  spans = place_spans(edit rng, edit lots, evening.stall_count / 4)
+  knots = place_knots(edit rng, edit lots, evening.stall_count / 2)
   covers = place_covers(edit rng, edit lots, evening.stall_count * 3 / 2)
-  detours = place_knots(edit rng, edit lots, evening.stall_count)
+  detours = knots
     + spans.map(span => Detour.overhead(span))
     + List.filled_by(covers.size, cover => Detour.under(cover))
 

@@ -6,8 +6,8 @@ import ./point { Point, center_of }
 
 // An anchor strays at most this far from the center of its cell, which keeps neighbors apart.
 const slack = Point { x: 9.0, y: 9.0 }
-const smoothing_passes = 3
-const sway = 4.0
+const smoothing_passes = 6
+const sway = 9.0
 
 // An overhead cord is this far above the center of its row at a pole, and droops by `sag` between.
 pub const pole_rise = 28.0
@@ -33,7 +33,7 @@ pub fn curves_of(fair: Fair) -> List<Curve> {
       if was_on_top { bridges.push(step) }
     }
 
-    curves.push(Curve { anchors: anchors_of(cord.cells, crossings, fair.spans), bridges })
+    curves.push(Curve { anchors: anchors_of(cord.cells, crossings, fair), bridges })
   }
 
   curves
@@ -54,31 +54,37 @@ fn span_over(cell: Cell, spans: [Plot]) -> Plot? {
   spans.first_where(span => span.has(cell) and cell.y == span.y)
 }
 
-fn anchors_of(cells: [Cell], crossings: Set<Cell>, spans: [Plot]) -> List<Point> {
-  var anchors = cells.map(center_of)
-  for pass in 1..=smoothing_passes {
-    before = copy anchors
-
-    // The ends and the crossings stay put, so that plugs go in straight and crossings stay wide.
+// Lets the cord spring toward the gentlest bends that the slack in each of its cells allows.
+fn anchors_of(cells: [Cell], crossings: Set<Cell>, fair: Fair) -> List<Point> {
+  centers = cells.map(center_of)
+  limits = List.filled_by(cells.size, step => slack_at(cells, step, crossings, fair.tangle.covers))
+  var anchors = copy centers
+  for step in 2..cells.size - 2 { anchors[step] += swaying(centers[step]) }
+  for _ in 0..smoothing_passes {
     for step in 2..cells.size - 2 {
-      if crossings.has(cells[step]) { continue }
-      center = center_of(cells[step])
-      var anchor = (before[step - 1] + before[step] * 2.0 + before[step + 1]) / 4.0
-      if pass == smoothing_passes { anchor += swaying(center) }
-      is_by_crossing = crossings.has(cells[step - 1]) or crossings.has(cells[step + 1])
-      limit = if is_by_crossing { slack / 2.0 } else { slack }
-      anchors[step] = anchor.clamped(center - limit, center + limit)
+      (near, far) = (anchors[step - 1] + anchors[step + 1], anchors[step - 2] + anchors[step + 2])
+      relaxed = (near * 4.0 - far) / 6.0
+      anchors[step] = relaxed.clamped(centers[step] - limits[step], centers[step] + limits[step])
     }
   }
 
-  List.filled_by(cells.size, step => anchor_aloft(cells, step, spans) else anchors[step])
+  List.filled_by(cells.size, step => anchor_aloft(cells, step, fair.spans) else anchors[step])
+}
+
+// There's less slack by a crossing, to keep it wide, and by a cover, so as not to cut its corner.
+fn slack_at(cells: [Cell], step: Int, crossings: Set<Cell>, covers: [Plot]) -> Point {
+  cell = cells[step]
+  if crossings.has(cell) { return slack / 4.0 }
+  is_by_crossing = cells[max(step - 1, 0)..min(step + 2, cells.size)].any(it => crossings.has(it))
+  is_by_cover = covers.any(cover => cover.grown(1).has(cell) and not cover.has(cell))
+  if is_by_crossing or is_by_cover { slack * 0.6 } else { slack }
 }
 
 // Neighbors sway nearly alike, so this takes the stiffness out of straight runs without crowding.
 fn swaying(center: Point) -> Point {
   Point {
-    x: (center.y / 31.0 + center.x / 190.0).sin(),
-    y: (center.x / 37.0 + center.y / 170.0).sin(),
+    x: (center.y / 41.0 + center.x / 190.0).sin(),
+    y: (center.x / 47.0 + center.y / 170.0).sin(),
   } * sway
 }
 
