@@ -1,5 +1,5 @@
-import ./views/scene { Scene }
+import ./views/street { Street }
 
 view Page() {
-  <main><Scene/></main>
+  <main><Street/></main>
 }

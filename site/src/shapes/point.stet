@@ -29,3 +29,8 @@ pub fn Point.cell(self) -> Cell {
   scaled = self / F64(cell_size)
   Cell { x: scaled.x.floor().to_int_clamped(), y: scaled.y.floor().to_int_clamped() }
 }
+
+// The size of the whole picture, which has two rows of hedge below the ground.
+pub fn street_size(ground: Plot) -> Point {
+  Point { x: F64(ground.width), y: F64(ground.y + ground.height + 2) } * F64(cell_size)
+}

@@ -1,13 +1,13 @@
 // The picture of the whole fair, from the ground up.
 import ../art/backdrop { Backdrop }
 import ../art/cords { Cords, Plug, Socket, Strip }
-import ../shapes/point { cell_size }
+import ../shapes/point { street_size }
 import ../state/session
 
 pub view Scene() {
   live ground = session.fair.ground
 
-  <svg class="scene" viewBox="0 0 {@ground.width * cell_size} 1600" aria-hidden="true">
+  <svg class="scene" viewBox="0 0 {street_size(@ground).written()}" aria-hidden="true">
     <Backdrop ground={@ground}/>
     <Cords fair={session.fair} curves={session.curves}/>
     <Outlets/>

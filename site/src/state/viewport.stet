@@ -1,0 +1,55 @@
+// Where the player is looking, and the ways to move that.
+import extra/gestures { Motion }
+import ../shapes/camera { Camera, widest_zoom }
+import ../shapes/point { Point, street_size }
+import ./session
+
+const glide_ms = 550.0
+
+var frame = Point { x: 900.0, y: 600.0 }
+var focus = Point { x: 900.0, y: 800.0 }
+var zoom = 1.0
+
+pub live camera = Camera {
+  frame: @frame,
+  street: street_size(session.fair.ground),
+  focus: @focus,
+  zoom: @zoom,
+}
+
+pub fn resize(size: Point) {
+  if size.x > 0.0 and size.y > 0.0 { @frame = size }
+}
+
+pub fn follow(motion: Motion) {
+  hold_still()
+  var moved = copy @camera
+  moved.drag(
+    Point { x: motion.x, y: motion.y },
+    Point { x: motion.dx, y: motion.dy },
+    motion.scale,
+    widest_zoom,
+  )
+  @focus = moved.focus
+  @zoom = moved.zoom
+}
+
+pub fn hold_still() { glide.stop() }
+
+pub action glide(target: Point, target_zoom: F64) {
+  restart if running
+
+  (from, from_zoom) = (@camera.middle(), @zoom)
+  if not Window.matches_media("(prefers-reduced-motion: reduce)") {
+    start = await Window.next_frame()
+    loop {
+      left = 1.0 - (await Window.next_frame() - start) / glide_ms
+      if left <= 0.0 { break }
+      @focus = target + (from - target) * left.powi(3)
+      @zoom = target_zoom + (from_zoom - target_zoom) * left.powi(3)
+    }
+  }
+
+  @focus = target
+  @zoom = target_zoom
+}

@@ -1,0 +1,63 @@
+// The frame through which the street is seen, and the gestures that move it.
+import page
+import extra/gestures
+import ../shapes/point { Point }
+import ../state/viewport
+import ./scene { Scene }
+
+// A flick carries on as far as it would have gone in this many milliseconds.
+const coasting_ms = 170.0
+
+pub view Street() {
+  var pointers = gestures.Pointers()
+  var flick = gestures.Flick()
+  live scale = viewport.camera.scale()
+  live shift = viewport.camera.corner() * -@scale
+
+  task measure {
+    await page.watch_rect("#street", found => {
+      if found is some(box) { viewport.resize(Point { x: box.width, y: box.height }) }
+    })
+  }
+
+  fn press(event: PointerEvent) {
+    if event.button != 0 { return }
+    viewport.hold_still()
+    @flick = gestures.Flick()
+    @pointers.press(event)
+  }
+
+  fn move(event: PointerEvent) {
+    motion = @pointers.move(event) else return
+    @flick.add(motion, event.time_stamp)
+    viewport.follow(motion)
+  }
+
+  fn lift(event: PointerEvent) {
+    @pointers.lift(event)
+    (x, y) = @flick.speed(event.time_stamp) else return
+    camera = viewport.camera
+    viewport.glide(camera.middle() - Point { x, y } * (coasting_ms / @scale), camera.zoom)
+  }
+
+  <div
+    id="street"
+    role="application"
+    aria-label="The street"
+    tabindex="0"
+    on.pointerdown={press(event)}
+    on.pointermove={move(event)}
+    on.pointerup={lift(event)}
+    on.pointercancel={@pointers.cancel(event)}
+    on.wheel.prevent={viewport.follow(gestures.wheel(event))}
+  >
+    <div
+      class="world"
+      style.width="{viewport.camera.street.x * @scale}px"
+      style.height="{viewport.camera.street.y * @scale}px"
+      style.transform="translate({@shift.x.round()}px, {@shift.y.round()}px)"
+    >
+      <Scene/>
+    </div>
+  </div>
+}
