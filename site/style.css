@@ -20,3 +20,32 @@ svg { stroke-linecap: round; stroke-linejoin: round; }
 .cord-pink { --cord: #ff6fae; --marking: #fff; --marking-width: 2.2; --dashes: 2.2 6; }
 .cord-green { --cord: #56d884; --marking: #17693c; --marking-width: 2.2; --dashes: 2.2 3 2.2 12; }
 .cord-yellow { --cord: #ffe14d; --marking: #6b5410; --marking-width: 5.5; --dashes: 4 14; }
+
+/* A stall with power is lit, and moves while it's in view. One without is dark, limp and still. */
+.stall:not(.live) { filter: brightness(0.5) saturate(0.45); }
+.stall:not(.live) :is(.lit-only, .halos) { visibility: hidden; }
+.stall:not(.live) .sags { transform: scale(1.04, 0.4) skewX(-9deg); }
+.bulbs { fill: none; stroke: #77718f; stroke-width: 7; }
+.live .bulbs { stroke: #fffbe0; }
+.halos { fill: none; stroke: #ffd45e59; stroke-width: 18; }
+
+.spin, .pulse { transform-box: fill-box; transform-origin: center; }
+.sway, .sags { transform-box: fill-box; transform-origin: bottom; }
+.sags { transition: transform 1.2s; }
+
+@media (prefers-reduced-motion: no-preference) {
+  .moving .spin { animation: spin 3s linear infinite; }
+  .moving .pulse { animation: pulse 0.6s ease-in-out infinite alternate; }
+  .moving .sway { animation: sway 0.6s ease-in-out infinite alternate; }
+  .moving .bob { animation: bob 0.6s ease-in-out infinite alternate; }
+  .moving .hop { animation: hop 0.4s ease-out infinite alternate; }
+  .moving .rise { animation: rise 1.8s linear infinite; }
+  .moving .slowly { animation-duration: 2.4s; }
+}
+
+@keyframes spin { to { rotate: 360deg; } }
+@keyframes pulse { to { scale: 0.85; } }
+@keyframes sway { from { rotate: -9deg; } to { rotate: 9deg; } }
+@keyframes bob { to { translate: 0 -5px; } }
+@keyframes hop { to { translate: 0 -27px; } }
+@keyframes rise { to { translate: 0 -20px; opacity: 0; } }

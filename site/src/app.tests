@@ -4,6 +4,6 @@ with test_tabs
 
 test "Friday has five strips, and a cord and a plug for each strip and stall" {
   tab = open_tab("/")
-  expect tab.count(css(".strip")) == 5
+  expect tab.count(css(".strip")) == 5 and tab.count(css(".stall")) == 10
   expect tab.count(css("[data-cord]")) == 15 and tab.count(css(".plug")) == 15
 }

@@ -122,7 +122,7 @@ fn Draft.take_detour(
   var choices = List<(Int, Int, List<Cell>)>()
   for position, detour in @detours {
     if (detour is :under(_)) != wants_cover { continue }
-    var strand = @cells_of(edit rng, detour, covers) else continue
+    var strand = @cells_of(detour, covers) else continue
     if here.distance(strand[0]) > here.distance(strand[strand.size - 1]) { strand.reverse() }
     approach = here.distance(strand[0])
     appeal = if detour is :overhead(_) { appeal_of_poles } else { 0 }
@@ -137,10 +137,13 @@ fn Draft.take_detour(
   strand
 }
 
-fn Draft.cells_of(self, edit rng: Rng, detour: Detour, covers: [Plot]) -> List<Cell>? {
+fn Draft.cells_of(self, detour: Detour, covers: [Plot]) -> List<Cell>? {
   match detour {
     :under(cover) if @barred.has(cover) => none
-    :under(cover) => [try rng.choice(covers[cover].cells().filter(cell => @terrain.is_free(cell)))]
+    :under(cover) => {
+      free = covers[cover].cells().filter(cell => @terrain.is_free(cell))
+      [try free.min_by(cell => cell.distance(covers[cover].middle()))]
+    }
     :along(strand) => strand
     :overhead(span) => strand_over(span)
   }

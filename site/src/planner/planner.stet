@@ -4,6 +4,7 @@ import ../rules/cast { Evening }
 import ../rules/fair { Fair }
 import ../rules/tangle { Color }
 import ./cabling { Cabling, stubs_of }
+import ./crowd { gather_crowd }
 import ./detours { Detour, place_covers, place_knots, place_spans, strand_over }
 import ./fixtures { NoRoom, ground_for, place_fixtures, wire }
 import ./lots { Lots }
@@ -37,5 +38,16 @@ fn attempt_fair(edit rng: Rng, evening: Evening) -> Fair {
   tangle = cabling.tangle
   strung = spans.filter(span => tangle.cords.any(cord => cord.cells.has(strand_over(span)[0])))
   if strung.is_empty() { fail NoRoom {} }
-  Fair { ground, wiring, fixtures, tangle, covers: covers.map(cover => cover.0), spans: strung }
+  plots = fixtures.map(fixture => fixture.plot) + tangle.covers
+  occupied = plots.flat_map(plot => plot.cells()) + tangle.cords.flat_map(cord => cord.cells)
+  crowd = gather_crowd(edit rng, ground, occupied)
+  Fair {
+    ground,
+    wiring,
+    fixtures,
+    tangle,
+    covers: covers.map(cover => cover.0),
+    spans: strung,
+    crowd,
+  }
 }

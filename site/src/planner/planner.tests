@@ -18,3 +18,10 @@ test "every fair has cords that go up poles and under things, in the evening's c
   expect cords.count(cord => fair.tangle.covers.any(cover => cord.is_under(cover))) > cords.size / 2
   expect Set.of(cords.map(cord => cord.color)).size == evening.color_count
 }
+
+test "there's a crowd, and nobody in it stands on a cord" {
+  fair = plan_fair(each(Evening.all), 1)
+  corded = Set.of(fair.tangle.cords.flat_map(cord => cord.cells))
+  expect fair.crowd.people.size > 50
+  expect fair.crowd.people.all(feet => not corded.has(feet) and not corded.has(feet.toward(:north)))
+}

@@ -14,6 +14,9 @@ pub type Role = the_socket | strip(letter: Char) | appliance(Appliance)
 // What one of the wiring's nodes is, and where it stands.
 pub data Fixture { role: Role, plot: Plot }
 
+// A person stands in one cell, and takes up the one above it too.
+pub data Crowd { people: List<Cell> = [], litter: List<Cell> = [] }
+
 pub data Fair {
   ground: Plot,
   wiring: Wiring,
@@ -23,6 +26,7 @@ pub data Fair {
   covers: List<Cover>,
   // A cord goes up a pole at one side of each of these, along the top, and down at the other side.
   spans: List<Plot>,
+  crowd: Crowd,
 } where cords_match_wiring(tangle.cords, wiring, fixtures)
 
 // Each node but the socket has one cord, which runs from that node to the one that feeds it.

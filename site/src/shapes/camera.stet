@@ -5,7 +5,7 @@ pub const widest_zoom = 0.8
 const closest_zoom = 2.0
 
 // At a zoom of 1 the patch has about the area of a square with this side, whatever the screen.
-const patch_side = 660.0
+const patch_side = 720.0
 
 // On a small screen the patch shrinks instead, so that plugs stay large enough to touch.
 const least_usual_scale = 0.9
@@ -54,4 +54,10 @@ pub fn Camera.drag(edit self, pixel: Point, moved: Point, growth: F64, least_zoo
   grabbed = @point_under(pixel - moved)
   @zoom = (@zoom * growth).clamp(least_zoom, closest_zoom)
   @look_at(grabbed + (@frame / 2.0 - pixel) / @scale())
+}
+
+// Whether anything within `reach` of the point, across or down, is in the patch.
+pub fn Camera.sees(self, point: Point, reach: F64) -> Bool {
+  (offset, half) = (point - @middle(), @patch() / 2.0)
+  offset.x.abs() <= half.x + reach and offset.y.abs() <= half.y + reach
 }

@@ -55,13 +55,14 @@ fn span_over(cell: Cell, spans: [Plot]) -> Plot? {
 }
 
 // Lets the cord spring toward the gentlest bends that the slack in each of its cells allows.
+// Its last three anchors stay put, so that it meets its plug in a straight line.
 fn anchors_of(cells: [Cell], crossings: Set<Cell>, fair: Fair) -> List<Point> {
   centers = cells.map(center_of)
   limits = List.filled_by(cells.size, step => slack_at(cells, step, crossings, fair.tangle.covers))
   var anchors = copy centers
-  for step in 2..cells.size - 2 { anchors[step] += swaying(centers[step]) }
+  for step in 2..cells.size - 3 { anchors[step] += swaying(centers[step]) }
   for _ in 0..smoothing_passes {
-    for step in 2..cells.size - 2 {
+    for step in 2..cells.size - 3 {
       (near, far) = (anchors[step - 1] + anchors[step + 1], anchors[step - 2] + anchors[step + 2])
       relaxed = (near * 4.0 - far) / 6.0
       anchors[step] = relaxed.clamped(centers[step] - limits[step], centers[step] + limits[step])
@@ -77,7 +78,7 @@ fn slack_at(cells: [Cell], step: Int, crossings: Set<Cell>, covers: [Plot]) -> P
   if crossings.has(cell) { return slack / 4.0 }
   is_by_crossing = cells[max(step - 1, 0)..min(step + 2, cells.size)].any(it => crossings.has(it))
   is_by_cover = covers.any(cover => cover.grown(1).has(cell) and not cover.has(cell))
-  if is_by_crossing or is_by_cover { slack * 0.6 } else { slack }
+  if is_by_crossing or is_by_cover { slack / 2.0 } else { slack }
 }
 
 // Neighbors sway nearly alike, so this takes the stiffness out of straight runs without crowding.

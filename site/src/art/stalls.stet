@@ -1,0 +1,73 @@
+// A stall is a booth with a machine on its counter, or else a ride.
+import ../rules/cast { Appliance }
+import ../rules/grid { Plot }
+import ../shapes/point { cell_size }
+import ./machines { Machine }
+import ./people { Person }
+import ./placing { at_corner }
+
+const paints: List<Literal> = [
+  "#d9414e", "#3d7fd1", "#e0762b", "#dba514", "#7c4dc4", "#1f9e8f", "#e0609a",
+]
+
+pub fn keeper_look(appliance: Appliance) -> Int { Int(appliance) * 17 + 115 }
+
+pub view Stall(appliance: Appliance, plot: Plot, is_live: Bool, is_in_view: Bool) {
+  live side = plot.width * cell_size
+
+  <g
+    class="stall"
+    class.live={is_live}
+    class.moving={is_live and is_in_view}
+    data-stall={appliance.name}
+    transform={at_corner(plot)}
+  >
+    <rect y={@side - 30} width={@side} height="28" rx="14" fill="#0005"/>
+    <Booth appliance={appliance} is_live={is_live}/>
+    // The cord comes out of this.
+    <circle cx={@side - 48} cy={@side - 16} r="9" fill="#17142b" stroke="#e8dfc8" stroke-width="3"/>
+  </g>
+}
+
+view Booth(appliance: Appliance, is_live: Bool) {
+  live paint = paints[Int(appliance) % paints.size]
+
+  <rect x="12" y="50" width="168" height="92" fill={@paint}/>
+  <rect x="12" y="50" width="168" height="92" fill="#2a1430b0"/>
+  <path d="M13 50v92M179 50v92" stroke="#e8dfc8" stroke-width="5"/>
+  <g transform="translate(46 166) scale(1.2)">
+    <Person look={keeper_look(appliance)} is_glum={not is_live}/>
+  </g>
+  <rect x="9" y="142" width="174" height="44" rx="3" fill={@paint}/>
+  <path d="M12 148{"l10.5 16l10.5 -16".repeat(8)}" fill="#fff3dc"/>
+  <rect x="3" y="139" width="186" height="10" rx="4" fill="#c99a62"/>
+  <g transform="translate(124 140)"><Machine appliance={appliance}/></g>
+  for stripe in 0..8 {
+    <path
+      d="M{16 + stripe * 20} 20h20L{24 + stripe * 24} 48a12 11 0 0 1 -24 0z"
+      fill={if stripe % 2 == 0 { @paint } else { "#fff3dc" }}
+    />
+  }
+  <Bulbs path="M12 60H181" spacing={24}/>
+  <g transform="translate(96 15)"><Sign words={appliance.sign}/></g>
+}
+
+pub view Sign(words: Str) {
+  <rect
+    x="-64"
+    y="-13"
+    width="128"
+    height="26"
+    rx="8"
+    fill="#35203f"
+    stroke="#f2c14e"
+    stroke-width="2.5"
+  />
+  <text y="5.5" class="lettering" font-size="16" fill="#ffe9a8">{words}</text>
+}
+
+// A bulb is a dash of no length, so that one path draws a whole string of them.
+pub view Bulbs(path: Str, spacing: Int) {
+  <path class="halos" d={path} stroke-dasharray="0 {spacing}"/>
+  <path class="bulbs" d={path} stroke-dasharray="0 {spacing}"/>
+}
