@@ -29,7 +29,7 @@ svg { stroke-linecap: round; stroke-linejoin: round; }
 .live .bulbs { stroke: #fffbe0; }
 .halos { fill: none; stroke: #ffd45e59; stroke-width: 18; }
 
-.spin, .pulse { transform-box: fill-box; transform-origin: center; }
+.spin, .pulse, .circles { transform-box: fill-box; transform-origin: center; }
 .sway, .sags { transform-box: fill-box; transform-origin: bottom; }
 .sags { transition: transform 1.2s; }
 
@@ -40,6 +40,9 @@ svg { stroke-linecap: round; stroke-linejoin: round; }
   .moving .bob { animation: bob 0.6s ease-in-out infinite alternate; }
   .moving .hop { animation: hop 0.4s ease-out infinite alternate; }
   .moving .rise { animation: rise 1.8s linear infinite; }
+  .moving .turns { animation: spin 18s linear infinite; }
+  .moving .circles { animation: circle 8s ease-in-out infinite; }
+  .moving .backward { animation-direction: reverse; }
   .moving .slowly { animation-duration: 2.4s; }
 }
 
@@ -49,3 +52,12 @@ svg { stroke-linecap: round; stroke-linejoin: round; }
 @keyframes bob { to { translate: 0 -5px; } }
 @keyframes hop { to { translate: 0 -27px; } }
 @keyframes rise { to { translate: 0 -20px; opacity: 0; } }
+
+/* A carousel horse passes in front, turns, and goes back more faintly behind. */
+@keyframes circle {
+  0% { translate: -94px; scale: 0 1; }
+  10%, 40% { scale: 1 1; opacity: 1; }
+  50% { translate: 94px; scale: 0 1; }
+  60%, 90% { scale: -0.85 0.92; opacity: 0.4; }
+  100% { translate: -94px; scale: 0 1; }
+}

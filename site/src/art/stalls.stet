@@ -5,12 +5,11 @@ import ../shapes/point { cell_size }
 import ./machines { Machine }
 import ./people { Person }
 import ./placing { at_corner }
+import ./rides
 
 const paints: List<Literal> = [
   "#d9414e", "#3d7fd1", "#e0762b", "#dba514", "#7c4dc4", "#1f9e8f", "#e0609a",
 ]
-
-pub fn keeper_look(appliance: Appliance) -> Int { Int(appliance) * 17 + 115 }
 
 pub view Stall(appliance: Appliance, plot: Plot, is_live: Bool, is_in_view: Bool) {
   live side = plot.width * cell_size
@@ -23,10 +22,30 @@ pub view Stall(appliance: Appliance, plot: Plot, is_live: Bool, is_in_view: Bool
     transform={at_corner(plot)}
   >
     <rect y={@side - 30} width={@side} height="28" rx="14" fill="#0005"/>
-    <Booth appliance={appliance} is_live={is_live}/>
+    match appliance {
+      :carousel => <Ride appliance={appliance} is_live={is_live}><rides.Carousel/></Ride>
+      :wheel => <Ride appliance={appliance} is_live={is_live}><rides.FerrisWheel/></Ride>
+      :castle => <Ride appliance={appliance} is_live={is_live}><rides.Castle/></Ride>
+      :band => <Ride appliance={appliance} is_live={is_live}><rides.Band/></Ride>
+      :tube_man => {
+        <rides.TubeMan/>
+        <g transform="translate(36 184)"><Keeper appliance={appliance} is_live={is_live}/></g>
+      }
+      else => <Booth appliance={appliance} is_live={is_live}/>
+    }
     // The cord comes out of this.
     <circle cx={@side - 48} cy={@side - 16} r="9" fill="#17142b" stroke="#e8dfc8" stroke-width="3"/>
   </g>
+}
+
+pub view Keeper(appliance: Appliance, is_live: Bool) {
+  <Person look={Int(appliance) * 17 + 115} is_glum={not is_live}/>
+}
+
+view Ride(appliance: Appliance, is_live: Bool, children: view()) {
+  children()
+  <g transform="translate(122 238)"><Sign words={appliance.sign}/></g>
+  <g transform="translate(26 256)"><Keeper appliance={appliance} is_live={is_live}/></g>
 }
 
 view Booth(appliance: Appliance, is_live: Bool) {
@@ -36,7 +55,7 @@ view Booth(appliance: Appliance, is_live: Bool) {
   <rect x="12" y="50" width="168" height="92" fill="#2a1430b0"/>
   <path d="M13 50v92M179 50v92" stroke="#e8dfc8" stroke-width="5"/>
   <g transform="translate(46 166) scale(1.2)">
-    <Person look={keeper_look(appliance)} is_glum={not is_live}/>
+    <Keeper appliance={appliance} is_live={is_live}/>
   </g>
   <rect x="9" y="142" width="174" height="44" rx="3" fill={@paint}/>
   <path d="M12 148{"l10.5 16l10.5 -16".repeat(8)}" fill="#fff3dc"/>
@@ -52,7 +71,7 @@ view Booth(appliance: Appliance, is_live: Bool) {
   <g transform="translate(96 15)"><Sign words={appliance.sign}/></g>
 }
 
-pub view Sign(words: Str) {
+view Sign(words: Str) {
   <rect
     x="-64"
     y="-13"
