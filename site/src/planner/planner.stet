@@ -6,6 +6,7 @@ import ../rules/tangle { Color }
 import ./cabling { Cabling, stubs_of }
 import ./crowd { gather_crowd }
 import ./detours { Detour, place_covers, place_knots, place_spans, strand_over }
+import ./errands { choose_errands }
 import ./fixtures { NoRoom, ground_for, place_fixtures, wire }
 import ./lots { Lots }
 
@@ -49,5 +50,6 @@ fn attempt_fair(edit rng: Rng, evening: Evening) -> Fair {
     covers: covers.map(cover => cover.0),
     spans: strung,
     crowd,
+    errands: choose_errands(edit rng, evening, wiring, fixtures),
   }
 }

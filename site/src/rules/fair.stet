@@ -17,6 +17,9 @@ pub data Fixture { role: Role, plot: Plot }
 // A person stands in one cell, and takes up the one above it too.
 pub data Crowd { people: List<Cell> = [], litter: List<Cell> = [] }
 
+// The asker's appliance is dead because of a loose plug, which is its own or one nearer the socket.
+pub data Errand { asker: Int, loose_plug: Int }
+
 pub data Fair {
   ground: Plot,
   wiring: Wiring,
@@ -27,6 +30,7 @@ pub data Fair {
   // A cord goes up a pole at one side of each of these, along the top, and down at the other side.
   spans: List<Plot>,
   crowd: Crowd,
+  errands: List<Errand>,
 } where cords_match_wiring(tangle.cords, wiring, fixtures)
 
 // Each node but the socket has one cord, which runs from that node to the one that feeds it.
