@@ -67,7 +67,7 @@ pub fn wire(edit rng: Rng, fixtures: [Fixture]) -> Wiring {
   var wiring = Wiring()
   wiring.add(socket)
   for node in 2..=strip_count {
-    plug_in_nearby(edit rng, edit wiring, fixtures, node - 1, strip => strips_per_strip)
+    plug_in_nearby(edit rng, edit wiring, fixtures, node - 1, _ => strips_per_strip)
   }
 
   chained = List.filled_by(strip_count + 1, strip => wiring.fed_by(strip).size)

@@ -50,3 +50,9 @@ pub fn Fair.cord(self, node: Int) -> read Cord { @tangle.cords[node - 1] }
 pub fn Fair.last_step(self, node: Int) -> Int { @cord(node).cells.size - 1 }
 
 pub fn Fair.plug_cell(self, node: Int) -> Cell { @cord(node).cells[@last_step(node)] }
+
+pub fn Fair.nodes(self) -> List<Int> { List.filled_by(@fixtures.size, node => node) }
+
+pub fn Fair.appliance(self, node: Int) -> Appliance? {
+  if @fixtures[node].role is :appliance(appliance) { appliance } else { none }
+}

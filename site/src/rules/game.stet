@@ -1,0 +1,187 @@
+// One evening's play: which cords the player has traced, and which plugs she has pulled.
+import json { Json }
+import ./fair { Errand, Fair }
+import ./power { Plug, flow, pull }
+import ./wiring { socket }
+
+// A tug shows where the cord goes for this many steps.
+const tug_length = 12
+
+pub type Move =
+  | pick_up(node: Int)
+  | feel(node: Int, step: Int)
+  | touch_plug(node: Int)
+  | tug
+  | push_all_back
+
+pub Move is Json
+
+// What came of the latest move. The lists are of appliances.
+pub type News =
+  | arrived
+  | picked_up(node: Int)
+  | moved_along(node: Int)
+  | wrong_cord(held: Int, felt: Int)
+  | nothing_leads_here
+  | already_traced(node: Int)
+  | traced(node: Int, lit: List<Int>)
+  | pulled(darkened: List<Int>, is_mistake: Bool)
+  | pushed(lit: List<Int>)
+
+// Each list has an item for every node.
+pub type Game {
+  pub readonly fair: Frozen<Fair>,
+  pub readonly plugs: List<Plug>,
+  pub readonly is_traced: List<Bool>,
+  // The step at which she last had hold of each cord.
+  pub readonly places: List<Int>,
+  pub readonly held: Int? = none,
+  pub readonly wrong_plugs: Int = 0,
+  pub readonly tugs: Int = 0,
+  pub readonly news: News = :arrived,
+}
+  claim @plugs.size == @fair.wiring.node_count() and @is_traced.size == @plugs.size
+
+pub fn Game.new(fair: Frozen<Fair>) -> Game {
+  count = fair.wiring.node_count()
+  Game {
+    fair,
+    plugs: List.filled_by(count, node => plug_as_found(fair, node)),
+    is_traced: List.filled(count, false),
+    places: List.filled(count, 0),
+  }
+}
+
+fn plug_as_found(fair: Fair, node: Int) -> Plug {
+  if fair.errands.any(errand => errand.loose_plug == node) { :loose } else { :snug }
+}
+
+pub fn Game.power(self) -> List<Bool> { flow(@fair.wiring, @plugs) }
+
+// A move that names no cord of this fair does nothing, since saved moves may hold anything.
+pub fn Game.play(edit self, move: Move) {
+  // A cord is traced by touching its plug while holding it, and in no other way. It stays traced.
+  claim every node in 1..@plugs.size {
+    @is_traced[node]
+      == ((old @is_traced)[node] or (move == :touch_plug(node) and old @held == node))
+  }
+
+  // Touching any other plug that's in pulls it, which darkens exactly what lies beyond it.
+  claim if move is :touch_plug(plug)
+      and @fair.wiring.has_cord(plug)
+      and old @held != plug
+      and (old @plugs)[plug] != :out {
+    every node in 0..@plugs.size {
+      @power()[node] == ((old self).power()[node] and not @fair.wiring.is_beyond(node, plug))
+    }
+  }
+
+  match move {
+    :pick_up(node) | :feel(node, _) | :touch_plug(node) if not @fair.wiring.has_cord(node) => return
+    :pick_up(node) => @pick_up(node)
+    :feel(node, step) => @feel(node, step)
+    :touch_plug(node) if @held == node => @trace_cord(node)
+    :touch_plug(node) if @plugs[node] == :out => @push_back([node])
+    :touch_plug(node) => @pull_out(node)
+    :tug => @tug()
+    :push_all_back => @push_back(@pulled_plugs())
+  }
+}
+
+fn Game.pick_up(edit self, node: Int) {
+  if @is_traced[node] {
+    @news = :already_traced(node)
+  } else if @fair.appliance(node) is none and not @is_reached(node) {
+    @news = :nothing_leads_here
+  } else {
+    @held = node
+    @news = :picked_up(node)
+  }
+}
+
+fn Game.feel(edit self, node: Int, step: Int) {
+  @news = match @held {
+    none => :nothing_leads_here
+    some(held) if held != node => :wrong_cord(held, node)
+    some(_) => {
+      @places[node] = step.clamp(0, @fair.last_step(node))
+      :moved_along(node)
+    }
+  }
+}
+
+fn Game.tug(edit self) {
+  held = @held else return
+  if @is_at_plug() { return }
+  @tugs += 1
+  @feel(held, @places[held] + tug_length)
+}
+
+// She presses the plug home. Unless that has helped someone, she goes on to the next cord.
+fn Game.trace_cord(edit self, node: Int) {
+  (before, waiting) = (@power(), @open_errands().size)
+  @is_traced[node] = true
+  @plugs[node] = :snug
+  lit = @changed_since(before)
+  next = @first_untraced(node)
+  has_helped = not lit.is_empty() or @open_errands().size < waiting
+  @held = if has_helped or next == socket { none } else { next }
+  @news = :traced(node, lit)
+}
+
+fn Game.pull_out(edit self, plug: Int) {
+  before = @power()
+  pull(@fair.wiring, edit @plugs, plug)
+  is_mistake = @held is not none and not @is_traced[plug]
+  if is_mistake { @wrong_plugs += 1 }
+  @news = :pulled(@changed_since(before), is_mistake)
+}
+
+// A loose plug goes back as she found it, so no errand is done by luck.
+fn Game.push_back(edit self, plugs: [Int]) {
+  before = @power()
+  for plug in plugs {
+    @plugs[plug] = if @is_traced[plug] { :snug } else { plug_as_found(@fair, plug) }
+  }
+
+  @news = :pushed(@changed_since(before))
+}
+
+// The appliances that have gone dark or lit up since the power was `before`.
+fn Game.changed_since(self, before: [Bool]) -> List<Int> {
+  now = @power()
+  @fair.nodes().filter(node => @fair.appliance(node) is not none and now[node] != before[node])
+}
+
+pub fn Game.pulled_plugs(self) -> List<Int> { @fair.nodes().filter(node => @plugs[node] == :out) }
+
+// Whether a traced cord leads to this strip, or to the socket.
+pub fn Game.is_reached(self, node: Int) -> Bool {
+  @fair.wiring.fed_by(node).any(fed => @is_traced[fed])
+}
+
+pub fn Game.is_at_plug(self) -> Bool {
+  @held is some(held) and @places[held] == @fair.last_step(held)
+}
+
+// Where the traced cords from this node give out, which is the socket if they go all the way.
+pub fn Game.first_untraced(self, from: Int) -> Int {
+  var node = from
+  while node != socket and @is_traced[node] { node = @fair.wiring.feeders[node] }
+  node
+}
+
+// An errand is done once every cord from the asker to the loose plug is traced.
+pub fn Game.is_done(self, errand: Errand) -> Bool {
+  not @fair.wiring.is_beyond(@first_untraced(errand.asker), errand.loose_plug)
+}
+
+pub fn Game.open_errands(self) -> List<Errand> { @fair.errands.filter(it => not @is_done(it)) }
+
+// The best cord to follow toward the socket, or none once that's found.
+pub fn Game.lead_to_socket(self) -> Int? {
+  if @is_reached(socket) { return none }
+  @fair.nodes().first_where(node => @is_reached(node)) else @fair.errands[0].asker
+}
+
+pub fn Game.is_won(self) -> Bool { @is_reached(socket) and @open_errands().is_empty() }

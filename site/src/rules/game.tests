@@ -1,0 +1,95 @@
+import ./fair { carousel, lemonade, popcorn, small_fair, strip_a, strip_b }
+
+pub fn after(moves: [Move]) -> Game {
+  var game = Game(Frozen.of(small_fair()))
+  for move in moves { game.play(move) }
+  game
+}
+
+pub fn tracing(nodes: [Int]) -> List<Move> {
+  nodes.flat_map(node => [Move.pick_up(node), Move.touch_plug(node)])
+}
+
+test "at first, everything beyond a loose plug is dark" {
+  expect after([]).power() == [true, true, false, false, false, false]
+}
+
+test "finding a loose plug lights its appliance, and ends the errand" {
+  game = after(tracing([popcorn]))
+  expect game.news == :traced(popcorn, [popcorn]) and game.held is none
+  expect game.open_errands().map(errand => errand.asker) == [carousel]
+}
+
+test "a cord that ends at a dead strip leads on to that strip's cord" {
+  var game = after(tracing([carousel]))
+  expect game.held == strip_b and game.open_errands().size == 2
+  game.play(:touch_plug(strip_b))
+  expect game.news == :traced(strip_b, [carousel, lemonade]) and game.open_errands().size == 1
+}
+
+test "an asker who is lit by a neighbor's cord still wants her own traced" {
+  expect after(tracing([lemonade, strip_b])).open_errands().size == 2
+  expect after(tracing([lemonade, strip_b, carousel])).open_errands().size == 1
+}
+
+test "a wrong plug is pulled and counted, and she keeps hold of her cord" {
+  var game = after(tracing([popcorn]) + [:pick_up(carousel), :touch_plug(strip_a)])
+  expect game.news == :pulled([popcorn], true) and game.held == carousel
+  game.play(:touch_plug(strip_a))
+  expect game.news == :pushed([popcorn]) and game.wrong_plugs == 1
+}
+
+test "pulling a plug is no mistake if it's traced, or if she holds no cord" {
+  expect after(tracing([popcorn]) + [:pick_up(carousel), :touch_plug(popcorn)]).wrong_plugs == 0
+  expect after([:touch_plug(strip_a)]).wrong_plugs == 0
+}
+
+test "pushing plugs back mends only those that she has traced" {
+  game = after(tracing([popcorn]) + [:touch_plug(popcorn), :touch_plug(strip_b), :push_all_back])
+  expect game.power() == [true, true, false, true, false, false] and game.pulled_plugs() == []
+}
+
+test "a strip's cord can't be picked up until a traced cord leads to it" {
+  expect after([:pick_up(strip_a)]).held is none
+  expect after(tracing([popcorn]) + [:pick_up(strip_a)]).held == strip_a
+}
+
+test "tugs stop at the plug, and one that shows nothing isn't counted" {
+  expect after([:pick_up(popcorn), :tug]).places[popcorn] == 12
+  game = after([:tug, :pick_up(popcorn), :tug, :tug, :tug])
+  expect game.places[popcorn] == 20 and game.tugs == 2 and not game.is_traced[popcorn]
+}
+
+test "she keeps her place on a cord while she touches or follows another" {
+  game = after([:pick_up(popcorn), :feel(popcorn, 7), :feel(lemonade, 2), :pick_up(carousel)])
+  expect game.places == [0, 0, 0, 7, 0, 0]
+}
+
+test "winning takes both the errands and the socket" {
+  expect not after(tracing([popcorn, strip_a])).is_won()
+  expect not after(tracing([popcorn, carousel, strip_b])).is_won()
+  expect after(tracing([popcorn, carousel, strip_b, strip_a])).is_won()
+}
+
+test "after any moves, following the leads wins and lights everything" (
+  moves: List<Move>,
+  touches: List<(Bool, u8)>,
+) {
+  var game = after(moves)
+  for (is_plug, number) in touches {
+    game.play(if is_plug { :touch_plug(number % 6) } else { :pick_up(number % 6) })
+  }
+
+  for _ in 0..5 {
+    lead = if game.open_errands().first() is some(errand) {
+      game.first_untraced(errand.asker)
+    } else {
+      game.lead_to_socket() else break
+    }
+
+    for move in tracing([lead]) { game.play(move) }
+  }
+
+  game.play(:push_all_back)
+  expect game.is_won() and not game.power().has(false)
+}
