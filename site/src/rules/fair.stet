@@ -56,3 +56,10 @@ pub fn Fair.nodes(self) -> List<Int> { List.filled_by(@fixtures.size, node => no
 pub fn Fair.appliance(self, node: Int) -> Appliance? {
   if @fixtures[node].role is :appliance(appliance) { appliance } else { none }
 }
+
+pub fn Fair.appliances(self) -> List<Int> { @nodes().filter(node => @appliance(node) is not none) }
+
+// Whether the errand needs this node's cord to be traced.
+pub fn Fair.is_on_errand(self, node: Int, errand: Errand) -> Bool {
+  @wiring.is_beyond(errand.asker, node) and @wiring.is_beyond(node, errand.loose_plug)
+}

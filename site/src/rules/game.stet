@@ -150,7 +150,7 @@ fn Game.push_back(edit self, plugs: [Int]) {
 // The appliances that have gone dark or lit up since the power was `before`.
 fn Game.changed_since(self, before: [Bool]) -> List<Int> {
   now = @power()
-  @fair.nodes().filter(node => @fair.appliance(node) is not none and now[node] != before[node])
+  @fair.appliances().filter(node => now[node] != before[node])
 }
 
 pub fn Game.pulled_plugs(self) -> List<Int> { @fair.nodes().filter(node => @plugs[node] == :out) }

@@ -1,0 +1,156 @@
+// Puts the news of each move into someone's mouth.
+import ../rules/fair { Fair }
+import ../rules/game { Game, Move }
+import ../rules/wiring { socket }
+import ./lines { plea, thanks }
+
+const organizer = "Hattie"
+
+// The speaker is a node's keeper. The organizer keeps the strips and the socket.
+pub data Speech { speaker: Int = socket, words: Text }
+
+pub fn speech_for(game: Game) -> Speech {
+  fair = game.fair
+  match game.news {
+    :arrived => Speech {
+      words: "The whole fair runs from one socket, and nobody remembers where it is. "
+        + "Now stalls are going dark. Would you follow a few cords for us?",
+    }
+    :picked_up(node) => on_picking_up(game, node)
+    :moved_along(node) => Speech {
+      speaker: patron(game, node),
+      words: if game.is_at_plug() {
+        "That's the end of it. Try the plug!"
+      } else {
+        "Yes, that's still the one. Keep going!"
+      },
+    }
+    :wrong_cord(held, felt) => Speech {
+      speaker: patron(game, held),
+      words: if color_of(fair, held) == color_of(fair, felt) {
+        "That one is {color_of(fair, felt)} too, but it's a different cord."
+      } else {
+        "That one is {color_of(fair, felt)}. You're following the {color_of(fair, held)} one."
+      },
+    }
+    :nothing_leads_here => Speech {
+      words: "That could be anybody's. Start from a stall, and follow its cord.",
+    }
+    :already_traced(node) => Speech {
+      words: "You've traced {name_of(fair, node)} already. It's plugged into {feeder_of(fair, node)}.",
+    }
+    :traced(node, lit) => on_tracing(game, node, lit)
+    :pulled(darkened, is_mistake) => Speech {
+      speaker: darkened.first() else socket,
+      words: (if is_mistake { "Wrong plug! " } else { "" }) + blackout(fair, darkened),
+    }
+    :pushed([]) => Speech { words: "It's back as you found it." }
+    :pushed(lit) => Speech {
+      speaker: lit[0],
+      words: "Phew. That brought back {list_of(fair, lit)}.",
+    }
+  }
+}
+
+// Who cares most about this cord: someone who's waiting on it, or else its owner.
+fn patron(game: Game, node: Int) -> Int {
+  game.open_errands().first_where(it => game.fair.is_on_errand(node, it))?.asker else node
+}
+
+fn on_picking_up(game: Game, node: Int) -> Speech {
+  color = color_of(game.fair, node)
+  words = match game.fair.appliance(node) {
+    none => "Where does {name_of(game.fair, node)} get its power? Follow the {color} cord from its left end."
+    some(appliance) if not game.power()[node] =>
+      "{plea(appliance)} Which plug is mine? It's the {color} cord."
+    some(_) => "It's working now, but I'd love to know which plug is mine. It's the {color} cord."
+  }
+
+  Speech { speaker: patron(game, node), words }
+}
+
+fn on_tracing(game: Game, node: Int, lit: [Int]) -> Speech {
+  fair = game.fair
+  feeder = fair.wiring.feeders[node]
+  finished = fair.errands.first_where(it => game.is_done(it) and fair.is_on_errand(node, it))
+  if finished is some(errand)
+      and game.power()[errand.asker]
+      and fair.appliance(errand.asker) is some(appliance) {
+    cause = if node == errand.loose_plug {
+      "That plug had worked loose."
+    } else {
+      "So that's my plug."
+    }
+
+    return Speech { speaker: errand.asker, words: "{cause} {thanks(appliance)}" }
+  }
+
+  if feeder == socket {
+    return Speech { words: "The socket! And that note is in my own handwriting." }
+  }
+
+  if not lit.is_empty() {
+    return Speech {
+      speaker: lit[0],
+      words: "That's the one! It brought back {list_of(fair, lit)}.",
+    }
+  }
+
+  sequel = match game.held {
+    none if game.power()[node] => "That joins up with your diagram."
+    none => "But a plug that you pulled is still out."
+    some(next) if next == feeder and not game.power()[feeder] =>
+      "But the whole strip is dead! Follow its own {color_of(fair, next)} cord."
+    some(next) => "Now follow the {color_of(fair, next)} cord from {name_of(fair, next)}."
+  }
+
+  Speech {
+    speaker: patron(game, node),
+    words: "That's the plug, in {feeder_of(fair, node)}. {sequel}",
+  }
+}
+
+fn blackout(fair: Fair, darkened: [Int]) -> Text {
+  if darkened.is_empty() {
+    return "It's out, but everything beyond it was dark already."
+  }
+
+  "Hey! You've put out {list_of(fair, darkened)}."
+}
+
+fn list_of(fair: Fair, appliances: [Int]) -> Text {
+  if appliances.size == fair.appliances().size { return "the whole fair" }
+  names = appliances.map(node => name_of(fair, node))
+  match names.size {
+    1 => names[0]
+    2 => "{names[0]} and {names[1]}"
+    3 => "{names[0]}, {names[1]} and {names[2]}"
+    else => "{names[0]}, {names[1]} and {names.size - 2} more"
+  }
+}
+
+pub fn name_of(fair: Fair, node: Int) -> Text {
+  match fair.fixtures[node].role {
+    :the_socket => "the socket"
+    :strip(letter) => "strip {letter}"
+    :appliance(appliance) => "the {appliance.noun}"
+  }
+}
+
+pub fn keeper_of(fair: Fair, node: Int) -> Text { fair.appliance(node)?.keeper else organizer }
+
+fn feeder_of(fair: Fair, node: Int) -> Text { name_of(fair, fair.wiring.feeders[node]) }
+
+pub fn color_of(fair: Fair, node: Int) -> Text { fair.cord(node).color.name }
+
+// What to do next when she isn't holding a cord, and the words for its button.
+pub fn next_job(game: Game) -> (Text, Move)? {
+  if game.open_errands().first() is some(errand) {
+    return (
+      "Help {keeper_of(game.fair, errand.asker)}",
+      :pick_up(game.first_untraced(errand.asker)),
+    )
+  }
+
+  ("Find the socket", :pick_up(try game.lead_to_socket()))
+}

@@ -1,0 +1,47 @@
+import ../rules/fair { carousel, lemonade, popcorn, strip_a, strip_b }
+import ../rules/game { after, tracing }
+
+fn said(moves: [Move]) -> Text {
+  game = after(moves)
+  speech = speech_for(game)
+  "{keeper_of(game.fair, speech.speaker)}: {speech.words}"
+}
+
+test "an asker names her cord's color, and thanks whoever finds its plug" {
+  expect said([:pick_up(popcorn)])
+    == "Mabel: My popcorn machine is dead. Not a single pop! Which plug is mine? It's the orange cord."
+  expect said(tracing([popcorn])) == "Mabel: That plug had worked loose. {thanks(:popcorn)}"
+}
+
+test "a strip is called dead only if it is" {
+  expect said(tracing([carousel]))
+    == "Otto: That's the plug, in strip B. But the whole strip is dead! Follow its own white cord."
+  expect said(tracing([carousel, strip_b, lemonade]))
+    == "Kit: That's the plug, in strip B. Now follow the blue cord from strip A."
+}
+
+test "nobody gives thanks while a pulled plug keeps her dark" {
+  expect said([Move.touch_plug(strip_a)] + tracing([popcorn]))
+    == "Mabel: That's the plug, in strip A. But a plug that you pulled is still out."
+}
+
+test "a blackout names just what went dark" {
+  mended = tracing([popcorn, carousel, strip_b])
+  expect said(mended + [:touch_plug(strip_b)])
+    == "Otto: Hey! You've put out the carousel and the lemon squeezer."
+  expect said(mended + [:touch_plug(strip_a)]) == "Mabel: Hey! You've put out the whole fair."
+  expect said([:pick_up(popcorn), :touch_plug(carousel)])
+    == "Hattie: Wrong plug! It's out, but everything beyond it was dark already."
+}
+
+test "another cord of the same color is called a different cord" {
+  expect said([:pick_up(lemonade), :feel(strip_b, 1)])
+    == "Kit: That one is white too, but it's a different cord."
+}
+
+test "the next job takes up an errand where it was left, and then the socket" {
+  expect next_job(after(tracing([carousel, popcorn]))) == ("Help Otto", :pick_up(strip_b))
+  expect next_job(after(tracing([popcorn, carousel, strip_b])))
+    == ("Find the socket", :pick_up(strip_a))
+  expect next_job(after(tracing([popcorn, carousel, strip_b, strip_a]))) is none
+}
