@@ -10,6 +10,10 @@
   --ink: #2b2540;
 }
 
+main { height: 100dvh; }
+.stage { container-type: inline-size; display: grid; grid-template-rows: minmax(0, 1fr) auto; height: 100%; }
+.window { position: relative; }
+
 svg { stroke-linecap: round; stroke-linejoin: round; }
 .lettering { font-family: var(--font-heading); font-weight: 700; text-anchor: middle; }
 
@@ -61,3 +65,6 @@ svg { stroke-linecap: round; stroke-linejoin: round; }
   60%, 90% { scale: -0.85 0.92; opacity: 0.4; }
   100% { translate: -94px; scale: 0 1; }
 }
+
+.followed { fill: none; stroke: var(--cord); stroke-opacity: 0.45; stroke-width: 22; }
+.place { fill: none; stroke: #fffbe0; stroke-width: 3.5; filter: drop-shadow(0 0 3px #000); }

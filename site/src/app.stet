@@ -1,5 +1,11 @@
 import ./views/street { Street }
+import ./views/talk { Talk }
 
 view Page() {
-  <main><Street/></main>
+  <main>
+    <div class="stage dark">
+      <div class="window"><Street/></div>
+      <Talk/>
+    </div>
+  </main>
 }

@@ -52,6 +52,12 @@ pub fn Game.new(fair: Frozen<Fair>) -> Game {
   }
 }
 
+pub fn Game.replay(fair: Frozen<Fair>, moves: [Move]) -> Game {
+  var game = Game(fair)
+  for move in moves { game.play(move) }
+  game
+}
+
 fn plug_as_found(fair: Fair, node: Int) -> Plug {
   if fair.errands.any(errand => errand.loose_plug == node) { :loose } else { :snug }
 }

@@ -1,10 +1,6 @@
 import ./fair { carousel, lemonade, popcorn, small_fair, strip_a, strip_b }
 
-pub fn after(moves: [Move]) -> Game {
-  var game = Game(Frozen.of(small_fair()))
-  for move in moves { game.play(move) }
-  game
-}
+pub fn after(moves: [Move]) -> Game { Game.replay(Frozen.of(small_fair()), moves) }
 
 pub fn tracing(nodes: [Int]) -> List<Move> {
   nodes.flat_map(node => [Move.pick_up(node), Move.touch_plug(node)])

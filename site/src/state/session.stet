@@ -1,6 +1,16 @@
-// The fair that's being played.
+// The game that's being played. Only its moves are kept, and the rest is worked out from them.
 import ../planner/planner { plan_fair }
+import ../rules/game { Game, Move }
 import ../shapes/curves { curves_of }
 
-pub live fair = plan_fair(:friday, 1)
+// This fair makes a gentle start, since its first cord is short.
+pub const first_fair_number = 3
+
+var moves = List<Move>()
+
+pub live fair = Frozen.of(plan_fair(:friday, first_fair_number))
 pub live curves = curves_of(@fair)
+pub live game = Game.replay(@fair, @moves)
+pub live power = @game.power()
+
+pub fn record(move: Move) { @moves.push(move) }

@@ -1,19 +1,21 @@
 // Where the player is looking, and the ways to move that.
 import extra/gestures { Motion }
 import ../shapes/camera { Camera, widest_zoom }
-import ../shapes/point { Point, street_size }
+import ../shapes/point { Point, middle_of, street_size }
 import ./session
 
 const glide_ms = 550.0
 
 var frame = Point { x: 900.0, y: 600.0 }
-var focus = Point { x: 900.0, y: 800.0 }
+
+// Until she moves, she's looking at the first stall that needs help.
+var focus: Point? = none
 var zoom = 1.0
 
 pub live camera = Camera {
   frame: @frame,
   street: street_size(session.fair.ground),
-  focus: @focus,
+  focus: @focus else middle_of(session.fair.fixtures[session.fair.errands[0].asker].plot),
   zoom: @zoom,
 }
 
@@ -36,9 +38,12 @@ pub fn follow(motion: Motion) {
 
 pub fn hold_still() { glide.stop() }
 
-pub action glide(target: Point, target_zoom: F64) {
+pub fn go_to(target: Point, delay: Duration = 0s) { glide(target, @zoom, delay) }
+
+action glide(target: Point, target_zoom: F64, delay: Duration) {
   restart if running
 
+  await sleep(delay)
   (from, from_zoom) = (@camera.middle(), @zoom)
   if not Window.matches_media("(prefers-reduced-motion: reduce)") {
     start = await Window.next_frame()

@@ -22,7 +22,7 @@ pub fn speech_for(game: Game) -> Speech {
       words: if game.is_at_plug() {
         "That's the end of it. Try the plug!"
       } else {
-        "Yes, that's still the one. Keep going!"
+        "That's the one, as far as the ring. Keep going!"
       },
     }
     :wrong_cord(held, felt) => Speech {
@@ -115,7 +115,7 @@ fn blackout(fair: Fair, darkened: [Int]) -> Text {
     return "It's out, but everything beyond it was dark already."
   }
 
-  "Hey! You've put out {list_of(fair, darkened)}."
+  "You've put out {list_of(fair, darkened)}!"
 }
 
 fn list_of(fair: Fair, appliances: [Int]) -> Text {

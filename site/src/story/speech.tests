@@ -28,8 +28,8 @@ test "nobody gives thanks while a pulled plug keeps her dark" {
 test "a blackout names just what went dark" {
   mended = tracing([popcorn, carousel, strip_b])
   expect said(mended + [:touch_plug(strip_b)])
-    == "Otto: Hey! You've put out the carousel and the lemon squeezer."
-  expect said(mended + [:touch_plug(strip_a)]) == "Mabel: Hey! You've put out the whole fair."
+    == "Otto: You've put out the carousel and the lemon squeezer!"
+  expect said(mended + [:touch_plug(strip_a)]) == "Mabel: You've put out the whole fair!"
   expect said([:pick_up(popcorn), :touch_plug(carousel)])
     == "Hattie: Wrong plug! It's out, but everything beyond it was dark already."
 }

@@ -21,11 +21,21 @@ pub view Scene() {
   </svg>
   <svg class="scene" style.will-change="transform" viewBox={@box} aria-hidden="true"><Stalls/></svg>
   <svg class="scene" id="tangle" viewBox={@box} aria-hidden="true">
+    if session.game.held is some(held) {
+      <path
+        class="followed cord-{session.fair.cord(held).color.name}"
+        d={session.curves[held].path(0, max(session.game.places[held], 2))}
+      />
+    }
     <Cords fair={session.fair} curves={session.curves}/>
     <Outlets/>
     // The crowd and the stalls are below the cords, so only a cover can hide one.
     for i, cover in session.fair.covers key i {
       <CoverDrawing cover={cover} plot={session.fair.tangle.covers[i]}/>
+    }
+    if session.game.held is some(held) {
+      place = session.curves[held].point_at(session.game.places[held])
+      <circle class="place" cx={place.x} cy={place.y} r="19"/>
     }
   </svg>
 }
@@ -36,7 +46,7 @@ view PoolsOfLight() {
     <stop offset="1" stop-color="#ff8a4d" stop-opacity="0"/>
   </radialGradient>
   for node, fixture in session.fair.fixtures key node {
-    if fixture.role is not :appliance(_) { continue }
+    if fixture.role is not :appliance(_) or not session.power[node] { continue }
     middle = middle_of(fixture.plot)
     <ellipse cx={middle.x} cy={middle.y + 50.0} rx="290" ry="240" fill="url(#lamplight)"/>
   }
@@ -46,7 +56,12 @@ view Stalls() {
   for node, fixture in session.fair.fixtures key node {
     :appliance(appliance) = fixture.role else continue
     is_in_view = viewport.camera.sees(middle_of(fixture.plot), 128.0)
-    <Stall appliance={appliance} plot={fixture.plot} is_live={true} is_in_view={is_in_view}/>
+    <Stall
+      appliance={appliance}
+      plot={fixture.plot}
+      is_live={session.power[node]}
+      is_in_view={is_in_view}
+    />
   }
 }
 
@@ -63,11 +78,11 @@ view Outlets() {
   for node, fixture in session.fair.fixtures key node {
     match fixture.role {
       :the_socket => <Socket plot={fixture.plot}/>
-      :strip(letter) => <Strip plot={fixture.plot} letter={letter} is_live={true}/>
+      :strip(letter) => <Strip plot={fixture.plot} letter={letter} is_live={session.power[node]}/>
       :appliance(_) => continue
     }
   }
   for node in 1..session.fair.fixtures.size {
-    <Plug cord={session.fair.cord(node)} is_out={false}/>
+    <Plug cord={session.fair.cord(node)} is_out={session.game.plugs[node] == :out}/>
   }
 }

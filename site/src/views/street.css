@@ -9,6 +9,8 @@
   outline-offset: -3px;
 }
 
+#street.over-target { cursor: pointer; }
+
 /* The edges of the patch fall away into the dusk. */
 #street::after {
   content: "";

@@ -1,0 +1,78 @@
+// Helpers for page tests. They play the first fair by the same gestures as a person.
+//
+// socket ── B ─┬─ C ─── lemonade, popcorn*
+//              ├─ A ─┬─ E* ── fortunes, castle
+//              │     ├─ D* ── ice cream, carousel
+//              │     └─ cotton candy, wheel
+//              └─ ducks, band                           A star marks a loose plug.
+import test_tabs { BrowserTab, css, open_tab, wait }
+import ./planner/planner { plan_fair }
+import ./rules/fair { Fair }
+import ./shapes/curves { curves_of }
+import ./shapes/point { Point, center_of, middle_of, street_size }
+import ./state/session { first_fair_number }
+
+pub const strip_b = 1
+pub const strip_c = 2
+pub const strip_a = 3
+pub const strip_e = 4
+pub const strip_d = 5
+pub const castle = 9
+pub const lemonade = 10
+pub const ducks = 11
+pub const popcorn = 12
+pub const carousel = 15
+
+pub data Guest { tab: BrowserTab, fair: Fair }
+
+pub fn arrive() -> Guest {
+  tab = open_tab("/")
+  tab.set_frame_rate(4)
+  wait(1s)
+  Guest { tab, fair: plan_fair(:friday, first_fair_number) }
+}
+
+fn Guest.pixel_of(self, point: Point) -> Point {
+  (world, frame) = (@tab.bounding_box(css(".world")), @tab.bounding_box("The street"))
+  scale = world.width / street_size(@fair.ground).x
+  Point { x: world.x - frame.x, y: world.y - frame.y } + point * scale
+}
+
+// Scrolls a point of the street into view, and clicks it.
+fn Guest.click_at(self, point: Point, times: Int = 1) {
+  before = @pixel_of(point)
+  @tab.scroll_by("The street", before.x - 200.0, before.y - 200.0)
+  pixel = @pixel_of(point)
+  @tab.point_at("The street", pixel.x, pixel.y)
+  for _ in 0..times {
+    @tab.pointer_down()
+    @tab.pointer_up()
+  }
+
+  wait(2s)
+}
+
+pub fn Guest.click_plug(self, node: Int, times: Int = 1) {
+  @click_at(center_of(@fair.plug_cell(node)), times: times)
+}
+
+pub fn Guest.click_stall(self, node: Int) { @click_at(middle_of(@fair.fixtures[node].plot)) }
+
+pub fn Guest.click_cord(self, node: Int, step: Int) {
+  @click_at(curves_of(@fair)[node].point_at(step))
+}
+
+pub fn Guest.choose(self, button: Str) {
+  @tab.click(button)
+  wait(2s)
+}
+
+pub fn Guest.hears(self) -> Text { @tab.texts(css(".words"))[0] }
+
+pub fn Guest.dark_stalls(self) -> Text {
+  @tab.texts(css(".stall:not(.live) text")).sorted().join(", ")
+}
+
+pub fn Guest.sees(self, selector: Str) -> Bool {
+  @tab.bounding_box(css(selector)).overlaps(@tab.bounding_box("The street"))
+}

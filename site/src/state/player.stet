@@ -1,0 +1,29 @@
+// Makes the player's moves, and takes the view to wherever each one leads.
+import ../rules/game { Move }
+import ../shapes/point { middle_of }
+import ../story/speech { speech_for }
+import ./session
+import ./viewport
+
+// She sees the plug go home before she's taken to see what it lit.
+const pause_before_thanks = 700ms
+
+pub fn play(move: Move) {
+  session.record(move)
+  match session.game.news {
+    :picked_up(_) | :moved_along(_) => return_to_place()
+    :traced(_, []) => return_to_place()
+    :traced(_, _) => visit(speech_for(session.game).speaker, delay: pause_before_thanks)
+    :already_traced(node) => visit(node)
+    :arrived | :wrong_cord(_, _) | :nothing_leads_here | :pulled(_, _) | :pushed(_) => return
+  }
+}
+
+pub fn return_to_place() {
+  held = session.game.held else return
+  viewport.go_to(session.curves[held].point_at(session.game.places[held]))
+}
+
+fn visit(node: Int, delay: Duration = 0s) {
+  viewport.go_to(middle_of(session.fair.fixtures[node].plot), delay: delay)
+}
