@@ -26,7 +26,7 @@ svg { stroke-linecap: round; stroke-linejoin: round; }
 .cord-yellow { --cord: #ffe14d; --marking: #6b5410; --marking-width: 5.5; --dashes: 4 14; }
 
 /* A stall with power is lit, and moves while it's in view. One without is dark, limp and still. */
-.stall:not(.live) { filter: brightness(0.5) saturate(0.45); }
+.stall:not(.live) { filter: brightness(0.6) saturate(0.5); }
 .stall:not(.live) :is(.lit-only, .halos) { visibility: hidden; }
 .stall:not(.live) .sags { transform: scale(1.04, 0.4) skewX(-9deg); }
 .bulbs { fill: none; stroke: #77718f; stroke-width: 7; }

@@ -1,11 +1,42 @@
+import extra/panes { Pane, Panes }
+import ./views/notebook { Notebook }
 import ./views/street { Street }
 import ./views/talk { Talk }
 
+const narrow_screen = "(width < 720px)"
+
+const side_by_side = [
+  Pane { label: "Fair", least: 340 },
+  Pane { label: "Notebook", size: 340, least: 280 },
+]
+
+const stacked = [
+  Pane { label: "Fair", least: 340 },
+  Pane { label: "Notebook", size: 190, least: 48 },
+]
+
 view Page() {
+  var is_narrow = Window.matches_media(narrow_screen)
+
+  task follow_window {
+    loop {
+      await Window.wait_for(["resize"])
+      @is_narrow = Window.matches_media(narrow_screen)
+    }
+  }
+
   <main>
-    <div class="stage dark">
-      <div class="window"><Street/></div>
-      <Talk/>
-    </div>
+    <Panes panes={if @is_narrow { stacked } else { side_by_side }} is_stacked={@is_narrow}>
+      view pane(index) {
+        if index == 0 { <Stage/> } else { <Notebook/> }
+      }
+    </Panes>
   </main>
+}
+
+view Stage() {
+  <div class="stage dark">
+    <div class="window"><Street/></div>
+    <Talk/>
+  </div>
 }

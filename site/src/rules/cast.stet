@@ -16,7 +16,7 @@ pub table Appliance | noun: Str              | sign: Str       | keeper: Str   |
   fortunes          | "crystal ball"         | "Fortunes"      | "Madame Zora" | 6
   wheel             | "Ferris wheel"         | "Ferris wheel"  | "Gus"         | 8
   ice_cream         | "ice cream freezer"    | "Ice cream"     | "Luca"        | 6
-  band              | "band's amplifier"     | "The Ohms"      | "Dee"         | 8
+  band              | "amplifier"            | "The Ohms"      | "Dee"         | 8
   cotton_candy      | "cotton candy spinner" | "Cotton candy"  | "Noor"        | 6
   ducks             | "duck pond pump"       | "Hook a duck"   | "Wendell"     | 6
   tube_man          | "tube man"             | "Tube man"      | "Sal"         | 6

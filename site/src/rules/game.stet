@@ -159,6 +159,8 @@ fn Game.changed_since(self, before: [Bool]) -> List<Int> {
   @fair.appliances().filter(node => now[node] != before[node])
 }
 
+pub fn Game.traced_count(self) -> Int { @is_traced.count(it => it) }
+
 pub fn Game.pulled_plugs(self) -> List<Int> { @fair.nodes().filter(node => @plugs[node] == :out) }
 
 // Whether a traced cord leads to this strip, or to the socket.

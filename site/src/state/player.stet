@@ -1,5 +1,6 @@
 // Makes the player's moves, and takes the view to wherever each one leads.
 import ../rules/game { Move }
+import ../rules/wiring { socket }
 import ../shapes/point { middle_of }
 import ../story/speech { speech_for }
 import ./session
@@ -17,6 +18,11 @@ pub fn play(move: Move) {
     :already_traced(node) => visit(node)
     :arrived | :wrong_cord(_, _) | :nothing_leads_here | :pulled(_, _) | :pushed(_) => return
   }
+}
+
+// Goes to a node, and picks up its cord if that's still to be traced.
+pub fn go_to(node: Int) {
+  if node == socket { visit(socket) } else { play(:pick_up(node)) }
 }
 
 pub fn return_to_place() {

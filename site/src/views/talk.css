@@ -15,6 +15,8 @@ p { margin: 0; max-width: none; }
 .words { font-size: 1.1rem; line-height: 1.3; color: var(--paper); }
 .hint { margin-top: 0.25rem; font-size: 0.8rem; color: #b4aed0; }
 .choices { display: grid; gap: 0.3rem; outline: none; }
+.choices button:not(.primary) { background: #37325a; }
+.choices button:not(.primary):hover { background: #484272; }
 
 @container (width < 46rem) {
   .talk {

@@ -6,7 +6,7 @@ import ../state/player
 import ../state/session
 import ../story/speech { keeper_of, next_job, speech_for }
 
-const organizer_look = 45
+const organizer_look = 13
 
 pub view Talk() {
   live said = speech_for(session.game)

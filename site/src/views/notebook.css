@@ -1,0 +1,42 @@
+.notebook {
+  position: relative;
+  display: flex;
+  flex-direction: column;
+  gap: 1rem;
+  height: 100%;
+  padding: 1rem 1.1rem 0;
+  overflow-y: auto;
+  color: var(--ink);
+  background:
+    linear-gradient(#3d7fd114 1px, transparent 0) 0 0 / 16px 16px local,
+    linear-gradient(90deg, #3d7fd114 1px, transparent 0) 0 0 / 16px 16px local,
+    var(--paper);
+}
+
+h1 { margin: 0; font-size: 1.1rem; line-height: 1.1; }
+h1 span { display: block; font-size: 2rem; color: #c8400c; }
+h2 { margin: 0 0 0.4rem; border-bottom: 2px solid; font: 700 1.15rem var(--font-heading); }
+ul { margin: 0; padding: 0; list-style: none; }
+li { margin: 0; }
+
+.jobs button { display: flex; justify-content: start; gap: 0.5rem; width: 100%; padding: 0.2rem 0; }
+.jobs button:hover { color: #c8400c; }
+.done { color: #2c7048; }
+.done span { text-decoration: line-through; }
+.caption { margin: 0.3rem 0 0; font-size: 0.8rem; color: #655e7a; }
+
+.tally {
+  display: flex;
+  justify-content: space-between;
+  margin-top: auto;
+  padding: 0.6rem 0;
+  border-top: 2px solid;
+  font-size: 0.85rem;
+  font-weight: 600;
+}
+
+@media (width < 720px) {
+  .notebook { gap: 0.6rem; padding-top: 0.5rem; }
+  h1 span { display: inline; font-size: inherit; }
+  section:has(.jobs), .tally { order: 1; }
+}

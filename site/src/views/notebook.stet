@@ -1,0 +1,61 @@
+// The player's notebook: her jobs, her diagram and her tally.
+import icons { Icon }
+import ../rules/wiring { socket }
+import ../state/player
+import ../state/session
+import ./schematic { Schematic }
+
+pub view Notebook() {
+  <aside class="notebook light" aria-label="Notebook">
+    <header><h1>"Follow That " <span>"Extension Cord"</span></h1></header>
+    <section><h2>"Jobs"</h2><Jobs/></section>
+    <section>
+      <h2>"What feeds what"</h2>
+      <Schematic/>
+      <p class="caption">
+        if session.game.traced_count() == 0 {
+          "Each cord that you trace is drawn here."
+        } else {
+          "Click a name to go there, or a plug to pull it."
+        }
+      </p>
+    </section>
+    <Tally/>
+  </aside>
+}
+
+view Jobs() {
+  <ul class="jobs">
+    for errand in session.fair.errands key errand.asker {
+      appliance = session.fair.appliance(errand.asker) else continue
+      is_done = session.game.is_done(errand)
+      <Job
+        is_done={is_done}
+        node={if is_done { errand.asker } else { session.game.first_untraced(errand.asker) }}
+      >
+        "{appliance.keeper}'s {appliance.noun}"
+      </Job>
+    }
+    <Job is_done={session.game.is_reached(socket)} node={session.game.lead_to_socket() else socket}>
+      "The one socket"
+    </Job>
+  </ul>
+}
+
+view Job(is_done: Bool, node: Int, children: view()) {
+  <li class.done={is_done}>
+    <button class="plain" on.click={player.go_to(node)}>
+      <Icon name={if is_done { icons.square_check_big } else { icons.square }}/>
+      <span>children()</span>
+      if is_done { <span class="sr-only">" (done)"</span> }
+    </button>
+  </li>
+}
+
+view Tally() {
+  <ul class="tally">
+    <li>"{session.game.traced_count()} of {session.fair.tangle.cords.size} cords"</li>
+    <li>{session.game.wrong_plugs.with_noun("wrong plug", "wrong plugs")}</li>
+    <li>{session.game.tugs.with_noun("hint", "hints")}</li>
+  </ul>
+}

@@ -1,0 +1,50 @@
+import test_tabs { css }
+import ../playing { Guest, arrive, carousel, popcorn, strip_a, strip_d }
+
+with test_tabs
+
+// Whether the plug of this node's cord touches that strip's bar in the diagram.
+fn is_drawn_into(guest: Guest, node: Int, strip: Int) -> Bool {
+  plug = guest.tab.bounding_box(css("[data-branch='{node}'] .plug-symbol"))
+  bar = guest.tab.bounding_box(css("[data-branch='{strip}'] .body"))
+  (plug.x - bar.x - bar.width).abs() < 3.0 and bar.y < plug.y < bar.y + bar.height - plug.height
+}
+
+test "each traced cord joins the diagram, in its own color and at its own strip" {
+  guest = arrive()
+  guest.tab.set_reduced_motion(true)
+  expect guest.tab.texts(css(".branch [role=button] text"))
+    == ["Bouncy castle", "Popcorn", "Carousel"]
+  guest.choose("Otto's carousel")
+  guest.click_plug(carousel)
+  expect guest.tab.count(css(".plug-symbol.cord-green")) == 1
+    and guest.tab.count(css(".powered")) == 0
+  guest.click_plug(strip_d)
+  expect guest.tab.texts(css(".powered [role=button] text")) == ["A", "D", "Carousel"]
+  expect is_drawn_into(guest, carousel, strip_d) and is_drawn_into(guest, strip_d, strip_a)
+  expect not is_drawn_into(guest, carousel, strip_a)
+  expect guest.tab.texts(css(".done")) == ["Otto's carousel (done)"]
+}
+
+test "a plug in the diagram works the real one, and isn't counted as wrong" {
+  guest = arrive()
+  guest.choose("Help Mabel")
+  guest.choose("Tug for a hint")
+  guest.choose("Tug for a hint")
+  guest.click_plug(carousel)
+  guest.click_plug(popcorn)
+  guest.choose("Help Otto")
+  guest.choose("Unplug the popcorn machine")
+  expect guest.dark_stalls().contains("Popcorn")
+  guest.tab.press_in("Plug in the popcorn machine", "enter")
+  expect not guest.dark_stalls().contains("Popcorn")
+  expect guest.tab.texts(css(".tally li")) == ["1 of 15 cords", "1 wrong plug", "2 hints"]
+}
+
+test "on a phone the notebook goes below the street, and nothing spills over" {
+  guest = arrive()
+  guest.tab.resize(360, 740)
+  guest.choose("Help Mabel")
+  expect guest.tab.bounding_box(css(".notebook")).y > guest.tab.bounding_box(css(".talk")).y
+  expect not guest.tab.overflows_horizontally(css("html, .talk, .notebook"))
+}

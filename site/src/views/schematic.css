@@ -1,0 +1,12 @@
+.schematic { display: block; width: 100%; max-width: 28rem; font-size: 13px; fill: var(--ink); }
+.inked { stroke: var(--ink); stroke-width: 1.6; }
+.body { fill: #cfcbd6; transition: fill 0.3s; }
+.powered .body { fill: #ffd966; }
+.plug-symbol, .loose-end circle { fill: var(--cord); }
+.loose-end:not(.held) { opacity: 0.55; }
+[role="button"] { cursor: pointer; }
+[role="button"]:hover .inked { stroke-width: 2.6; }
+
+@media (prefers-reduced-motion: no-preference) {
+  .branch { transition: translate 0.4s; }
+}
