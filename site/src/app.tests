@@ -1,9 +1,9 @@
 import test_tabs { css, open_tab }
-import ./playing { arrive, ducks, lemonade, popcorn, strip_a, strip_b }
+import ./playing { arrive, cotton_candy, popcorn, strip_b, strip_c, strip_d }
 
 with test_tabs
 
-const dark_at_first = "Bouncy castle, Carousel, Fortunes, Ice cream, Popcorn"
+const dark_at_first = "Bouncy castle, Carousel, Hook a duck, Lemonade, Popcorn"
 
 test "Friday has ten stalls and five strips, each with a cord and a plug" {
   tab = open_tab("/")
@@ -13,33 +13,32 @@ test "Friday has ten stalls and five strips, each with a cord and a plug" {
 
 test "finding Mabel's plug lights her stall, and takes the player back to see it" {
   guest = arrive()
-  expect guest.dark_stalls() == dark_at_first and guest.sees("[data-stall=popcorn]")
+  expect guest.dark_stalls() == dark_at_first and guest.sees("[data-stall=wheel]")
   guest.choose("Help Mabel")
-  expect guest.hears().ends_with("It's the orange cord.")
-  expect guest.tab.count(css(".cord-orange[data-cord='{popcorn}']")) == 1
+  expect guest.hears().ends_with("It's the white cord.") and guest.sees("[data-stall=popcorn]")
+  expect guest.tab.count(css(".cord-white[data-cord='{popcorn}']")) == 1
   guest.click_plug(popcorn)
   expect guest.hears().starts_with("That plug had worked loose.")
-  expect guest.dark_stalls() == "Bouncy castle, Carousel, Fortunes, Ice cream"
+  expect guest.dark_stalls() == "Bouncy castle, Carousel, Hook a duck, Lemonade"
   expect guest.sees("[data-stall=popcorn]")
 }
 
 test "a wrong plug darkens what's beyond it, until it's plugged back in" {
   guest = arrive()
   guest.choose("Help Mabel")
-  guest.click_plug(strip_a)
-  expect guest.hears()
-    == "Wrong plug! You've put out the cotton candy spinner and the Ferris wheel!"
-  expect guest.tab.texts(css(".stall.live text")) == ["Lemonade", "Hook a duck", "The Ohms"]
-  expect guest.tab.texts(css(".strip.live")) == ["B", "C"] and guest.sees(".plug.out")
+  guest.click_plug(strip_d)
+  expect guest.hears() == "Wrong plug! You've put out the Ferris wheel and the ice cream freezer!"
+  expect guest.tab.texts(css(".stall.live text")) == ["Fortunes", "Cotton candy", "The Ohms"]
+  expect guest.tab.texts(css(".strip.live")) == ["C", "E"] and guest.sees(".plug.out")
   guest.choose("Plug back in")
   expect guest.dark_stalls() == dark_at_first and guest.tab.count(css(".plug.out")) == 0
 }
 
 test "the plug in the socket darkens everything" {
   guest = arrive()
-  guest.click_plug(strip_b)
+  guest.click_plug(strip_c)
   expect guest.tab.count(css(".stall.live, .strip.live")) == 0
-  guest.click_plug(strip_b)
+  guest.click_plug(strip_c)
   expect guest.dark_stalls() == dark_at_first
 }
 
@@ -53,27 +52,27 @@ test "a double click on the right plug doesn't pull it out again" {
 test "she can mark her place, stray onto another cord, and come back" {
   guest = arrive()
   guest.click_stall(popcorn)
-  guest.click_cord(popcorn, 43)
+  guest.click_cord(popcorn, 73)
   expect guest.hears() == "That's the one, as far as the ring. Keep going!"
-  guest.click_cord(ducks, 5)
-  expect guest.hears() == "That one is orange too, but it's a different cord."
-  guest.tab.scroll_by("The street", -2000.0, 0.0)
+  guest.click_cord(strip_b, 6)
+  expect guest.hears() == "That one is white too, but it's a different cord."
+  guest.tab.scroll_by("The street", 2000.0, 0.0)
   expect not guest.sees(".place")
   guest.choose("My place")
-  expect guest.sees(".place") and guest.sees("[data-strip=C]")
+  expect guest.sees(".place") and guest.sees("[data-strip=E]")
 }
 
 test "tugs alone lead to the plug" {
   guest = arrive()
   guest.choose("Help Mabel")
-  for _ in 0..4 { guest.tab.click("Tug for a hint") }
+  for _ in 0..7 { guest.tab.click("Tug for a hint") }
   guest.choose("Try this plug")
   expect guest.hears().starts_with("That plug had worked loose.")
 }
 
 test "a stall that has power can be traced too" {
   guest = arrive()
-  guest.click_stall(lemonade)
-  guest.click_plug(lemonade)
-  expect guest.hears() == "That's the plug, in strip C. Now follow the pink cord from strip C."
+  guest.click_stall(cotton_candy)
+  guest.click_plug(cotton_candy)
+  expect guest.hears() == "That's the plug, in strip E. Now follow the yellow cord from strip E."
 }

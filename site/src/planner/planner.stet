@@ -2,6 +2,7 @@
 import random { Rng }
 import ../rules/cast { Evening }
 import ../rules/fair { Fair }
+import ../rules/grid { Plot }
 import ../rules/tangle { Color }
 import ./cabling { Cabling, stubs_of }
 import ./crowd { gather_crowd }
@@ -39,7 +40,9 @@ fn attempt_fair(edit rng: Rng, evening: Evening) -> Fair {
   tangle = cabling.tangle
   strung = spans.filter(span => tangle.cords.any(cord => cord.cells.has(strand_over(span)[0])))
   if strung.is_empty() { fail NoRoom {} }
-  plots = fixtures.map(fixture => fixture.plot) + tangle.covers
+
+  // A row is left below each fixture, or it would hide the heads of those in front of it.
+  plots = fixtures.map(it => Plot { ..it.plot, height: it.plot.height + 1 }) + tangle.covers
   occupied = plots.flat_map(plot => plot.cells()) + tangle.cords.flat_map(cord => cord.cells)
   crowd = gather_crowd(edit rng, ground, occupied)
   Fair {

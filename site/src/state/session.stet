@@ -3,8 +3,8 @@ import ../planner/planner { plan_fair }
 import ../rules/game { Game, Move }
 import ../shapes/curves { curves_of }
 
-// This fair makes a gentle start, since its first cord is short.
-pub const first_fair_number = 3
+// This fair was picked for its Friday, whose errands bring in the difficulties one at a time.
+pub const first_fair_number = 361
 
 var moves = List<Move>()
 

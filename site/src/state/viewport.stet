@@ -8,14 +8,19 @@ const glide_ms = 550.0
 
 var frame = Point { x: 900.0, y: 600.0 }
 
-// Until she moves, she's looking at the first stall that needs help.
 var focus: Point? = none
 var zoom = 1.0
+
+// She arrives at the Ferris wheel, which every fair has.
+live entrance = middle_of(
+  session.fair.fixtures.first_where(it => it.role == :appliance(:wheel))?.plot
+    else session.fair.ground
+)
 
 pub live camera = Camera {
   frame: @frame,
   street: street_size(session.fair.ground),
-  focus: @focus else middle_of(session.fair.fixtures[session.fair.errands[0].asker].plot),
+  focus: @focus else @entrance,
   zoom: @zoom,
 }
 
