@@ -1,4 +1,5 @@
 import extra/panes { Pane, Panes }
+import ./views/locator { Locator }
 import ./views/notebook { Notebook }
 import ./views/street { Street }
 import ./views/talk { Talk }
@@ -36,7 +37,7 @@ view Page() {
 
 view Stage() {
   <div class="stage dark">
-    <div class="window"><Street/></div>
+    <div class="window"><Street/><Locator/></div>
     <Talk/>
   </div>
 }

@@ -30,6 +30,7 @@ test "a wrong plug darkens what's beyond it, until it's plugged back in" {
   expect guest.hears() == "Wrong plug! You've put out the Ferris wheel and the ice cream freezer!"
   expect guest.tab.texts(css(".stall.live text")) == ["Fortunes", "Cotton candy", "The Ohms"]
   expect guest.tab.texts(css(".strip.live")) == ["C", "E"] and guest.sees(".plug.out")
+  expect guest.tab.count(css(".locator .lit")) == 3
   guest.choose("Plug back in")
   expect guest.dark_stalls() == dark_at_first and guest.tab.count(css(".plug.out")) == 0
 }
