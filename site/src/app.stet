@@ -1,7 +1,7 @@
 import extra/panes { Pane, Panes }
 import ./views/locator { Locator }
 import ./views/notebook { Notebook }
-import ./views/street { Street }
+import ./views/street { Street, steer }
 import ./views/talk { Talk }
 
 const narrow_screen = "(width < 720px)"
@@ -36,7 +36,7 @@ view Page() {
 }
 
 view Stage() {
-  <div class="stage dark">
+  <div class="stage dark" on.keydown={steer(event)}>
     <div class="window"><Street/><Locator/></div>
     <Talk/>
   </div>

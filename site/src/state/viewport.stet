@@ -1,7 +1,8 @@
 // Where the player is looking, and the ways to move that.
 import extra/gestures { Motion }
+import ../rules/grid { Heading }
 import ../shapes/camera { Camera, widest_zoom }
-import ../shapes/point { Point, middle_of, street_size }
+import ../shapes/point { Point, center_of, middle_of, street_size }
 import ./session
 
 const glide_ms = 550.0
@@ -41,9 +42,19 @@ pub fn follow(motion: Motion) {
   @zoom = moved.zoom
 }
 
+// Moves the focus by whole cells, so that the keys can land it on any plug.
+pub fn step(heading: Heading, cells: Int) {
+  hold_still()
+  var moved = copy @camera
+  moved.look_at(center_of(moved.focus.cell().toward(heading, steps: cells)))
+  @focus = moved.focus
+}
+
+pub fn zoom_by(scale: F64) { follow(Motion { x: @frame.x / 2.0, y: @frame.y / 2.0, scale }) }
+
 pub fn hold_still() { glide.stop() }
 
-pub fn go_to(target: Point, delay: Duration = 0s) { glide(target, @zoom, delay) }
+pub fn go_to(target: Point, delay: Duration = 0s) { glide(target.clamped(Point {}, @camera.street), @zoom, delay) }
 
 action glide(target: Point, target_zoom: F64, delay: Duration) {
   restart if running

@@ -22,3 +22,13 @@
 
 .world { position: absolute; will-change: transform; }
 .world :global(.scene) { position: absolute; inset: 0; width: 100%; height: 100%; }
+
+.crosshair {
+  position: absolute;
+  width: 34px;
+  height: 34px;
+  border: 2px dashed #fff;
+  border-radius: 6px;
+  box-shadow: 0 0 0 2px #0008;
+  translate: -50% -50%;
+}

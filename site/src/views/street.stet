@@ -2,6 +2,7 @@
 import page
 import extra/gestures
 import ../rules/game { Move }
+import ../rules/grid { Heading }
 import ../shapes/aim { move_at }
 import ../shapes/point { Point }
 import ../state/player
@@ -11,6 +12,37 @@ import ./scene { Scene }
 
 // A flick carries on as far as it would have gone in this many milliseconds.
 const coasting_ms = 170.0
+
+// With Shift held, an arrow key moves this many cells.
+const stride = 5
+
+// The crosshair shows from the first arrow key until the next press of a pointer.
+var is_using_keys = false
+
+pub fn steer(event: KeyEvent) {
+  if event.ctrl or event.alt or event.meta { return }
+  heading: Heading = match event.key {
+    "ArrowRight" => :east
+    "ArrowDown" => :south
+    "ArrowLeft" => :west
+    "ArrowUp" => :north
+    "+" | "=" => return viewport.zoom_by(1.25)
+    "-" => return viewport.zoom_by(0.8)
+    else => return
+  }
+
+  event.prevent_default()
+  @is_using_keys = true
+  Window.focus("street")
+  viewport.step(heading, if event.shift { stride } else { 1 })
+}
+
+fn touch_crosshair(event: KeyEvent) {
+  if event.repeat or not @is_using_keys { return }
+  if move_at(session.game, session.curves, viewport.camera.focus) is some(aimed) {
+    player.play(aimed)
+  }
+}
 
 pub view Street() {
   var pointers = gestures.Pointers()
@@ -29,6 +61,7 @@ pub view Street() {
   fn press(event: PointerEvent) {
     if event.button != 0 { return }
     viewport.hold_still()
+    @is_using_keys = false
     @flick = gestures.Flick()
     @pointers.press(event)
   }
@@ -62,12 +95,14 @@ pub view Street() {
     id="street"
     role="application"
     aria-label="The street"
+    aria-description="The arrow keys move a crosshair, and Enter touches what is under it."
     tabindex="0"
     class.over-target={@is_over_target}
     on.pointerdown={press(event)}
     on.pointermove={move(event)}
     on.pointerup={lift(event)}
     on.pointercancel={@pointers.cancel(event)}
+    on.keydown.enter={touch_crosshair(event)}
     on.wheel.prevent={viewport.follow(gestures.wheel(event))}
   >
     <div
@@ -78,5 +113,9 @@ pub view Street() {
     >
       <Scene/>
     </div>
+    if @is_using_keys {
+      aimed = viewport.camera.focus * @scale + @shift
+      <div class="crosshair" style.left="{aimed.x}px" style.top="{aimed.y}px"></div>
+    }
   </div>
 }

@@ -1,4 +1,5 @@
 import test_tabs { BrowserTab, css, open_tab, wait }
+import ../playing { arrive, popcorn }
 
 with test_tabs
 
@@ -23,4 +24,35 @@ test "the wheel pans the street" {
   before = left_edge(tab)
   tab.scroll_by("The street", 60.0, 0.0)
   expect left_edge(tab) == before - 60.0
+}
+
+test "a drag that starts on a stall doesn't pick up its cord" {
+  guest = arrive()
+  guest.tab.point_at("The street", 470.0, 330.0)
+  guest.tab.pointer_down()
+  guest.tab.point_at("The street", 420.0, 330.0)
+  wait(1s)
+  guest.tab.pointer_up()
+  expect guest.tab.count(css(".place")) == 0
+  guest.tab.pointer_down()
+  guest.tab.pointer_up()
+  expect guest.tab.count(css(".place")) == 1
+}
+
+test "the arrow keys and Enter can find a plug" {
+  guest = arrive()
+  guest.choose("Help Mabel")
+  (start, plug) = (guest.fair.cord(popcorn).cells[0], guest.fair.plug_cell(popcorn))
+  for _ in 0..(plug.x - start.x).abs() {
+    guest.tab.press(if plug.x > start.x { "right" } else { "left" })
+  }
+
+  for _ in 0..(plug.y - start.y).abs() {
+    guest.tab.press(if plug.y > start.y { "down" } else { "up" })
+  }
+
+  crosshair = guest.tab.bounding_box(css(".crosshair"))
+  expect crosshair.overlaps(guest.tab.bounding_box(css("[data-strip=E]")))
+  guest.tab.press("enter")
+  expect guest.hears().starts_with("That plug had worked loose.")
 }
