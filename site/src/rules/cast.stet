@@ -1,4 +1,5 @@
 // Who and what is at the fair.
+import json { Json }
 
 // Later evenings have more stalls and fewer colors of cord.
 pub table Evening | title: Str | stall_count: Int | color_count: Int | errand_count: Int {
@@ -6,6 +7,8 @@ pub table Evening | title: Str | stall_count: Int | color_count: Int | errand_co
   saturday        | "Saturday" | 14               | 4                | 4
   sunday          | "Sunday"   | 18               | 3                | 5
 }
+
+pub Evening is Json
 
 // An evening has the first so many of these. `size` is the side of its square plot, in cells.
 pub table Appliance | noun: Str              | sign: Str       | keeper: Str   | size: Int {

@@ -1,13 +1,27 @@
 // Makes the player's moves, and takes the view to wherever each one leads.
+import ../rules/cast { Evening }
 import ../rules/game { Move }
 import ../rules/wiring { socket }
 import ../shapes/point { middle_of }
 import ../story/speech { speech_for }
-import ./session
+import ./session { FairNumber }
 import ./viewport
 
 // She sees the plug go home before she's taken to see what it lit.
 const pause_before_thanks = 700ms
+
+// This runs when the page opens, and when the fair is changed, even by another tab.
+task arrive {
+  restart on session.evening, session.number
+
+  viewport.enter()
+  return_to_place()
+}
+
+pub fn start(evening: Evening, number: FairNumber) {
+  session.start(evening, number)
+  viewport.enter()
+}
 
 pub fn play(move: Move) {
   session.record(move)

@@ -1,16 +1,36 @@
-// The game that's being played. Only its moves are kept, and the rest is worked out from them.
+// The game that's being played. Only its moves are saved, and the rest is worked out from them.
+import json { Json }
+import storage
 import ../planner/planner { plan_fair }
+import ../rules/cast { Evening }
 import ../rules/game { Game, Move }
 import ../shapes/curves { curves_of }
+
+pub const fair_count = 999
+pub type FairNumber = Int where 1 <= it <= fair_count, "Choose a number from 1 to 999."
 
 // This fair was picked for its Friday, whose errands bring in the difficulties one at a time.
 pub const first_fair_number = 361
 
-var moves = List<Move>()
+data Saved {
+  evening: Evening = :friday,
+  number: FairNumber = first_fair_number,
+  moves: List<Move> = [],
+}
 
-pub live fair = Frozen.of(plan_fair(:friday, first_fair_number))
+Saved is Json
+
+live saved = storage.slot("game", Saved {})
+
+pub live evening = @saved.value.evening
+pub live number = @saved.value.number
+pub live fair = Frozen.of(plan_fair(@evening, @number))
 pub live curves = curves_of(@fair)
-pub live game = Game.replay(@fair, @moves)
+pub live game = Game.replay(@fair, @saved.value.moves)
 pub live power = @game.power()
 
-pub fn record(move: Move) { @moves.push(move) }
+pub fn record(move: Move) { @saved.change(it => it.moves.push(move)) }
+
+pub fn start(new_evening: Evening, new_number: FairNumber) {
+  @saved.set(Saved { evening: new_evening, number: new_number })
+}

@@ -25,6 +25,12 @@ pub live camera = Camera {
   zoom: @zoom,
 }
 
+pub fn enter() {
+  hold_still()
+  @focus = none
+  @zoom = 1.0
+}
+
 pub fn resize(size: Point) {
   if size.x > 0.0 and size.y > 0.0 { @frame = size }
 }
@@ -50,11 +56,15 @@ pub fn step(heading: Heading, cells: Int) {
   @focus = moved.focus
 }
 
-pub fn zoom_by(scale: F64) { follow(Motion { x: @frame.x / 2.0, y: @frame.y / 2.0, scale }) }
+pub fn zoom_by(scale: F64) {
+  follow(Motion { x: @frame.x / 2.0, y: @frame.y / 2.0, scale })
+}
 
 pub fn hold_still() { glide.stop() }
 
-pub fn go_to(target: Point, delay: Duration = 0s) { glide(target.clamped(Point {}, @camera.street), @zoom, delay) }
+pub fn go_to(target: Point, delay: Duration = 0s) {
+  glide(target.clamped(Point {}, @camera.street), @zoom, delay)
+}
 
 action glide(target: Point, target_zoom: F64, delay: Duration) {
   restart if running

@@ -13,7 +13,9 @@
     var(--paper);
 }
 
-h1 { margin: 0; font-size: 1.1rem; line-height: 1.1; }
+header { display: flex; flex-wrap: wrap; align-items: center; gap: 0.4rem; }
+header button { background: #efe2bf; }
+h1 { flex: 1 0 100%; margin: 0; font-size: 1.1rem; line-height: 1.1; }
 h1 span { display: block; font-size: 2rem; color: #c8400c; }
 h2 { margin: 0 0 0.4rem; border-bottom: 2px solid; font: 700 1.15rem var(--font-heading); }
 ul { margin: 0; padding: 0; list-style: none; }

@@ -3,11 +3,20 @@ import icons { Icon }
 import ../rules/wiring { socket }
 import ../state/player
 import ../state/session
+import ./program { Program }
 import ./schematic { Schematic }
 
 pub view Notebook() {
+  var is_choosing = false
+
   <aside class="notebook light" aria-label="Notebook">
-    <header><h1>"Follow That " <span>"Extension Cord"</span></h1></header>
+    <header>
+      <h1>"Follow That " <span>"Extension Cord"</span></h1>
+      <button class="small" on.click={@is_choosing = true}>
+        "{session.evening.title} on street {session.number}"<Icon name={icons.chevron_down}/>
+      </button>
+    </header>
+    if @is_choosing { <Program on.close={@is_choosing = false}/> }
     <section><h2>"Jobs"</h2><Jobs/></section>
     <section>
       <h2>"What feeds what"</h2>

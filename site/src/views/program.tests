@@ -1,0 +1,62 @@
+import test_tabs { css, open_blank_tab, open_tab, wait }
+import ../playing { arrive, popcorn }
+
+with test_tabs
+
+const first_fair = "Friday on street 361"
+
+test "a reload keeps her diagram, and returns to her place" {
+  guest = arrive()
+  guest.choose("Help Mabel")
+  guest.click_plug(popcorn)
+  guest.choose("Help Otto")
+  guest.tab.reload()
+  wait(2s)
+  expect guest.tab.texts(css(".done")) == ["Mabel's popcorn machine (done)"]
+  expect guest.sees(".place") and guest.sees("[data-stall=carousel]")
+}
+
+test "opening another fair clears the notebook, in every tab" {
+  set_time_limit(120s)
+  guest = arrive()
+  guest.choose("Help Mabel")
+  guest.choose("Tug for a hint")
+  other = open_tab("/")
+  other.click(first_fair)
+  other.click("Sunday")
+  other.type("Street number", "12")
+  other.click("Open the fair")
+  for tab in [guest.tab, other] {
+    expect tab.is_visible("Sunday on street 12") and tab.count(css(".stall")) == 18
+    expect tab.texts(css(".tally li")) == ["0 of 27 cords", "0 wrong plugs", "0 hints"]
+  }
+}
+
+test "she can go back to a smaller fair while holding a cord" {
+  tab = open_blank_tab()
+  tab.store(:local, "game", `{"evening": "sunday", "number": 5, "moves": [{"pick_up": 27}]}`)
+  tab.visit("/")
+  expect tab.count(css(".place")) == 1
+  tab.click("Sunday on street 5")
+  tab.click("Friday")
+  tab.click("Open the fair")
+  expect tab.count(css(".stall")) == 10 and tab.count(css(".branch")) == 3
+}
+
+test "a number that's out of range opens nothing, and leaving the dialog changes nothing" {
+  guest = arrive()
+  guest.choose("Help Mabel")
+  guest.tab.click(first_fair)
+  guest.tab.click("Saturday")
+  guest.tab.type("Street number", "1000")
+  expect guest.tab.is_disabled("Open the fair")
+  guest.tab.click("Stay here")
+  expect guest.tab.is_visible(first_fair) and guest.tab.count(css(".place")) == 1
+}
+
+test "a save that can't be read gives the first fair" {
+  tab = open_blank_tab()
+  tab.store(:local, "game", `{"number": -4}`)
+  tab.visit("/")
+  expect tab.is_visible(first_fair)
+}
