@@ -1,4 +1,7 @@
 import extra/panes { Pane, Panes }
+import ./state/session
+import ./state/viewport
+import ./views/finale { Finale }
 import ./views/locator { Locator }
 import ./views/notebook { Notebook }
 import ./views/street { Street, steer }
@@ -37,7 +40,10 @@ view Page() {
 
 view Stage() {
   <div class="stage dark" on.keydown={steer(event)}>
-    <div class="window"><Street/><Locator/></div>
+    <div class="window">
+      <Street/>
+      if viewport.is_standing_back and session.game.is_won() { <Finale/> } else { <Locator/> }
+    </div>
     <Talk/>
   </div>
 }

@@ -119,7 +119,7 @@ fn Game.feel(edit self, node: Int, step: Int) {
 fn Game.tug(edit self) {
   held = @held else return
   if @is_at_plug() { return }
-  @tugs += 1
+  if not @is_won() { @tugs += 1 }
   @feel(held, @places[held] + tug_length)
 }
 
@@ -139,7 +139,7 @@ fn Game.pull_out(edit self, plug: Int) {
   before = @power()
   pull(@fair.wiring, edit @plugs, plug)
   is_mistake = @held is not none and not @is_traced[plug]
-  if is_mistake { @wrong_plugs += 1 }
+  if is_mistake and not @is_won() { @wrong_plugs += 1 }
   @news = :pulled(@changed_since(before), is_mistake)
 }
 
@@ -193,3 +193,12 @@ pub fn Game.lead_to_socket(self) -> Int? {
 }
 
 pub fn Game.is_won(self) -> Bool { @is_reached(socket) and @open_errands().is_empty() }
+
+// A wrong plug costs as much as three hints. Neither is counted once she has won.
+pub fn Game.stars(self) -> Int {
+  match 3 * @wrong_plugs + @tugs {
+    0 => 3
+    1..=6 => 2
+    else => 1
+  }
+}

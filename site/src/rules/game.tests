@@ -89,3 +89,11 @@ test "after any moves, following the leads wins and lights everything" (
   game.play(:push_all_back)
   expect game.is_won() and not game.power().has(false)
 }
+
+test "hints and wrong plugs cost stars, but not after she has won" {
+  wrong: List<Move> = [:pick_up(lemonade), :touch_plug(carousel), :push_all_back]
+  expect after([]).stars() == 3 and after(wrong + wrong).stars() == 2
+  expect after(wrong + wrong + [:tug]).stars() == 1
+  expect after(tracing([popcorn, carousel, strip_b, strip_a]) + [:pick_up(lemonade), :tug]).stars()
+    == 3
+}

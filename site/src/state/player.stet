@@ -9,6 +9,7 @@ import ./viewport
 
 // She sees the plug go home before she's taken to see what it lit.
 const pause_before_thanks = 700ms
+const pause_before_finale = 1500ms
 
 // This runs when the page opens, and when the fair is changed, even by another tab.
 task arrive {
@@ -24,7 +25,12 @@ pub fn start(evening: Evening, number: FairNumber) {
 }
 
 pub fn play(move: Move) {
+  had_won = session.game.is_won()
   session.record(move)
+  if session.game.is_won() and not had_won {
+    return viewport.stand_back(delay: pause_before_finale)
+  }
+
   match session.game.news {
     :picked_up(_) | :moved_along(_) => return_to_place()
     :traced(_, []) => return_to_place()
@@ -32,6 +38,11 @@ pub fn play(move: Move) {
     :already_traced(node) => visit(node)
     :arrived | :wrong_cord(_, _) | :nothing_leads_here | :pulled(_, _) | :pushed(_) => return
   }
+}
+
+pub fn pull_the_big_plug() {
+  for plug in session.fair.wiring.fed_by(socket) { play(:touch_plug(plug)) }
+  viewport.stand_back()
 }
 
 // Goes to a node, and picks up its cord if that's still to be traced.

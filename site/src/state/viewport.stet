@@ -25,6 +25,8 @@ pub live camera = Camera {
   zoom: @zoom,
 }
 
+pub live is_standing_back = @zoom < widest_zoom
+
 pub fn enter() {
   hold_still()
   @focus = none
@@ -42,7 +44,7 @@ pub fn follow(motion: Motion) {
     Point { x: motion.x, y: motion.y },
     Point { x: motion.dx, y: motion.dy },
     motion.scale,
-    widest_zoom,
+    if session.game.is_won() { @camera.zoom_to_see_all() } else { widest_zoom },
   )
   @focus = moved.focus
   @zoom = moved.zoom
@@ -63,7 +65,16 @@ pub fn zoom_by(scale: F64) {
 pub fn hold_still() { glide.stop() }
 
 pub fn go_to(target: Point, delay: Duration = 0s) {
-  glide(target.clamped(Point {}, @camera.street), @zoom, delay)
+  glide(target, if @is_standing_back { 1.0 } else { @zoom }, delay)
+}
+
+pub fn coast(pixels: Point) {
+  target = @camera.middle() - pixels / @camera.scale()
+  glide(target.clamped(Point {}, @camera.street), @zoom, 0s)
+}
+
+pub fn stand_back(delay: Duration = 0s) {
+  glide(@camera.street / 2.0, @camera.zoom_to_see_all(), delay)
 }
 
 action glide(target: Point, target_zoom: F64, delay: Duration) {

@@ -76,7 +76,7 @@ pub view Street() {
   fn lift(event: PointerEvent) {
     if @pointers.lift(event) { return click(event) }
     (x, y) = @flick.speed(event.time_stamp) else return
-    viewport.go_to(viewport.camera.middle() - Point { x, y } * (coasting_ms / @scale))
+    viewport.coast(Point { x, y } * coasting_ms)
   }
 
   fn aim(event: PointerEvent) -> Move? {

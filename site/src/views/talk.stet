@@ -2,6 +2,7 @@
 import icons { Icon }
 import ../art/people { Person }
 import ../art/stalls { Keeper }
+import ../rules/cast { Evening }
 import ../state/player
 import ../state/session
 import ../story/speech { keeper_of, next_job, speech_for }
@@ -59,5 +60,24 @@ view Choices() {
     <button class.primary={not @has_pulled} on.click={player.play(move)}>
       {label}<Icon name={icons.arrow_right}/>
     </button>
+  } else if not @has_pulled {
+    <button on.click={player.pull_the_big_plug()}>
+      <Icon name={icons.unplug}/>"Pull the big plug"
+    </button>
+    <Onward/>
   }
+}
+
+// After Sunday, the fair moves to the next street.
+view Onward() {
+  live tomorrow = Evening.all.get(Int(session.evening) + 1)
+  live number = if @tomorrow is none {
+    session.number % session.fair_count + 1
+  } else {
+    session.number
+  }
+
+  <button class="primary" on.click={player.start(@tomorrow else :sunday, @number)}>
+    "On to {@tomorrow?.title else "the next street"}"<Icon name={icons.arrow_right}/>
+  </button>
 }
