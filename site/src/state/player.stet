@@ -5,6 +5,7 @@ import ../rules/wiring { socket }
 import ../shapes/point { middle_of }
 import ../story/speech { speech_for }
 import ./session { FairNumber }
+import ./sound
 import ./viewport
 
 // She sees the plug go home before she's taken to see what it lit.
@@ -27,6 +28,7 @@ pub fn start(evening: Evening, number: FairNumber) {
 pub fn play(move: Move) {
   had_won = session.game.is_won()
   session.record(move)
+  sound.announce(session.game)
   if session.game.is_won() and not had_won {
     return viewport.stand_back(delay: pause_before_finale)
   }

@@ -3,6 +3,7 @@ import icons { Icon }
 import ../rules/wiring { socket }
 import ../state/player
 import ../state/session
+import ../state/sound
 import ./program { Program }
 import ./schematic { Schematic }
 
@@ -14,6 +15,13 @@ pub view Notebook() {
       <h1>"Follow That " <span>"Extension Cord"</span></h1>
       <button class="small" on.click={@is_choosing = true}>
         "{session.evening.title} on street {session.number}"<Icon name={icons.chevron_down}/>
+      </button>
+      <button
+        class="small icon"
+        aria-label={if sound.is_muted { "Turn sound on" } else { "Turn sound off" }}
+        on.click={sound.toggle()}
+      >
+        <Icon name={if sound.is_muted { icons.volume_x } else { icons.volume_2 }}/>
       </button>
     </header>
     if @is_choosing { <Program on.close={@is_choosing = false}/> }

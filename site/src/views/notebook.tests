@@ -48,3 +48,10 @@ test "on a phone the notebook goes below the street, and nothing spills over" {
   expect guest.tab.bounding_box(css(".notebook")).y > guest.tab.bounding_box(css(".talk")).y
   expect not guest.tab.overflows_horizontally(css("html, .talk, .notebook"))
 }
+
+test "the sound stays off after a reload" {
+  guest = arrive()
+  guest.tab.click("Turn sound off")
+  guest.tab.reload()
+  expect guest.tab.is_visible("Turn sound on")
+}
