@@ -1,5 +1,4 @@
 import extra/panes { Pane, Panes }
-import ./state/session
 import ./state/viewport
 import ./views/finale { Finale }
 import ./views/locator { Locator }
@@ -7,11 +6,11 @@ import ./views/notebook { Notebook }
 import ./views/street { Street, steer }
 import ./views/talk { Talk }
 
-const narrow_screen = "(width < 720px)"
+const narrow_screen = "(width < 720px) and (orientation: portrait)"
 
 const side_by_side = [
   Pane { label: "Fair", least: 340 },
-  Pane { label: "Notebook", size: 340, least: 280 },
+  Pane { label: "Notebook", size: 360, least: 280 },
 ]
 
 const stacked = [
@@ -42,7 +41,7 @@ view Stage() {
   <div class="stage dark" on.keydown={steer(event)}>
     <div class="window">
       <Street/>
-      if viewport.is_standing_back and session.game.is_won() { <Finale/> } else { <Locator/> }
+      if viewport.is_standing_back { <Finale/> } else { <Locator/> }
     </div>
     <Talk/>
   </div>

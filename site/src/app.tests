@@ -48,6 +48,33 @@ test "a double click on the right plug doesn't pull it out again" {
   guest.choose("Help Mabel")
   guest.click_plug(popcorn, times: 2)
   expect guest.hears().starts_with("That plug had worked loose.")
+
+  // Nor does it call off the trip back to the stall.
+  (stall, frame) =
+    (guest.tab.bounding_box(css("[data-stall=popcorn]")), guest.tab.bounding_box("The street"))
+  expect (stall.x + stall.width / 2.0 - frame.width / 2.0).abs() < 5.0
+}
+
+test "a double click doesn't press the button that takes the first one's place" {
+  guest = arrive()
+  guest.tab.point_at("Help Mabel", 40.0, 4.0)
+  guest.tab.double_click("Help Mabel")
+  expect guest.tab.is_visible("0 hints")
+  guest.tab.double_click("Tug for a hint")
+  expect guest.tab.is_visible("2 hints")
+}
+
+test "the game goes on when nothing can be saved" {
+  guest = arrive()
+  guest.tab.set_storage_full(true)
+  guest.choose("Help Mabel")
+  guest.click_plug(popcorn)
+  expect guest.hears().starts_with("That plug had worked loose.")
+}
+
+test "random clicks, keys and reloads break nothing" {
+  set_time_limit(180s)
+  arrive().tab.run_random_steps(40)
 }
 
 test "she can mark her place, stray onto another cord, and come back" {

@@ -22,12 +22,18 @@ pub fn announce(game: Game) {
   if @audio is none and window.supports("AudioContext") { @audio = AudioContext() }
   context = @audio else return
   tune = tune_for(game)
-  for i, note in tune.notes { ring(context, tune, note, context.current_time + F64(i) * tune.seconds_each) }
+  for i, note in tune.notes {
+    ring(context, tune, note, context.current_time + F64(i) * tune.seconds_each)
+  }
 }
 
 fn tune_for(game: Game) -> Tune {
   match game.news {
-    :traced(_, lit) | :pushed(lit) if lit.any(node => game.fair.appliance(node) == :carousel) => Tune { notes: waltz, seconds_each: 0.17 }
+    :traced(_, lit) | :pushed(lit)
+      if lit.any(node => game.fair.appliance(node) == :carousel) => Tune {
+        notes: waltz,
+        seconds_each: 0.17,
+      }
     :traced(_, []) => Tune { notes: [7, 12, 16] }
     :traced(_, _) => Tune { notes: [0, 4, 7, 12, 16, 19, 24] }
     :pushed(_) => Tune { notes: [0, 7, 12] }

@@ -8,7 +8,6 @@ import ./session
 const glide_ms = 550.0
 
 var frame = Point { x: 900.0, y: 600.0 }
-
 var focus: Point? = none
 var zoom = 1.0
 
@@ -25,10 +24,11 @@ pub live camera = Camera {
   zoom: @zoom,
 }
 
-pub live is_standing_back = @zoom < widest_zoom
+// Seeing more than a patch is the reward for winning.
+pub live is_standing_back = session.game.is_won() and @zoom < widest_zoom
 
 pub fn enter() {
-  hold_still()
+  glide.stop()
   @focus = none
   @zoom = 1.0
 }
@@ -38,7 +38,7 @@ pub fn resize(size: Point) {
 }
 
 pub fn follow(motion: Motion) {
-  hold_still()
+  glide.stop()
   var moved = copy @camera
   moved.drag(
     Point { x: motion.x, y: motion.y },
@@ -52,7 +52,7 @@ pub fn follow(motion: Motion) {
 
 // Moves the focus by whole cells, so that the keys can land it on any plug.
 pub fn step(heading: Heading, cells: Int) {
-  hold_still()
+  glide.stop()
   var moved = copy @camera
   moved.look_at(center_of(moved.focus.cell().toward(heading, steps: cells)))
   @focus = moved.focus
@@ -61,8 +61,6 @@ pub fn step(heading: Heading, cells: Int) {
 pub fn zoom_by(scale: F64) {
   follow(Motion { x: @frame.x / 2.0, y: @frame.y / 2.0, scale })
 }
-
-pub fn hold_still() { glide.stop() }
 
 pub fn go_to(target: Point, delay: Duration = 0s) {
   glide(target, if @is_standing_back { 1.0 } else { @zoom }, delay)

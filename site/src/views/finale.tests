@@ -32,7 +32,7 @@ test "a whole evening: three errands, the socket, the view of it all, and on to 
   // She can come back down to finish her diagram.
   guest.choose("Go to strip D")
   expect tab.count(css(".finale")) == 0 and guest.sees(".place")
-  guest.click_plug(playing.strip_d)
+  guest.choose("See it all")
   guest.choose("On to Saturday")
   expect tab.is_visible("Saturday on street 361") and tab.count(css(".stall")) == 14
 }

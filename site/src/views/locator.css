@@ -4,7 +4,7 @@
   right: 0.6rem;
   height: clamp(2.4rem, 7cqw, 4rem);
   border-radius: 6px;
-  background: #14112add;
+  background: #14112a;
   box-shadow: 0 0 0 1px #fff3;
   pointer-events: none;
 }

@@ -39,6 +39,7 @@ li { margin: 0; }
 
 @media (width < 720px) {
   .notebook { gap: 0.6rem; padding-top: 0.5rem; }
+  h1 { flex-basis: auto; font-size: 1rem; }
   h1 span { display: inline; font-size: inherit; }
   section:has(.jobs), .tally { order: 1; }
 }

@@ -11,7 +11,7 @@ import ../story/speech { name_of }
 const row_height = 33.0
 const label_width = 112
 const least_width = 270
-const narrowest_column = 38
+const narrowest_column = 42
 const widest_column = 64
 
 pub view Schematic() {

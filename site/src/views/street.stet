@@ -60,7 +60,6 @@ pub view Street() {
 
   fn press(event: PointerEvent) {
     if event.button != 0 { return }
-    viewport.hold_still()
     @is_using_keys = false
     @flick = gestures.Flick()
     @pointers.press(event)
@@ -80,10 +79,8 @@ pub view Street() {
   }
 
   fn aim(event: PointerEvent) -> Move? {
-    move_at(session.game, session.curves, viewport.camera.point_under(Point {
-      x: event.x,
-      y: event.y,
-    }))
+    point = viewport.camera.point_under(Point { x: event.x, y: event.y })
+    move_at(session.game, session.curves, point)
   }
 
   fn click(event: PointerEvent) {

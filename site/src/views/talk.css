@@ -15,8 +15,6 @@ p { margin: 0; max-width: none; }
 .words { font-size: 1.1rem; line-height: 1.3; color: var(--paper); }
 .hint { margin-top: 0.25rem; font-size: 0.8rem; color: #b4aed0; }
 .choices { display: grid; gap: 0.3rem; outline: none; }
-.choices button:not(.primary) { background: #37325a; }
-.choices button:not(.primary):hover { background: #484272; }
 
 @container (width < 46rem) {
   .talk {
@@ -30,5 +28,4 @@ p { margin: 0; max-width: none; }
   .words { font-size: 0.9rem; }
   .hint { font-size: 0.7rem; line-height: 1.25; }
   .choices { display: flex; flex-wrap: wrap; justify-content: end; grid-column: 1 / -1; }
-  .choices button { padding-inline: 0.5rem; font-size: 0.8rem; }
 }

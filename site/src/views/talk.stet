@@ -1,11 +1,9 @@
 // The bar below the street, where someone speaks and the player's choices are.
-import icons { Icon }
 import ../art/people { Person }
 import ../art/stalls { Keeper }
-import ../rules/cast { Evening }
-import ../state/player
 import ../state/session
-import ../story/speech { keeper_of, next_job, speech_for }
+import ../story/speech { keeper_of, speech_for }
+import ./choices { Choices }
 
 const organizer_look = 13
 
@@ -39,45 +37,4 @@ view Portrait(speaker: Int) {
       <Person look={organizer_look}/>
     }
   </svg>
-}
-
-view Choices() {
-  live has_pulled = not session.game.pulled_plugs().is_empty()
-
-  if @has_pulled {
-    <button class="primary" on.click={player.play(:push_all_back)}>
-      <Icon name={icons.plug}/>"Plug back in"
-    </button>
-  }
-  if session.game.held is some(held) {
-    if session.game.is_at_plug() {
-      <button class="primary" on.click={player.play(:touch_plug(held))}>"Try this plug"</button>
-    } else {
-      <button on.click={player.play(:tug)}><Icon name={icons.hand}/>"Tug for a hint"</button>
-    }
-    <button on.click={player.return_to_place()}><Icon name={icons.locate_fixed}/>"My place"</button>
-  } else if next_job(session.game) is some((label, move)) {
-    <button class.primary={not @has_pulled} on.click={player.play(move)}>
-      {label}<Icon name={icons.arrow_right}/>
-    </button>
-  } else if not @has_pulled {
-    <button on.click={player.pull_the_big_plug()}>
-      <Icon name={icons.unplug}/>"Pull the big plug"
-    </button>
-    <Onward/>
-  }
-}
-
-// After Sunday, the fair moves to the next street.
-view Onward() {
-  live tomorrow = Evening.all.get(Int(session.evening) + 1)
-  live number = if @tomorrow is none {
-    session.number % session.fair_count + 1
-  } else {
-    session.number
-  }
-
-  <button class="primary" on.click={player.start(@tomorrow else :sunday, @number)}>
-    "On to {@tomorrow?.title else "the next street"}"<Icon name={icons.arrow_right}/>
-  </button>
 }
