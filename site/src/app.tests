@@ -1,9 +1,9 @@
 import test_tabs { css, open_tab }
-import ./playing { arrive, cotton_candy, popcorn, strip_b, strip_c, strip_d }
+import ./playing { arrive, carousel, cotton_candy, popcorn, strip_c, strip_e }
 
 with test_tabs
 
-const dark_at_first = "Bouncy castle, Carousel, Hook a duck, Lemonade, Popcorn"
+const dark_at_first = "Bouncy castle, Carousel, Fortunes, Popcorn, The Ohms"
 
 test "Friday has ten stalls and five strips, each with a cord and a plug" {
   tab = open_tab("/")
@@ -15,21 +15,22 @@ test "finding Mabel's plug lights her stall, and takes the player back to see it
   guest = arrive()
   expect guest.dark_stalls() == dark_at_first and guest.sees("[data-stall=wheel]")
   guest.choose("Help Mabel")
-  expect guest.hears().ends_with("It's the white cord.") and guest.sees("[data-stall=popcorn]")
-  expect guest.tab.count(css(".cord-white[data-cord='{popcorn}']")) == 1
+  expect guest.hears().ends_with("It's the green cord.") and guest.sees("[data-stall=popcorn]")
+  expect guest.tab.count(css(".cord-green[data-cord='{popcorn}']")) == 1
   guest.click_plug(popcorn)
   expect guest.hears().starts_with("That plug had worked loose.")
-  expect guest.dark_stalls() == "Bouncy castle, Carousel, Hook a duck, Lemonade"
+  expect guest.dark_stalls() == "Bouncy castle, Carousel, Fortunes, The Ohms"
   expect guest.sees("[data-stall=popcorn]")
 }
 
 test "a wrong plug darkens what's beyond it, until it's plugged back in" {
   guest = arrive()
   guest.choose("Help Mabel")
-  guest.click_plug(strip_d)
-  expect guest.hears() == "Wrong plug! You've put out the Ferris wheel and the ice cream freezer!"
-  expect guest.tab.texts(css(".stall.live text")) == ["Fortunes", "Cotton candy", "The Ohms"]
-  expect guest.tab.texts(css(".strip.live")) == ["C", "E"] and guest.sees(".plug.out")
+  guest.click_plug(strip_c)
+  expect guest.hears()
+    == "Wrong plug! You've put out the cotton candy spinner and the duck pond pump!"
+  expect guest.tab.texts(css(".stall.live text")) == ["Ice cream", "Lemonade", "Ferris wheel"]
+  expect guest.tab.texts(css(".strip.live")) == ["E", "B"] and guest.sees(".plug.out")
   expect guest.tab.count(css(".locator .lit")) == 3
   guest.choose("Plug back in")
   expect guest.dark_stalls() == dark_at_first and guest.tab.count(css(".plug.out")) == 0
@@ -37,9 +38,9 @@ test "a wrong plug darkens what's beyond it, until it's plugged back in" {
 
 test "the plug in the socket darkens everything" {
   guest = arrive()
-  guest.click_plug(strip_c)
+  guest.click_plug(strip_e)
   expect guest.tab.count(css(".stall.live, .strip.live")) == 0
-  guest.click_plug(strip_c)
+  guest.click_plug(strip_e)
   expect guest.dark_stalls() == dark_at_first
 }
 
@@ -80,20 +81,20 @@ test "random clicks, keys and reloads break nothing" {
 test "she can mark her place, stray onto another cord, and come back" {
   guest = arrive()
   guest.click_stall(popcorn)
-  guest.click_cord(popcorn, 73)
+  guest.click_cord(popcorn, 64)
   expect guest.hears() == "That's the one, as far as the ring. Keep going!"
-  guest.click_cord(strip_b, 6)
-  expect guest.hears() == "That one is white too, but it's a different cord."
-  guest.tab.scroll_by("The street", 2000.0, 0.0)
+  guest.click_cord(carousel, 5)
+  expect guest.hears() == "That one is green too, but it's a different cord."
+  guest.tab.scroll_by("The street", -2000.0, 0.0)
   expect not guest.sees(".place")
   guest.choose("My place")
-  expect guest.sees(".place") and guest.sees("[data-strip=E]")
+  expect guest.sees(".place") and guest.sees("[data-strip=B]")
 }
 
 test "tugs alone lead to the plug" {
   guest = arrive()
   guest.choose("Help Mabel")
-  for _ in 0..7 { guest.tab.click("Tug for a hint") }
+  for _ in 0..6 { guest.tab.click("Tug for a hint") }
   guest.choose("Try this plug")
   expect guest.hears().starts_with("That plug had worked loose.")
 }
@@ -102,5 +103,5 @@ test "a stall that has power can be traced too" {
   guest = arrive()
   guest.click_stall(cotton_candy)
   guest.click_plug(cotton_candy)
-  expect guest.hears() == "That's the plug, in strip E. Now follow the yellow cord from strip E."
+  expect guest.hears() == "That's the plug, in strip C. Now follow the pink cord from strip C."
 }

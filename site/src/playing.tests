@@ -1,10 +1,10 @@
 // Helpers for page tests. They play the first fair by the same gestures as a person.
 //
-// socket ── C ─┬─ E ─┬─ B* ── castle, lemonade
-//              │     └─ cotton candy, popcorn*
-//              ├─ D ─┬─ A* ── carousel, ducks
-//              │     └─ wheel, ice cream
-//              └─ fortunes, band                        A star marks a loose plug.
+// socket ── E ─┬─ B ─┬─ A* ── carousel, band
+//              │     └─ popcorn*, wheel
+//              ├─ C ─┬─ D* ── fortunes, castle
+//              │     └─ cotton candy, ducks
+//              └─ ice cream, lemonade                   A star marks a loose plug.
 import test_tabs { BrowserTab, css, open_tab, wait }
 import ./planner/planner { plan_fair }
 import ./rules/fair { Fair }
@@ -12,15 +12,15 @@ import ./shapes/curves { curves_of }
 import ./shapes/point { Point, center_of, middle_of, street_size }
 import ./state/session { first_fair_number }
 
-pub const strip_c = 1
-pub const strip_e = 2
-pub const strip_d = 3
-pub const strip_b = 4
+pub const strip_e = 1
+pub const strip_b = 2
+pub const strip_c = 3
+pub const strip_d = 4
 pub const strip_a = 5
-pub const cotton_candy = 7
-pub const popcorn = 9
-pub const castle = 11
-pub const carousel = 14
+pub const cotton_candy = 8
+pub const popcorn = 11
+pub const carousel = 13
+pub const castle = 14
 
 pub data Guest { tab: BrowserTab, fair: Fair }
 

@@ -18,6 +18,12 @@ const detour_counts = [5, 4, 4, 3, 3, 2, 2, 2, 1, 1, 0, 0]
 const longest_detour = 20
 const appeal_of_poles = 20
 
+// Cords that pass close to a stub could wall it in before its own cord is run.
+const stub_toll = 40
+
+// A cord that runs along the edge of a cover is half hidden, so it's better to go straight in.
+const edge_toll = 25
+
 // The two ends of a cord, in the cord's own direction.
 pub data Stubs { first: List<Cell>, last: List<Cell> }
 
@@ -40,11 +46,31 @@ fn stub(from: Cell, heading: Heading) -> List<Cell> {
 }
 
 // The cords so far, and the detours that are still open to the next.
-pub type Cabling { pub readonly tangle: Tangle, terrain: Terrain, detours: List<Detour> }
+pub type Cabling { tangle: Tangle, terrain: Terrain, detours: List<Detour> }
 
-pub fn Cabling.new(ground: Plot, obstacles: [Cell], covers: [Plot], detours: [Detour]) -> Cabling {
+pub fn Cabling.new(
+  ground: Plot,
+  fixtures: [Fixture],
+  stubs: [Stubs],
+  covers: [Plot],
+  detours: [Detour],
+) -> Cabling {
   var terrain = Terrain(ground, covers)
-  terrain.block(obstacles)
+  for fixture in fixtures { terrain.block(fixture.plot.cells()) }
+  for ends in stubs {
+    terrain.block(ends.first + ends.last)
+    for tip in [ends.first[stub_length], ends.last[0]] {
+      terrain.discourage(
+        Plot { x: tip.x - 1, y: tip.y - 1, width: 3, height: 3 }.cells(),
+        stub_toll,
+      )
+    }
+  }
+
+  for cover in covers {
+    terrain.discourage(cover.grown(1).cells().filter(it => not cover.grown(-1).has(it)), edge_toll)
+  }
+
   for detour in detours {
     match detour {
       :under(_) => continue
@@ -72,6 +98,17 @@ pub fn Cabling.run_cord(edit self, edit rng: Rng, stubs: Stubs, color: Color) {
   fail NoRoom {}
 }
 
+// Curls are added last, since they would get in the way of the cords that were still to be run.
+pub fn Cabling.finish(edit self, edit rng: Rng) -> Tangle {
+  var curled = Tangle(@tangle.covers)
+  for cord in @tangle.cords {
+    cells = add_curls(edit rng, edit @terrain, cord.cells)
+    if not curled.lay(Cord { color: cord.color, cells }) { fail NoRoom {} }
+  }
+
+  curled
+}
+
 // A cord that's part of the way there. It works on copies, so that it can simply be dropped.
 type Draft { cells: List<Cell>, terrain: Terrain, detours: List<Detour>, barred: List<Int> }
 
@@ -88,7 +125,6 @@ fn Cabling.draft(self, edit rng: Rng, stubs: Stubs, color: Color, detour_count: 
   }
 
   draft.run_through(edit rng, stubs.last)
-  draft.cells = add_curls(edit rng, edit draft.terrain, draft.cells)
   draft
 }
 

@@ -32,12 +32,11 @@ fn attempt_fair(edit rng: Rng, evening: Evening) -> Fair {
     + List.filled_by(covers.size, cover => Detour.under(cover))
 
   stubs = List.filled_by(fixtures.size - 1, i => stubs_of(i + 1, wiring, fixtures))
-  obstacles = fixtures.flat_map(it => it.plot.cells()) + stubs.flat_map(it => it.first + it.last)
-  var cabling = Cabling(ground, obstacles, covers.map(cover => cover.1), detours)
+  var cabling = Cabling(ground, fixtures, stubs, covers.map(cover => cover.1), detours)
   colors = List.filled_by(stubs.size, i => Color.all[i % evening.color_count])
   for i, color in rng.sample(colors, colors.size) { cabling.run_cord(edit rng, stubs[i], color) }
 
-  tangle = cabling.tangle
+  tangle = cabling.finish(edit rng)
   strung = spans.filter(span => tangle.cords.any(cord => cord.cells.has(strand_over(span)[0])))
   if strung.is_empty() { fail NoRoom {} }
 

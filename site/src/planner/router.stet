@@ -6,9 +6,6 @@ import ./terrain { Terrain }
 const step_cost = 4
 const crowding_cost = 7
 
-// A cord that runs along the edge of a cover is half hidden, so it's better to go straight in.
-const edge_cost = 30
-
 // Some steps cost less than this, which trades the very cheapest way for a far quicker search.
 const estimated_step_cost = 14
 
@@ -57,11 +54,9 @@ fn hop(terrain: Terrain, leg: Leg, from: Cell, heading: Heading) -> Cell? {
 
 fn cost_of(terrain: Terrain, cell: Cell, bumps: u32) -> Int {
   neighbors = Heading.all.count(heading => not terrain.is_free(cell.toward(heading)))
-  cover = terrain.cover_over(cell)
-  edges = Heading.all.count(heading => terrain.cover_over(cell.toward(heading)) != cover)
   small_bump = bump(cell.x, cell.y, bumps) % 12
   large_bump = bump(cell.x / 3, cell.y / 3, ~bumps) % 40
-  step_cost + crowding_cost * neighbors + edge_cost * edges + small_bump + large_bump
+  step_cost + crowding_cost * neighbors + terrain.toll(cell) + small_bump + large_bump
 }
 
 // A hash of the place and the pattern.

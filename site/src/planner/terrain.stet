@@ -9,6 +9,8 @@ pub type Terrain {
   lies: List<Lie?>,
   // Which cover is over each cell, by its position among the covers.
   covers: List<Int?>,
+  // The extra cost of each cell that cords should keep out of if they can.
+  tolls: List<Int>,
 }
 
 pub fn Terrain.new(ground: Plot, covers: [Plot]) -> Terrain {
@@ -17,6 +19,7 @@ pub fn Terrain.new(ground: Plot, covers: [Plot]) -> Terrain {
     ground,
     lies: List.filled(cells.size, none),
     covers: cells.map(cell => covers.find_where(cover => cover.has(cell))),
+    tolls: List.filled(cells.size, 0),
   }
 }
 
@@ -41,6 +44,14 @@ pub fn Terrain.can_pass(self, cell: Cell, heading: Heading) -> Bool {
     some(:horizontal) => heading.dx == 0
     some(:vertical) => heading.dy == 0
     some(:bend_or_end) => false
+  }
+}
+
+pub fn Terrain.toll(self, cell: Cell) -> Int { @tolls[@index(cell)] }
+
+pub fn Terrain.discourage(edit self, cells: [Cell], toll: Int) {
+  for cell in cells {
+    if @ground.has(cell) { @tolls[@index(cell)] += toll }
   }
 }
 

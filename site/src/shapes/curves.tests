@@ -1,5 +1,5 @@
 // The tangle's claims are about cells. These tests measure the curves that are really drawn.
-import ../planner/planner { plan_fair }
+import ../planner/planner { plan_fair, streets_tried }
 import ../rules/cast { Evening }
 import ./point { cell_size }
 
@@ -34,8 +34,9 @@ fn nearest(a: Piece, b: Piece) -> (F64, Int, Int) {
   best
 }
 
-test "at each crossing one cord is on top, and they meet at 60 degrees or more" {
-  for _, pieces in pieces_by_cell(plan_fair(each(Evening.all), each(1..=5))) {
+test "in every fair, at each crossing one cord is on top, and they meet at 60 degrees or more" {
+  set_time_limit(5m)
+  for _, pieces in pieces_by_cell(plan_fair(each(Evening.all), each(1..=streets_tried))) {
     [a, b] = pieces else continue
     expect a.is_on_top != b.is_on_top
     (_, i, j) = nearest(a, b)
@@ -45,8 +46,9 @@ test "at each crossing one cord is on top, and they meet at 60 degrees or more" 
   }
 }
 
-test "away from their crossings, cords never touch" {
-  pieces = pieces_by_cell(plan_fair(each(Evening.all), each(1..=5)))
+test "in every fair, away from their crossings, cords never touch" {
+  set_time_limit(5m)
+  pieces = pieces_by_cell(plan_fair(each(Evening.all), each(1..=streets_tried)))
   for cell, here in pieces {
     [a] = here else continue
     for neighbor in Plot { x: cell.x, y: cell.y - 1, width: 2, height: 3 }.cells() {
@@ -58,8 +60,9 @@ test "away from their crossings, cords never touch" {
   }
 }
 
-test "a cord isn't drawn under the edge of a cover that it doesn't go under" {
-  fair = plan_fair(each(Evening.all), each(1..=5))
+test "in every fair, a cord isn't drawn under the edge of a cover that it doesn't go under" {
+  set_time_limit(5m)
+  fair = plan_fair(each(Evening.all), each(1..=streets_tried))
   pieces = pieces_by_cell(fair)
   for cover in fair.tangle.covers {
     low = Point { x: F64(cover.x), y: F64(cover.y) } * F64(cell_size)

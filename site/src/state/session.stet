@@ -9,18 +9,16 @@ import ../shapes/curves { curves_of }
 pub const fair_count = 999
 pub type FairNumber = Int where 1 <= it <= fair_count, "Choose a number from 1 to 999."
 
-// This fair was picked for its Friday, whose errands bring in the difficulties one at a time.
-pub const first_fair_number = 361
+// This fair was picked for its Friday, whose first errands have fairly short cords.
+pub const first_fair_number = 253
 
-data Saved {
-  evening: Evening = :friday,
-  number: FairNumber = first_fair_number,
-  moves: List<Move> = [],
-}
+// Moves only make sense in the fair that they were made in. So if the planner's output changes,
+// save under a new key.
+data Saved { evening: Evening, number: FairNumber, moves: List<Move> = [] }
 
 Saved is Json
 
-live saved = storage.slot("game", Saved {})
+live saved = storage.slot("game", Saved { evening: :friday, number: first_fair_number })
 
 pub live evening = @saved.value.evening
 pub live number = @saved.value.number

@@ -1,5 +1,5 @@
 import test_tabs { css, wait }
-import ../playing { arrive, carousel, castle, popcorn, strip_a, strip_b, strip_c, strip_e }
+import ../playing { arrive, carousel, castle, popcorn, strip_a, strip_b, strip_d, strip_e }
 
 with test_tabs
 
@@ -15,10 +15,10 @@ test "a whole evening: three errands, the socket, the view of it all, and on to 
   guest.choose("Help Otto")
   for plug in [carousel, strip_a] { guest.click_plug(plug) }
   guest.choose("Help Priya")
-  for plug in [castle, strip_b] { guest.click_plug(plug) }
+  for plug in [castle, strip_d] { guest.click_plug(plug) }
   expect guest.dark_stalls() == "" and tab.count(css(".finale")) == 0
   guest.choose("Find the socket")
-  for plug in [strip_e, strip_c] { guest.click_plug(plug) }
+  for plug in [strip_b, strip_e] { guest.click_plug(plug) }
   wait(2s)
   expect tab.is_visible("Friday is saved!") and tab.texts(css(".stars")) == ["★★★"]
   expect tab.bounding_box(css(".world")).width <= tab.bounding_box("The street").width
@@ -30,9 +30,9 @@ test "a whole evening: three errands, the socket, the view of it all, and on to 
   expect guest.dark_stalls() == "" and tab.count(css(".burst")) == 6
 
   // She can come back down to finish her diagram.
-  guest.choose("Go to strip D")
+  guest.choose("Go to strip C")
   expect tab.count(css(".finale")) == 0 and guest.sees(".place")
   guest.choose("See it all")
   guest.choose("On to Saturday")
-  expect tab.is_visible("Saturday on street 361") and tab.count(css(".stall")) == 14
+  expect tab.is_visible("Saturday on street 253") and tab.count(css(".stall")) == 14
 }

@@ -1,5 +1,5 @@
 import test_tabs { css }
-import ../playing { Guest, arrive, carousel, popcorn, strip_d, strip_a }
+import ../playing { Guest, arrive, carousel, popcorn, strip_b, strip_a }
 
 with test_tabs
 
@@ -14,15 +14,15 @@ test "each traced cord joins the diagram, in its own color and at its own strip"
   guest = arrive()
   guest.tab.set_reduced_motion(true)
   expect guest.tab.texts(css(".branch [role=button] text"))
-    == ["Popcorn", "Bouncy castle", "Carousel"]
+    == ["Popcorn", "Carousel", "Bouncy castle"]
   guest.choose("Otto's carousel")
   guest.click_plug(carousel)
-  expect guest.tab.count(css(".plug-symbol.cord-pink")) == 1
+  expect guest.tab.count(css(".plug-symbol.cord-green")) == 1
     and guest.tab.count(css(".powered")) == 0
   guest.click_plug(strip_a)
-  expect guest.tab.texts(css(".powered [role=button] text")) == ["D", "A", "Carousel"]
-  expect is_drawn_into(guest, carousel, strip_a) and is_drawn_into(guest, strip_a, strip_d)
-  expect not is_drawn_into(guest, carousel, strip_d)
+  expect guest.tab.texts(css(".powered [role=button] text")) == ["B", "A", "Carousel"]
+  expect is_drawn_into(guest, carousel, strip_a) and is_drawn_into(guest, strip_a, strip_b)
+  expect not is_drawn_into(guest, carousel, strip_b)
   expect guest.tab.texts(css(".done")) == ["Otto's carousel (done)"]
 }
 

@@ -3,7 +3,7 @@ import ../playing { arrive, popcorn }
 
 with test_tabs
 
-const first_fair = "Friday on street 361"
+const first_fair = "Friday on street 253"
 
 test "a reload keeps her diagram, and returns to her place" {
   guest = arrive()

@@ -52,7 +52,7 @@ test "the arrow keys and Enter can find a plug" {
   }
 
   crosshair = guest.tab.bounding_box(css(".crosshair"))
-  expect crosshair.overlaps(guest.tab.bounding_box(css("[data-strip=E]")))
+  expect crosshair.overlaps(guest.tab.bounding_box(css("[data-strip=B]")))
   guest.tab.press("enter")
   expect guest.hears().starts_with("That plug had worked loose.")
 }
