@@ -107,6 +107,7 @@ fn Game.pick_up(edit self, node: Int) {
 
 fn Game.feel(edit self, node: Int, step: Int) {
   @news = match @held {
+    none if @is_traced[node] => :already_traced(node)
     none => :nothing_leads_here
     some(held) if held != node => :wrong_cord(held, node)
     some(_) => {

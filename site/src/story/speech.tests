@@ -45,3 +45,9 @@ test "the next job takes up an errand where it was left, and then the socket" {
     == ("Find the socket", :pick_up(strip_a))
   expect next_job(after(tracing([popcorn, carousel, strip_b, strip_a]))) is none
 }
+
+test "a traced cord is recognized, and any other could be anybody's" {
+  expect said(tracing([popcorn]) + [:feel(popcorn, 9)])
+    == "Hattie: You've traced the popcorn machine already. It's plugged into strip A."
+  expect said([:feel(popcorn, 9)]).starts_with("Hattie: That could be anybody's.")
+}

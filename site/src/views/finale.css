@@ -3,7 +3,7 @@
   inset: 0 0 auto;
   display: grid;
   place-items: start center;
-  height: 26%;
+  min-height: 20%;
   padding: 0.6rem;
   overflow: clip visible;
   pointer-events: none;

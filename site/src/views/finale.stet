@@ -1,5 +1,6 @@
 // What's in the sky once the player has won, and can stand back to see the whole fair.
 import ../state/session
+import ../state/viewport
 
 // Each burst's place, in percent of the sky, and its color.
 const bursts: List<(Int, Int, Literal)> = [
@@ -9,8 +10,9 @@ const bursts: List<(Int, Int, Literal)> = [
 
 pub view Finale() {
   live stars = session.game.stars()
+  live sky_height = max(-viewport.camera.corner().y * viewport.camera.scale(), 0.0)
 
-  <div class="finale">
+  <div class="finale" style.height="{@sky_height}px">
     if not session.power.has(false) {
       for i, (x, y, color) in bursts key i {
         <svg

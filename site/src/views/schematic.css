@@ -5,6 +5,7 @@
 .plug-symbol, .loose-end circle { fill: var(--cord); }
 .loose-end:not(.held) { opacity: 0.55; }
 [role="button"] { cursor: pointer; }
+[role="button"]:focus:not(:focus-visible) { outline: none; }
 [role="button"]:hover .inked { stroke-width: 2.6; }
 
 @media (prefers-reduced-motion: no-preference) {

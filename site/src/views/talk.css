@@ -29,3 +29,8 @@ p { margin: 0; max-width: none; }
   .hint { font-size: 0.7rem; line-height: 1.25; }
   .choices { display: flex; flex-wrap: wrap; justify-content: end; grid-column: 1 / -1; }
 }
+
+@media (height < 480px) {
+  .talk { min-height: 7.5rem; }
+  h2 { font-size: 0.85rem; line-height: 1.1; }
+}
