@@ -100,6 +100,27 @@ pub proof fn cords_never_merge(tangle: Tangle, earlier: Int, later: Int, i: Int,
   claim a[i - 1] != b[j + 1] and a[i - 1] != b[j - 1]
 }
 
+// Wherever two cords meet, each runs straight on for a cell both ways, square to the other.
+pub proof fn crossings_are_wide(tangle: Tangle, earlier: Int, later: Int, i: Int, j: Int) {
+  require 0 <= earlier <= later < tangle.cords.size and (earlier < later or i < j)
+
+  spec a = tangle.cords[earlier].cells
+  spec b = tangle.cords[later].cells
+
+  require 0 <= i < a.size and 0 <= j < b.size and a[i] == b[j]
+
+  claim 0 < i < a.size - 1 and 0 < j < b.size - 1
+  claim a[i - 1] != a[i + 1] and b[j - 1] != b[j + 1]
+  claim (a[i - 1].y == a[i].y
+      and a[i + 1].y == a[i].y
+      and b[j - 1].x == b[j].x
+      and b[j + 1].x == b[j].x)
+    or (a[i - 1].x == a[i].x
+      and a[i + 1].x == a[i].x
+      and b[j - 1].y == b[j].y
+      and b[j + 1].y == b[j].y)
+}
+
 // What would cheat her: following a color under a table, and coming out on someone else's cord.
 pub proof fn color_finds_the_cord(tangle: Tangle, earlier: Int, later: Int, cover: Plot) {
   require 0 <= earlier < later < tangle.cords.size and tangle.covers.has(cover)
