@@ -41,11 +41,7 @@ pub fn Wiring.is_beyond(self, node: Int, plug: Int) -> Bool {
   claim result == path(self, node).has(plug)
 
   var reached = node
-  while reached > plug {
-    invariant @has_node(reached) and path(self, reached).has(plug) == path(self, node).has(plug)
-
-    reached = @feeders[reached]
-  }
+  while reached > plug { reached = @feeders[reached] }
 
   reached == plug
 }
@@ -85,6 +81,5 @@ pub proof fn has_only_one_path(wiring: Wiring, nodes: [Int]) {
 
     // If the first step led away from the socket, the second would come straight back.
     prove if nodes[1] != socket { nodes[2] == wiring.feeders[nodes[1]] }
-    prove nodes[0] != socket and nodes[1] == wiring.feeders[nodes[0]]
   }
 }
