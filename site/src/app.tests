@@ -32,6 +32,7 @@ test "a wrong plug darkens what's beyond it, until it's plugged back in" {
   expect guest.tab.texts(css(".stall.live text")) == ["Ice cream", "Lemonade", "Ferris wheel"]
   expect guest.tab.texts(css(".strip.live")) == ["E", "B"] and guest.sees(".plug.out")
   expect guest.tab.count(css(".locator .lit")) == 3
+  expect guest.tab.count(css("[fill='url(#lamplight)']")) == 3
   guest.choose("Plug back in")
   expect guest.dark_stalls() == dark_at_first and guest.tab.count(css(".plug.out")) == 0
 }

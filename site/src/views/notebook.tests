@@ -1,5 +1,5 @@
 import test_tabs { css }
-import ../playing { Guest, arrive, carousel, popcorn, strip_b, strip_a }
+import ../playing { Guest, arrive, carousel, popcorn, strip_b, strip_a, strip_e }
 
 with test_tabs
 
@@ -54,4 +54,15 @@ test "the sound stays off after a reload" {
   guest.tab.click("Turn sound off")
   guest.tab.reload()
   expect guest.tab.is_visible("Turn sound on")
+}
+
+test "the socket can be found before the errands are done, which doesn't yet win" {
+  guest = arrive()
+  guest.choose("Help Mabel")
+  guest.click_plug(popcorn)
+  guest.choose("The one socket")
+  for plug in [strip_b, strip_e] { guest.click_plug(plug) }
+  expect guest.tab.texts(css(".done"))
+    == ["Mabel's popcorn machine (done)", "The one socket (done)"]
+  expect guest.tab.is_visible("Help Otto") and guest.tab.count(css(".finale")) == 0
 }

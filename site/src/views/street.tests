@@ -56,3 +56,11 @@ test "the arrow keys and Enter can find a plug" {
   guest.tab.press("enter")
   expect guest.hears().starts_with("That plug had worked loose.")
 }
+
+test "the thumbnail frames the patch that's in view" {
+  tab = arrive().tab
+  (world, map) = (tab.bounding_box(css(".world")), tab.bounding_box(css(".locator")))
+  patch = tab.bounding_box(css(".locator rect"))
+  expect ((patch.x - map.x) / map.width + world.x / world.width).abs() < 0.02
+  expect ((patch.y - map.y) / map.height + world.y / world.height).abs() < 0.02
+}
