@@ -14,7 +14,7 @@ It's a page of HTML and SVG, written in Stet. Stet's pages are experimental, and
 - Click a stall to pick up its cord, and drag the street to follow it. Pinch or Ctrl-scroll to zoom.
 - Click the plug at the far end. The right one is pressed home. A wrong one comes out, and you'll hear about it.
 - Click the cord to mark your place, which is free. A tug shows the next stretch, and counts as a hint.
-- If the strip that you reach is dead too, follow its own cord.
+- If the strip that you reach is dead too, follow its own cord. A loose plug looks like any other, and only tracing its cord mends it.
 - With a keyboard, the arrows move a crosshair (faster with Shift), Enter touches what's under it, and + and - zoom.
 
 Help everyone who asks and find the socket, and you can stand back to see the whole fair. A clean run gets three stars, and up to six hints gets two, where a wrong plug counts as three hints.
