@@ -41,8 +41,20 @@ pub type Game {
   pub readonly news: News = :arrived,
 }
   claim @plugs.size == @fair.wiring.node_count() and @is_traced.size == @plugs.size
+  // A plug that's in is loose exactly if it was at first, and she hasn't traced its cord.
+  claim every node in 0..@plugs.size {
+    @plugs[node] == :out
+      or (@plugs[node] == :loose) == (was_loose(@fair, node) and not @is_traced[node])
+  }
+
+spec fn was_loose(fair: Fair, node: Int) -> Bool {
+  any errand in fair.errands { errand.loose_plug == node }
+}
 
 pub fn Game.new(fair: Frozen<Fair>) -> Game {
+  claim identical(result.fair, fair)
+  claim not result.plugs.has(:out) and not result.is_traced.has(true) and result.held is none
+
   count = fair.wiring.node_count()
   Game {
     fair,
@@ -66,6 +78,8 @@ pub fn Game.power(self) -> List<Bool> { flow(@fair.wiring, @plugs) }
 
 // A move that names no cord of this fair does nothing, since saved moves may hold anything.
 pub fn Game.play(edit self, move: Move) {
+  claim identical(@fair, old @fair)
+
   // A cord is traced by touching its plug while holding it, and in no other way. It stays traced.
   claim every node in 1..@plugs.size {
     @is_traced[node]
@@ -79,6 +93,31 @@ pub fn Game.play(edit self, move: Move) {
       and (old @plugs)[plug] != :out {
     every node in 0..@plugs.size {
       @power()[node] == ((old self).power()[node] and not @fair.wiring.is_beyond(node, plug))
+    }
+  }
+
+  // Picking up, marking and tugging move no plug and change no light.
+  claim if move is :pick_up(_) | :feel(_, _) | :tug {
+    @plugs == old @plugs and @power() == (old self).power()
+  }
+
+  // A plug comes out or goes in only when she touches it, or pushes them all back.
+  claim every node in 1..@plugs.size {
+    (@plugs[node] == :out)
+      == if move == :touch_plug(node) {
+        (old @plugs)[node] != :out and old @held != node
+      } else {
+        (old @plugs)[node] == :out and move != :push_all_back
+      }
+  }
+
+  // Nothing goes dark unless she has just pulled a plug on its path.
+  claim every node in 0..@plugs.size {
+    if (old self).power()[node] and not @power()[node] {
+      move is :touch_plug(plug)
+        and @fair.wiring.has_cord(plug)
+        and @plugs[plug] == :out
+        and @fair.wiring.is_beyond(node, plug)
     }
   }
 
@@ -146,6 +185,10 @@ fn Game.pull_out(edit self, plug: Int) {
 
 // A loose plug goes back as she found it, so no errand is done by luck.
 fn Game.push_back(edit self, plugs: [Int]) {
+  claim every node in 0..@plugs.size {
+    (@plugs[node] == :out) == ((old @plugs)[node] == :out and not plugs.has(node))
+  }
+
   before = @power()
   for plug in plugs {
     @plugs[plug] = if @is_traced[plug] { :snug } else { plug_as_found(@fair, plug) }
