@@ -31,7 +31,9 @@ pub data Fair {
   spans: List<Plot>,
   crowd: Crowd,
   errands: List<Errand>,
-} where cords_match_wiring(tangle.cords, wiring, fixtures)
+}
+  where cords_match_wiring(tangle.cords, wiring, fixtures)
+    and errands_can_be_done(errands, wiring, fixtures)
 
 // Each node but the socket has one cord, which runs from that node to the one that feeds it.
 fn cords_match_wiring(cords: [Cord], wiring: Wiring, fixtures: [Fixture]) -> Bool {
@@ -45,13 +47,27 @@ fn runs_between(cord: Cord, from: Plot, to: Plot) -> Bool {
   cord.cells.size > 1 and from.has(cord.cells[0]) and to.has(cord.cells[cord.cells.size - 1])
 }
 
+// Someone asks, and each asker is an appliance whose path has her loose plug on it.
+fn errands_can_be_done(errands: [Errand], wiring: Wiring, fixtures: [Fixture]) -> Bool {
+  not errands.is_empty() and errands.all(errand => {
+    wiring.has_cord(errand.asker)
+      and wiring.has_cord(errand.loose_plug)
+      and wiring.is_beyond(errand.asker, errand.loose_plug)
+      and fixtures.get(errand.asker)?.role is some(:appliance(_))
+  })
+}
+
 pub fn Fair.cord(self, node: Int) -> read Cord { @tangle.cords[node - 1] }
 
 pub fn Fair.last_step(self, node: Int) -> Int { @cord(node).cells.size - 1 }
 
 pub fn Fair.plug_cell(self, node: Int) -> Cell { @cord(node).cells[@last_step(node)] }
 
-pub fn Fair.nodes(self) -> List<Int> { List.filled_by(@fixtures.size, node => node) }
+pub fn Fair.nodes(self) -> List<Int> {
+  claim result.size == @fixtures.size and every node in 0..result.size { result[node] == node }
+
+  List.filled_by(@fixtures.size, node => node)
+}
 
 pub fn Fair.appliance(self, node: Int) -> Appliance? {
   if @fixtures[node].role is :appliance(appliance) { appliance } else { none }

@@ -2,7 +2,7 @@
 import json { Json }
 import ./fair { Errand, Fair }
 import ./power { Plug, flow, pull }
-import ./wiring { socket }
+import ./wiring { path, socket }
 
 // A tug shows where the cord goes for this many steps.
 const tug_length = 12
@@ -46,6 +46,11 @@ pub type Game {
     @plugs[node] == :out
       or (@plugs[node] == :loose) == (was_loose(@fair, node) and not @is_traced[node])
   }
+  // She never holds a cord that's already traced, and her place on each cord is one of its steps.
+  claim not @is_traced[socket]
+  claim if @held is some(held) { @fair.wiring.has_cord(held) and not @is_traced[held] }
+  claim @places.size == @plugs.size
+  claim every node in 1..@places.size { 0 <= @places[node] <= @fair.last_step(node) }
 
 spec fn was_loose(fair: Fair, node: Int) -> Bool {
   any errand in fair.errands { errand.loose_plug == node }
@@ -79,11 +84,18 @@ pub fn Game.power(self) -> List<Bool> { flow(@fair.wiring, @plugs) }
 // A move that names no cord of this fair does nothing, since saved moves may hold anything.
 pub fn Game.play(edit self, move: Move) {
   claim identical(@fair, old @fair)
+  claim never panics except [count_one]
+  claim terminates
 
   // A cord is traced by touching its plug while holding it, and in no other way. It stays traced.
   claim every node in 1..@plugs.size {
     @is_traced[node]
       == ((old @is_traced)[node] or (move == :touch_plug(node) and old @held == node))
+  }
+
+  // She can pick up any untraced cord of an appliance, or of a strip that she has reached.
+  claim if move is :pick_up(node) {
+    @held == if can_pick_up(old self, node) { some(node) } else { old @held }
   }
 
   // Touching any other plug that's in pulls it, which darkens exactly what lies beyond it.
@@ -134,6 +146,8 @@ pub fn Game.play(edit self, move: Move) {
 }
 
 fn Game.pick_up(edit self, node: Int) {
+  proved require @fair.wiring.has_cord(node)
+
   if @is_traced[node] {
     @news = :already_traced(node)
   } else if @fair.appliance(node) is none and not @is_reached(node) {
@@ -145,6 +159,8 @@ fn Game.pick_up(edit self, node: Int) {
 }
 
 fn Game.feel(edit self, node: Int, step: Int) {
+  proved require @fair.wiring.has_cord(node)
+
   @news = match @held {
     none if @is_traced[node] => :already_traced(node)
     none => :nothing_leads_here
@@ -159,15 +175,18 @@ fn Game.feel(edit self, node: Int, step: Int) {
 fn Game.tug(edit self) {
   held = @held else return
   if @is_at_plug() { return }
-  if not @is_won() { @tugs += 1 }
+  if not @is_won() { count_one(edit @tugs) }
   @feel(held, @places[held] + tug_length)
 }
 
 // She presses the plug home. Unless that has helped someone, she goes on to the next cord.
 fn Game.trace_cord(edit self, node: Int) {
+  proved require @fair.wiring.has_cord(node)
+
   (before, waiting) = (@power(), @open_errands().size)
   @is_traced[node] = true
   @plugs[node] = :snug
+  @held = none
   lit = @changed_since(before)
   next = @first_untraced(node)
   has_helped = not lit.is_empty() or @open_errands().size < waiting
@@ -176,15 +195,21 @@ fn Game.trace_cord(edit self, node: Int) {
 }
 
 fn Game.pull_out(edit self, plug: Int) {
+  proved require @fair.wiring.has_cord(plug)
+
   before = @power()
   pull(@fair.wiring, edit @plugs, plug)
   is_mistake = @held is not none and not @is_traced[plug]
-  if is_mistake and not @is_won() { @wrong_plugs += 1 }
+  if is_mistake and not @is_won() { count_one(edit @wrong_plugs) }
   @news = :pulled(@changed_since(before), is_mistake)
 }
 
+// It would take 2^63 moves to overflow a tally.
+fn count_one(edit tally: Int) { tally += 1 }
+
 // A loose plug goes back as she found it, so no errand is done by luck.
 fn Game.push_back(edit self, plugs: [Int]) {
+  proved require every plug in plugs { @fair.wiring.has_node(plug) }
   claim every node in 0..@plugs.size {
     (@plugs[node] == :out) == ((old @plugs)[node] == :out and not plugs.has(node))
   }
@@ -199,6 +224,8 @@ fn Game.push_back(edit self, plugs: [Int]) {
 
 // The appliances that have gone dark or lit up since the power was `before`.
 fn Game.changed_since(self, before: [Bool]) -> List<Int> {
+  proved require before.size == @plugs.size
+
   now = @power()
   @fair.appliances().filter(node => now[node] != before[node])
 }
@@ -209,6 +236,9 @@ pub fn Game.pulled_plugs(self) -> List<Int> { @fair.nodes().filter(node => @plug
 
 // Whether a traced cord leads to this strip, or to the socket.
 pub fn Game.is_reached(self, node: Int) -> Bool {
+  claim result
+    == any fed in 1..@plugs.size { @is_traced[fed] and @fair.wiring.feeders[fed] == node }
+
   @fair.wiring.fed_by(node).any(fed => @is_traced[fed])
 }
 
@@ -218,8 +248,20 @@ pub fn Game.is_at_plug(self) -> Bool {
 
 // Where the traced cords from this node give out, which is the socket if they go all the way.
 pub fn Game.first_untraced(self, from: Int) -> Int {
+  require @fair.wiring.has_node(from)
+  claim @fair.wiring.has_node(result) and @fair.wiring.is_beyond(from, result)
+  claim not @is_traced[result]
+  claim every node in path(@fair.wiring, from) {
+    if node > result { @is_traced[node] } else { @fair.wiring.is_beyond(result, node) }
+  }
+
   var node = from
-  while node != socket and @is_traced[node] { node = @fair.wiring.feeders[node] }
+  while node != socket and @is_traced[node] {
+    invariant @fair.wiring.has_node(node) and path(@fair.wiring, from).has(node)
+
+    node = @fair.wiring.feeders[node]
+  }
+
   node
 }
 
@@ -230,10 +272,33 @@ pub fn Game.is_done(self, errand: Errand) -> Bool {
 
 pub fn Game.open_errands(self) -> List<Errand> { @fair.errands.filter(it => not @is_done(it)) }
 
+spec fn can_pick_up(game: Game, node: Int) -> Bool {
+  game.fair.wiring.has_cord(node)
+    and not game.is_traced[node]
+    and (game.fair.appliance(node) is not none or game.is_reached(node))
+}
+
 // The best cord to follow toward the socket, or none once that's found.
 pub fn Game.lead_to_socket(self) -> Int? {
+  claim (result is none) == @is_reached(socket)
+  claim if result is some(node) { can_pick_up(self, node) }
+
   if @is_reached(socket) { return none }
-  @fair.nodes().first_where(node => @is_reached(node)) else @fair.errands[0].asker
+  nearest = @fair.nodes().find_where(node => @is_reached(node)) else return @fair.errands[0].asker
+
+  // If this strip's own cord were traced, she would have reached its feeder, which comes earlier.
+  prove not @is_reached(@fair.nodes()[@fair.wiring.feeders[nearest]])
+  nearest
+}
+
+// The cord to follow for her next job. There's one that she can pick up until she has won.
+pub fn Game.lead(self) -> Int? {
+  claim never panics
+  claim (result is none) == @is_won()
+  claim if result is some(node) { can_pick_up(self, node) }
+
+  errand = @open_errands().first() else return @lead_to_socket()
+  @first_untraced(errand.asker)
 }
 
 pub fn Game.is_won(self) -> Bool { @is_reached(socket) and @open_errands().is_empty() }

@@ -1,9 +1,25 @@
+import random { Rng }
+import ../planner/planner { plan_fair, streets_tried }
+import ./cast { Evening }
 import ./fair { carousel, lemonade, popcorn, small_fair, strip_a, strip_b }
 
 pub fn after(moves: [Move]) -> Game { Game.replay(Frozen.of(small_fair()), moves) }
 
 pub fn tracing(nodes: [Int]) -> List<Move> {
   nodes.flat_map(node => [Move.pick_up(node), Move.touch_plug(node)])
+}
+
+// A move by a careless player, who finds the right plug often enough to get somewhere.
+pub fn careless_move(edit rng: Rng, game: Game) -> Move {
+  node = rng.below(game.plugs.size)
+  match rng.below(10) {
+    0..=2 => :pick_up(node)
+    3..=5 => :touch_plug(game.held else node)
+    6 => :touch_plug(node)
+    7 => :feel(game.held else node, rng.below(200))
+    8 => :tug
+    else => :push_all_back
+  }
 }
 
 test "at first, everything beyond a loose plug is dark" {
@@ -88,6 +104,24 @@ test "after any moves, following the leads wins and lights everything" (
 
   game.play(:push_all_back)
   expect game.is_won() and not game.power().has(false)
+}
+
+test "in every fair, the notebook's jobs can be done in any order, after any careless start" {
+  set_time_limit(5m)
+  number = each(1..=streets_tried)
+  var rng = random.new(number), game = Game(Frozen.of(plan_fair(each(Evening.all), number)))
+  expect game.open_errands() == game.fair.errands and not game.is_won()
+  for _ in 0..rng.below(40) { game.play(careless_move(edit rng, game)) }
+  while not game.is_won() {
+    var leads = game.open_errands().map(errand => game.first_untraced(errand.asker))
+    if game.lead_to_socket() is some(lead) { leads.push(lead) }
+    traced_before = game.traced_count()
+    for move in tracing(rng.sample(leads, 1)) { game.play(move) }
+    expect game.traced_count() == traced_before + 1
+  }
+
+  game.play(:push_all_back)
+  expect not game.power().has(false)
 }
 
 test "hints and wrong plugs cost stars, but not after she has won" {

@@ -20,3 +20,29 @@ pub proof fn only_tracing_mends(game: Game, errand: Errand, node: Int) {
   require game.fair.wiring.has_node(node) and game.fair.wiring.is_beyond(node, errand.loose_plug)
   claim if game.power()[node] { game.is_traced[errand.loose_plug] }
 }
+
+// Whatever she has done, following the leads and plugging back in wins, and lights the whole fair.
+pub fn she_can_always_win(take game: Game) -> Bool {
+  claim result
+  claim terminates
+
+  while game.lead() is some(node) {
+    decreases game.is_traced.count(it => not it)
+
+    spec before = game.is_traced
+    game.play(:pick_up(node))
+    game.play(:touch_plug(node))
+    prove not before[node] and game.is_traced == before[..node] + [true] + before[node + 1..]
+  }
+
+  game.play(:push_all_back)
+  game.is_won() and not game.power().has(false)
+}
+
+// No errand is done by luck, and none asks for more than the cords from its asker to its plug.
+pub proof fn errands_take_tracing(game: Game, errand: Errand) {
+  require game.fair.errands.has(errand)
+  claim game.is_done(errand) == every node in 0..game.is_traced.size {
+    if game.fair.is_on_errand(node, errand) { game.is_traced[node] }
+  }
+}

@@ -27,6 +27,11 @@ pub fn Wiring.add(edit self, feeder: Int) {
 
 // The nodes that are plugged straight into this one.
 pub fn Wiring.fed_by(self, feeder: Int) -> List<Int> {
+  claim every node in result { @has_cord(node) and @feeders[node] == feeder }
+  claim every node in 1..@feeders.size {
+    if @feeders[node] == feeder { result.has(node) }
+  }
+
   var nodes = List<Int>()
   for node in 1..@feeders.size {
     if @feeders[node] == feeder { nodes.push(node) }

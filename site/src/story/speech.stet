@@ -145,12 +145,13 @@ pub fn color_of(fair: Fair, node: Int) -> Text { fair.cord(node).color.name }
 
 // What to do next when she isn't holding a cord, and the words for its button.
 pub fn next_job(game: Game) -> (Text, Move)? {
-  if game.open_errands().first() is some(errand) {
-    return (
-      "Help {keeper_of(game.fair, errand.asker)}",
-      :pick_up(game.first_untraced(errand.asker)),
-    )
+  claim (result is none) == game.is_won()
+  claim if result is some((_, move)) { move is :pick_up(node) and game.lead() == node }
+
+  label = match game.open_errands().first() {
+    some(errand) => "Help {keeper_of(game.fair, errand.asker)}"
+    none => "Find the socket"
   }
 
-  ("Find the socket", :pick_up(try game.lead_to_socket()))
+  (label, :pick_up(try game.lead()))
 }
