@@ -133,6 +133,24 @@ pub fn Game.play(edit self, move: Move) {
     }
   }
 
+  // The news of a plug names exactly the appliances whose lights it changed.
+  claim if move == :push_all_back or (move is :touch_plug(plug) and @fair.wiring.has_cord(plug)) {
+    @news is :traced(_, named) | :pulled(named, _) | :pushed(named)
+      and named == @fair.appliances().filter(node => @power()[node] != (old self).power()[node])
+  }
+
+  // She's charged only for a tug that shows something, and for pulling an untraced plug that isn't
+  // her cord's. Once she has won, both are free.
+  spec is_scored = old @held is not none and not (old self).is_won()
+  spec is_hint = move == :tug and not (old self).is_at_plug()
+  spec is_wrong = move is :touch_plug(plug)
+    and (old @fair).wiring.has_cord(plug)
+    and old @held != plug
+    and (old @plugs)[plug] != :out
+    and not (old @is_traced)[plug]
+  claim @tugs == old @tugs + if is_scored and is_hint { 1 } else { 0 }
+  claim @wrong_plugs == old @wrong_plugs + if is_scored and is_wrong { 1 } else { 0 }
+
   match move {
     :pick_up(node) | :feel(node, _) | :touch_plug(node) if not @fair.wiring.has_cord(node) => return
     :pick_up(node) => @pick_up(node)

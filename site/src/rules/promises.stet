@@ -1,6 +1,6 @@
 // What the game promises over several moves. The page runs none of this: it's here to be proved.
 import ./fair { Errand }
-import ./game { Game }
+import ./game { Game, Move }
 
 // Touching a pulled plug again undoes the pull. So does "Plug back in", if no other plug was out.
 pub fn plugging_back_undoes_a_pull(before: Game, plug: Int, pushes_all: Bool) -> Bool {
@@ -45,4 +45,14 @@ pub proof fn errands_take_tracing(game: Game, errand: Errand) {
   claim game.is_done(errand) == every node in 0..game.is_traced.size {
     if game.fair.is_on_errand(node, errand) { game.is_traced[node] }
   }
+}
+
+// What would rob her: a job coming undone, or a won game being lost, as she plays on.
+pub fn progress_is_kept(before: Game, move: Move) -> Bool {
+  claim result
+
+  var game = copy before
+  game.play(move)
+  before.fair.errands.all(errand => game.is_done(errand) or not before.is_done(errand))
+    and (game.is_won() or not before.is_won())
 }
