@@ -27,6 +27,10 @@ pub fn Wiring.add(edit self, feeder: Int) {
 
 // The nodes that are plugged straight into this one.
 pub fn Wiring.fed_by(self, feeder: Int) -> List<Int> {
+  claim every later in 0..result.size {
+    every earlier in 0..later { result[earlier] < result[later] }
+  }
+
   claim every node in result { @has_cord(node) and @feeders[node] == feeder }
   claim every node in 1..@feeders.size {
     if @feeders[node] == feeder { result.has(node) }

@@ -1,5 +1,8 @@
+import random
+import ../planner/planner { plan_fair, streets_tried }
+import ../rules/cast { Evening }
 import ../rules/fair { carousel, lemonade, popcorn, strip_a, strip_b }
-import ../rules/game { after, tracing }
+import ../rules/game { after, careless_move, tracing }
 import ../rules/wiring { socket }
 
 fn layout_after(traced: [Int]) -> List<(Int, Int, F64, F64)> {
@@ -23,4 +26,43 @@ test "a strip spans the lines to all that it feeds" {
     (carousel, 0, 0.0, 0.0),
     (lemonade, 0, 1.0, 1.0),
   ]
+}
+
+// A symbol's line runs left from its middle, to its feeder's bar or else to a loose end.
+fn expect_tidy(game: Game) {
+  symbols = lay_out(game)
+  rows = symbols.filter(it => it.column == 0).map(it => it.top).sorted_by(row => row)
+  expect rows == List.filled_by(rows.size, row => F64(row))
+  for symbol in symbols {
+    expect (symbol.column == 0) == (game.fair.appliance(symbol.node) is not none)
+    expect 0.0 <= symbol.top <= symbol.bottom <= F64(rows.size - 1)
+    var line_end = Int.max_value()
+    if game.is_traced[symbol.node] {
+      feeder = symbols.first_where(it => it.node == game.fair.wiring.feeders[symbol.node])
+        else panic("a traced cord's feeder is shown")
+      expect feeder.top <= symbol.middle() <= feeder.bottom
+      line_end = feeder.column
+    }
+
+    // If two lines met, one would pass the symbol where the other starts, so this covers those too.
+    for other in symbols {
+      if other.node != symbol.node and symbol.column <= other.column < line_end {
+        expect other.bottom + 1.0 <= symbol.top or symbol.bottom + 1.0 <= other.top
+      }
+    }
+  }
+}
+
+test "in every fair, as the diagram grows, each line meets its strip and nothing overlaps" {
+  set_time_limit(5m)
+  number = each(1..=streets_tried)
+  fair = Frozen.of(plan_fair(each(Evening.all), number))
+  var rng = random.new(number)
+  for _ in 0..5 {
+    var game = Game(fair)
+    while game.traced_count() < fair.tangle.cords.size {
+      game.play(careless_move(edit rng, game))
+      if game.news is :picked_up(_) | :traced(_, _) { expect_tidy(game) }
+    }
+  }
 }
