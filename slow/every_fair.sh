@@ -1,6 +1,6 @@
 #!/bin/sh
-# The tests of the planner and of the drawn curves try a few streets. This runs them on all 999, for
-# each evening, in a copy of the project. It takes a minute or two.
+# The tests whose titles begin "in every fair" try a few streets. This runs them on all 999, for
+# each evening, in a copy of the project. It takes about five minutes.
 set -eu
 
 copy=$(mktemp -d)

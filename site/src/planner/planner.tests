@@ -1,3 +1,5 @@
+import ../rules/wiring { socket }
+
 // slow/every_fair.sh raises this to try them all.
 pub const streets_tried = 5
 
@@ -11,6 +13,58 @@ test "in every fair, a cord touches a stall, a strip or the socket only at its e
   fair = plan_fair(each(Evening.all), each(1..=streets_tried))
   for cord in fair.tangle.cords {
     expect cord.cells.count(cell => fair.fixtures.any(fixture => fixture.plot.has(cell))) == 2
+  }
+}
+
+test "in every fair, there's one socket and one of each stall, and nothing is plugged into a stall" {
+  set_time_limit(5m)
+  evening = each(Evening.all)
+  fair = plan_fair(evening, each(1..=streets_tried))
+  expect fair.appliances().size == evening.stall_count
+  for node, fixture in fair.fixtures {
+    expect fair.fixtures.count(other => other.role == fixture.role) == 1
+    expect fair.fixtures.count(other => other.plot.overlaps(fixture.plot.grown(1))) == 1
+    expect (fixture.role == :the_socket) == (node == socket)
+    plug_count = fair.wiring.fed_by(node).size
+    expect match fixture.role {
+      :the_socket => plug_count == 1
+      :strip(_) => plug_count >= 2
+      :appliance(_) => plug_count == 0
+    }
+  }
+}
+
+// A plug is drawn upright over its cord's last two cells, and lies in the outer one when pulled.
+test "in every fair, each plug stands straight in an outlet, clear of covers and of other cords" {
+  set_time_limit(5m)
+  fair = plan_fair(each(Evening.all), each(1..=streets_tried))
+  for node in 1..fair.fixtures.size {
+    (outlet, feeder) = (fair.plug_cell(node), fair.fixtures[fair.wiring.feeders[node]])
+
+    // A strip's first cell is its label.
+    expect feeder.role == :the_socket or outlet.x > feeder.plot.x
+    tail = fair.cord(node).cells[fair.last_step(node) - 2..]
+    for cell in tail {
+      expect cell.x == outlet.x and not fair.tangle.covers.any(cover => cover.has(cell))
+      expect fair.tangle.cords.count(cord => cord.cells.has(cell)) == 1
+    }
+
+    // The cord may curl over itself just before its plug, but not on it.
+    for cell in tail[1..] {
+      expect fair.cord(node).cells.count(other => other == cell) == 1
+    }
+  }
+}
+
+// Two covers that touched would be one object to the player, and could hide two cords of one color.
+test "in every fair, each cover stands apart from the others, and from all that has a cord" {
+  set_time_limit(5m)
+  fair = plan_fair(each(Evening.all), each(1..=streets_tried))
+  plots = fair.tangle.covers + fair.spans + fair.fixtures.map(fixture => fixture.plot)
+  expect fair.covers.size == fair.tangle.covers.size
+  for i, cover in fair.tangle.covers {
+    expect plots.count(other => other.overlaps(cover.grown(1))) == 1
+    expect (cover.width, cover.height) == (fair.covers[i].width, fair.covers[i].height)
   }
 }
 

@@ -13,6 +13,11 @@ const benefit_of_doubt = 7.0
 const handle_length = 4
 
 pub fn move_at(game: Game, curves: [Curve], point: Point) -> Move? {
+  // Marking her place never costs her a wrong plug.
+  claim if result is some(:touch_plug(plug)) and game.held is some(held) and plug != held {
+    not game.fair.cord(held).cells.has(point.cell())
+  }
+
   if plug_at(game, curves, point) is some(plug) { return :touch_plug(plug) }
   if game.fair.fixtures.find_where(it => it.plot.has(point.cell())) is some(node) {
     // A click that just misses a plug mustn't make her drop her cord for the strip's.
@@ -26,8 +31,11 @@ pub fn move_at(game: Game, curves: [Curve], point: Point) -> Move? {
 }
 
 fn plug_at(game: Game, curves: [Curve], point: Point) -> Int? {
+  // A plug's reach spills into the cells beside it, and her own cord may run through one of those.
+  is_on_her_cord = game.held is some(held) and game.fair.cord(held).cells.has(point.cell())
   var near = List<(F64, Int)>()
   for node in 1..curves.size {
+    if is_on_her_cord and game.held != node { continue }
     last = game.fair.last_step(node)
 
     // A pulled plug lies one step short of its outlet, and a click on either will do.

@@ -4,7 +4,7 @@ import ../rules/cast { Evening }
 import ./point { cell_size }
 
 // This includes the cord's dark outline.
-const cord_width = 9.0
+pub const cord_width = 9.0
 
 data Piece { node: Int, step: Int, cell: Cell, points: List<Point>, is_on_top: Bool }
 
