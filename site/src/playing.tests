@@ -5,8 +5,9 @@
 //              ├─ C ─┬─ D* ── fortunes, castle
 //              │     └─ cotton candy, ducks
 //              └─ ice cream, lemonade                   A star marks a loose plug.
-import test_tabs { BrowserTab, css, open_tab, wait }
+import test_tabs { BrowserTab, css, open_blank_tab, open_tab, wait }
 import ./planner/planner { plan_fair }
+import ./rules/cast { Evening }
 import ./rules/fair { Fair }
 import ./shapes/curves { curves_of }
 import ./shapes/point { Point, center_of, middle_of, street_size }
@@ -29,6 +30,19 @@ pub fn arrive() -> Guest {
   tab.set_frame_rate(4)
   wait(1s)
   Guest { tab, fair: plan_fair(:friday, first_fair_number) }
+}
+
+// Opens a saved game in any fair. Its moves are in JSON.
+pub fn resume(evening: Evening, number: Int, moves: Str = "[]") -> Guest {
+  tab = open_blank_tab()
+  tab.store(
+    :local,
+    "game",
+    "\{\"evening\":\"{evening.name}\",\"number\":{number},\"moves\":{moves}}",
+  )
+  tab.set_reduced_motion(true)
+  tab.visit("/")
+  Guest { tab, fair: plan_fair(evening, number) }
 }
 
 fn Guest.pixel_of(self, point: Point) -> Point {

@@ -1,6 +1,9 @@
 // Who and what is at the fair.
 import json { Json }
 
+// The streets are numbered from 1 to this.
+pub const fair_count = 999
+
 // Later evenings have more stalls and fewer colors of cord.
 pub table Evening | title: Str | stall_count: Int | color_count: Int | errand_count: Int {
   friday          | "Friday"   | 10               | 6                | 3

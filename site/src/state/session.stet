@@ -2,18 +2,17 @@
 import json { Json }
 import storage
 import ../planner/planner { plan_fair }
-import ../rules/cast { Evening }
+import ../rules/cast { Evening, fair_count }
 import ../rules/game { Game, Move }
 import ../shapes/curves { curves_of }
 
-pub const fair_count = 999
 pub type FairNumber = Int where 1 <= it <= fair_count, "Choose a number from 1 to 999."
 
 // This fair was picked for its Friday, whose first errands have fairly short cords.
 pub const first_fair_number = 253
 
 // Moves only make sense in the fair that they were made in. So if the planner's output changes,
-// save under a new key.
+// save under a new key. test/same_fairs.stet fails when it does.
 data Saved { evening: Evening, number: FairNumber, moves: List<Move> = [] }
 
 Saved is Json

@@ -1,6 +1,6 @@
 // The buttons beside the speech. Which ones there are depends on how the game stands.
 import icons { Drawing, Icon }
-import ../rules/cast { Evening }
+import ../rules/cast { Evening, fair_count }
 import ../state/player
 import ../state/session
 import ../state/viewport
@@ -56,7 +56,7 @@ view Onward() {
       on.choose={player.start(tomorrow, session.number)}
     />
   } else {
-    next = session.number % session.fair_count + 1
+    next = session.number % fair_count + 1
     <Choice
       label="On to street {next}"
       icon={icons.footprints}

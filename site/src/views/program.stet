@@ -1,9 +1,9 @@
 // The dialog for choosing another evening or another street.
 import icons { Icon }
 import widgets/dialog { Dialog }
-import ../rules/cast { Evening }
+import ../rules/cast { Evening, fair_count }
 import ../state/player
-import ../state/session { FairNumber, fair_count }
+import ../state/session { FairNumber }
 
 pub view Program(on.close) {
   var evening = session.evening

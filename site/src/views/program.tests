@@ -1,5 +1,6 @@
 import test_tabs { css, open_blank_tab, open_tab, wait }
-import ../playing { arrive, popcorn }
+import ../playing { arrive, popcorn, resume }
+import ../shapes/point { Point }
 
 with test_tabs
 
@@ -14,6 +15,25 @@ test "a reload keeps her diagram, and returns to her place" {
   wait(2s)
   expect guest.tab.texts(css(".done")) == ["Mabel's popcorn machine (done)"]
   expect guest.sees(".place") and guest.sees("[data-stall=carousel]")
+}
+
+// This has each kind of move, as it's saved today. If it fails, players' saves have changed too.
+test "a saved game still means what it did" {
+  moves = """
+    [\{"pick_up":16}, \{"touch_plug":16}, \{"pick_up":12}, \{"touch_plug":5}, "push_all_back",
+    \{"touch_plug":12}, \{"touch_plug":4}, \{"pick_up":21}, \{"feel":[21,20]}, "tug",
+    \{"touch_plug":10}]
+    """
+  guest = resume(:sunday, 871, moves: moves)
+  tab = guest.tab
+  expect tab.texts(css(".done")) == ["Mabel's popcorn machine (done)", "Gus's Ferris wheel (done)"]
+  expect tab.texts(css(".tally li")) == ["3 of 27 cords", "2 wrong plugs", "1 hint"]
+  expect guest.hears() == "Wrong plug! You've put out the tube man!"
+  expect guest.dark_stalls()
+    == "Bouncy castle, Carousel, Cotton candy, Doughnuts, Hook a duck, Ice cream"
+  expect tab.count(css("[data-stall=tube_man]:not(.live)")) == 1  // He has no sign to list.
+  ring = ["cx", "cy"].filter_map(name => tab.attribute(css(".place"), name)?.to_float())
+  expect Point { x: ring[0], y: ring[1] }.cell() == guest.fair.cord(21).cells[32]
 }
 
 test "opening another fair clears the notebook, in every tab" {
