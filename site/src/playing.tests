@@ -32,14 +32,18 @@ pub fn arrive() -> Guest {
   Guest { tab, fair: plan_fair(:friday, first_fair_number) }
 }
 
-// Opens a saved game in any fair. Its moves are in JSON.
-pub fn resume(evening: Evening, number: Int, moves: Str = "[]") -> Guest {
-  tab = open_blank_tab()
+// Saves a game in any fair, as another tab would. Its moves are in JSON.
+pub fn save(tab: BrowserTab, evening: Evening, number: Int, moves: Str) {
   tab.store(
     :local,
     "game",
     "\{\"evening\":\"{evening.name}\",\"number\":{number},\"moves\":{moves}}",
   )
+}
+
+pub fn resume(evening: Evening, number: Int, moves: Str = "[]") -> Guest {
+  tab = open_blank_tab()
+  save(tab, evening, number, moves)
   tab.set_reduced_motion(true)
   tab.visit("/")
   Guest { tab, fair: plan_fair(evening, number) }

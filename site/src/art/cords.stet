@@ -17,7 +17,7 @@ pub view Cords(fair: Fair, curves: [Curve]) {
   }
   for node in 1..curves.size {
     bridges = curves[node].bridges.map(step => curves[node].path(step, step))
-    <Length color={fair.cord(node).color} path={bridges.join("")}/>
+    <Length color={fair.cord(node).color} path={bridges.join("")} data-bridges={node}/>
   }
 }
 
@@ -30,7 +30,7 @@ pub view Length(color: Color, path: Str, ...g) {
   </g>
 }
 
-pub view Plug(cord: Cord, is_out: Bool) {
+pub view Plug(cord: Cord, is_out: Bool, ...g) {
   live cell = cord.cells[cord.cells.size - 1]
   live is_from_above = cord.cells[cord.cells.size - 2].y < @cell.y
 
@@ -38,6 +38,7 @@ pub view Plug(cord: Cord, is_out: Bool) {
     class="plug cord-{cord.color.name}"
     class.out={is_out}
     transform="{at_center(@cell)} rotate({if @is_from_above { 180 } else { 0 }})"
+    ...
   >
     <Length color={cord.color} path={if is_out { "M0 48v-4" } else { "M0 48V10" }}/>
     <g class="plug-body">
@@ -74,7 +75,7 @@ pub view Strip(plot: Plot, letter: Char, is_live: Bool) {
 }
 
 pub view Socket(plot: Plot) {
-  <g transform={at_center(plot.middle())}>
+  <g class="socket" transform={at_center(plot.middle())}>
     <rect
       x="-19"
       y="-21"

@@ -39,10 +39,17 @@ test "in every fair, at each crossing one cord is on top, and they meet at 60 de
   for _, pieces in pieces_by_cell(plan_fair(each(Evening.all), each(1..=streets_tried))) {
     [a, b] = pieces else continue
     expect a.is_on_top != b.is_on_top
-    (_, i, j) = nearest(a, b)
+    (gap, i, j) = nearest(a, b)
     (u, v) = (a.points[i + 1] - a.points[i - 1], b.points[j + 1] - b.points[j - 1])
     angle = ((u.x * v.x + u.y * v.y).abs() / (u.length() * v.length())).acos().to_degrees()
     expect angle >= 60.0
+
+    // The piece on top reaches right across the other cord.
+    (top, below) = if a.is_on_top { (a, b) } else { (b, a) }
+    expect gap < cord_width / 2.0
+    for end in [top.points[0], top.points[top.points.size - 1]] {
+      expect below.points.all(point => point.distance(end) > cord_width / 2.0)
+    }
   }
 }
 

@@ -83,6 +83,10 @@ view Outlets() {
     }
   }
   for node in 1..session.fair.fixtures.size {
-    <Plug cord={session.fair.cord(node)} is_out={session.game.plugs[node] == :out}/>
+    <Plug
+      cord={session.fair.cord(node)}
+      is_out={session.game.plugs[node] == :out}
+      data-plug={node}
+    />
   }
 }

@@ -1,7 +1,13 @@
 // These read the drawing back, since no claim says what a view draws.
+import json
 import test_tabs { BrowserTab, css }
-import ../playing { arrive }
-import ../shapes/point { Point }
+import ../planner/planner { plan_fair }
+import ../playing { Guest, arrive, resume, save }
+import ../rules/cast { Evening }
+import ../rules/game { tracing }
+import ../rules/grid { Cell }
+import ../shapes/curves { Arc, curves_of }
+import ../shapes/point { Point, center_of, street_size }
 
 with test_tabs
 
@@ -53,5 +59,146 @@ test "each cover is clipped to the plot that the rules know" {
     place = "[x='{plot.x * 32}'][y='{plot.y * 32}']"
     size = "[width='{plot.width * 32}'][height='{plot.height * 32}']"
     expect guest.tab.count(css("svg.cover{place}{size}")) == 1
+  }
+}
+
+fn arrive_each_evening(moves: Str = "[]") -> Guest {
+  (evening, number) = each((Evening.friday, 3), (Evening.saturday, 40), (Evening.sunday, 999))
+  resume(evening, number, moves: moves)
+}
+
+// The arcs in a length of cord, whose outline, jacket and marking all have to follow one path.
+fn arcs_in(tab: BrowserTab, length: Str) -> List<Arc> {
+  path = tab.attribute(css("{length} > .outline"), "d") else panic("a length has a path")
+  expect tab.attribute(css("{length} > .outline + .jacket"), "d") == path
+  expect tab.attribute(css("{length} > .jacket + .marking"), "d") == path
+  var arcs = List<Arc>()
+  for stroke in path.split('M') {
+    numbers = stroke.replace("Q", " ").split(' ').list().filter_map(word => word.to_float())
+    points =
+      List.filled_by(numbers.size / 2, i => Point { x: numbers[2 * i], y: numbers[2 * i + 1] })
+    for i in 1..points.size by 2 {
+      arcs.push(Arc { from: points[i - 1], control: points[i], to: points[i + 1] })
+    }
+  }
+
+  arcs
+}
+
+fn arcs_of(guest: Guest, part: Str, node: Int) -> List<Arc> {
+  arcs_in(guest.tab, ".cord-{guest.fair.cord(node).color.name}[data-{part}='{node}']")
+}
+
+// A path's numbers are rounded to one decimal place.
+fn are_alike(a: Arc, b: Arc) -> Bool {
+  [a.from - b.from, a.control - b.control, a.to - b.to].all(gap => gap.length() < 0.1)
+}
+
+// Where the street is in the window.
+data Placement { corner: Point, scale: F64 }
+
+fn placement(guest: Guest) -> Placement {
+  world = guest.tab.bounding_box(css(".world"))
+  scale = world.width / street_size(guest.fair.ground).x
+  Placement { corner: Point { x: world.x, y: world.y }, scale }
+}
+
+fn Placement.pixel(self, point: Point) -> Point { @corner + point * @scale }
+
+fn tag_of(guest: Guest, node: Int) -> Text {
+  match guest.fair.fixtures[node].role {
+    :the_socket => ".socket"
+    :strip(letter) => "[data-strip={letter}]"
+    :appliance(appliance) => "[data-stall={appliance.name}]"
+  }
+}
+
+// The part of a drawing that cords meet.
+fn terminal_of(guest: Guest, node: Int) -> Text {
+  part = if guest.fair.fixtures[node].role is :strip(_) { "" } else { " > circle:last-of-type" }
+  tag_of(guest, node) + part
+}
+
+test "every cord is drawn along its measured curve, from its owner to a plug in its feeder" {
+  set_time_limit(180s)
+  guest = arrive_each_evening()
+  (tab, curves, street) = (guest.tab, curves_of(guest.fair), placement(guest))
+  fixtures = guest.fair.nodes().map(node => tab.bounding_box(css(terminal_of(guest, node))))
+  (plugs, casings) = (tab.bounding_boxes(css(".plug")), tab.bounding_boxes(css(".casing")))
+  for node in 1..curves.size {
+    arcs = arcs_of(guest, "cord", node)
+    expect arcs.size == guest.fair.cord(node).cells.size - 2
+    for step, arc in arcs { expect are_alike(arc, curves[node].arc(step)) }
+    expect is_on(street.pixel(arcs[0].from), fixtures[node])
+    expect is_on(street.pixel(arcs[arcs.size - 1].to), plugs[node - 1])
+
+    outlet = street.pixel(center_of(guest.fair.plug_cell(node)))
+    expect is_on(outlet, casings[node - 1])
+    expect is_on(outlet, fixtures[guest.fair.wiring.feeders[node]])
+    color = ".cord-{guest.fair.cord(node).color.name}"
+    expect tab.count(css("{color}[data-plug='{node}'] > {color}")) == 1
+  }
+}
+
+test "at each crossing, and nowhere else, a piece of just one cord is drawn again, in its color" {
+  set_time_limit(180s)
+  guest = arrive_each_evening()
+  var passes = Map<Cell, List<Bool>>()
+  for node in 1..guest.fair.fixtures.size {
+    (arcs, bridges) = (arcs_of(guest, "cord", node), arcs_of(guest, "bridges", node))
+    expect bridges.all(bridge => arcs.has(bridge))
+    for step, cell in guest.fair.cord(node).cells {
+      passes.get_or_insert(cell, []).push(step < arcs.size and bridges.has(arcs[step]))
+    }
+  }
+
+  expect passes.count((_, are_on_top) => are_on_top.size == 2) > 20
+  for _, are_on_top in passes { expect are_on_top.count(it => it) == are_on_top.size - 1 }
+}
+
+test "the pieces on top are painted after all of the cords, and the covers after those" {
+  tab = arrive().tab
+  layers = ["[data-cord]", "[data-bridges]", ":is(.strip, .socket)", ".plug", ".cover"]
+  for i in 1..layers.size {
+    expect tab.count(css("{layers[i - 1]} + {layers[i]}")) == 1
+    expect tab.count(css("{layers[i]} ~ {layers[i - 1]}")) == 0
+  }
+
+  // Nothing else is painted over a cord.
+  expect tab.count(css("#tangle > *")) == layers.sum(layer => tab.count(css(layer)))
+  expect tab.count(css(".world > #tangle:last-child")) == 1
+}
+
+test "a pulled plug is drawn beside its outlet, where a click finds it" {
+  set_time_limit(180s)
+  guest = arrive_each_evening(moves: `[{"touch_plug":1},{"touch_plug":2},{"touch_plug":15}]`)
+  expect guest.tab.count(css(".plug.out")) == 3
+  street = placement(guest)
+  for node in [1, 2, 15] {
+    casing = guest.tab.bounding_box(css(".out[data-plug='{node}'] .casing"))
+    cells = guest.fair.cord(node).cells
+    expect is_on(street.pixel(center_of(cells[cells.size - 2])), casing)
+    expect not is_on(street.pixel(center_of(cells[cells.size - 1])), casing)
+  }
+}
+
+test "each plug darkens just the stalls and strips beyond it" {
+  set_time_limit(180s)
+  fair = plan_fair(:sunday, 999)
+  mending = tracing(fair.nodes().reversed())
+  guest = resume(:sunday, 999, moves: json.encode(mending))
+  for plug in 1..fair.fixtures.size {
+    save(guest.tab, :sunday, 999, json.encode(mending + [:touch_plug(plug)]))
+    var dark: List<Int> = [plug]
+    for node in plug..fair.fixtures.size {
+      if dark.has(fair.wiring.feeders[node]) { dark.push(node) }
+    }
+
+    names = dark.map(node => tag_of(guest, node)).join(", ")
+    expect guest.tab.count(css(":is({names}):not(.live)")) == dark.size
+    expect guest.tab.count(css(":is(.stall, .strip):not(.live)")) == dark.size
+    lit_count = fair.appliances().count(node => not dark.has(node))
+    expect guest.tab.count(css(".locator .lit")) == lit_count
+    expect guest.tab.count(css("[fill='url(#lamplight)']")) == lit_count
   }
 }
