@@ -73,7 +73,11 @@ pub fn Fair.appliance(self, node: Int) -> Appliance? {
   if @fixtures[node].role is :appliance(appliance) { appliance } else { none }
 }
 
-pub fn Fair.appliances(self) -> List<Int> { @nodes().filter(node => @appliance(node) is not none) }
+pub fn Fair.appliances(self) -> List<Int> {
+  claim every node, fixture in @fixtures { result.has(node) == (fixture.role is :appliance(_)) }
+
+  @nodes().filter(node => @appliance(node) is not none)
+}
 
 // Whether the errand needs this node's cord to be traced.
 pub fn Fair.is_on_errand(self, node: Int, errand: Errand) -> Bool {

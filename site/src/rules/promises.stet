@@ -1,6 +1,7 @@
 // What the game promises over several moves. The page runs none of this: it's here to be proved.
 import ./fair { Errand }
 import ./game { Game, Move }
+import ./wiring { path, socket }
 
 // Touching a pulled plug again undoes the pull. So does "Plug back in", if no other plug was out.
 pub fn plugging_back_undoes_a_pull(before: Game, plug: Int, pushes_all: Bool) -> Bool {
@@ -12,6 +13,16 @@ pub fn plugging_back_undoes_a_pull(before: Game, plug: Int, pushes_all: Bool) ->
   game.play(:touch_plug(plug))
   game.play(if pushes_all { :push_all_back } else { :touch_plug(plug) })
   game.plugs == before.plugs and game.power() == before.power() and game.held == before.held
+}
+
+// Something is lit exactly if each plug on its path is in, and each that was loose has been traced.
+pub proof fn lights_follow_the_plugs(game: Game, node: Int) {
+  require game.fair.wiring.has_node(node)
+  claim game.power()[node] == every plug in path(game.fair.wiring, node) {
+    plug == socket
+      or (game.plugs[plug] != :out
+        and (game.is_traced[plug] or game.fair.errands.all(it => it.loose_plug != plug)))
+  }
 }
 
 // What would spoil an errand: its stall lighting up by luck, as she pulls and pushes plugs.
@@ -45,6 +56,14 @@ pub proof fn errands_take_tracing(game: Game, errand: Errand) {
   claim game.is_done(errand) == every node in 0..game.is_traced.size {
     if game.fair.is_on_errand(node, errand) { game.is_traced[node] }
   }
+}
+
+pub proof fn winning_takes_every_job(game: Game) {
+  spec has_found_socket = any node in 1..game.is_traced.size {
+    game.is_traced[node] and game.fair.wiring.feeders[node] == socket
+  }
+
+  claim game.is_won() == (has_found_socket and game.fair.errands.all(it => game.is_done(it)))
 }
 
 // What would rob her: a job coming undone, or a won game being lost, as she plays on.

@@ -128,3 +128,23 @@ pub proof fn color_finds_the_cord(tangle: Tangle, earlier: Int, later: Int, cove
   require any cell in tangle.cords[later].cells { cover.has(cell) }
   claim tangle.cords[earlier].color != tangle.cords[later].color
 }
+
+// Nor can she come out on the wrong stretch of her own cord, which is under a cover just once.
+pub proof fn cords_vanish_once(tangle: Tangle, cord: Cord, cover: Plot, from: Int, to: Int) {
+  require tangle.cords.has(cord) and tangle.covers.has(cover) and 0 <= from <= to < cord.cells.size
+  require cover.has(cord.cells[from]) and cover.has(cord.cells[to])
+  claim every step in from..=to { cover.has(cord.cells[step]) }
+  decreases to
+
+  if from < to { cords_vanish_once(tangle, cord, cover, from, to - 1) }
+}
+
+// Each step of a cord goes to one of the four cells beside the last.
+pub proof fn cords_never_jump(tangle: Tangle, cord: Cord, step: Int) {
+  require tangle.cords.has(cord) and 0 < step < cord.cells.size
+
+  spec across = cord.cells[step].x - cord.cells[step - 1].x
+  spec down = cord.cells[step].y - cord.cells[step - 1].y
+
+  claim (across == 0 and (down == 1 or down == -1)) or (down == 0 and (across == 1 or across == -1))
+}
