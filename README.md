@@ -4,10 +4,10 @@ A whole street fair runs from one socket, and nobody remembers where it is. Foll
 
 It's a page of HTML and SVG, written in Stet. Stet's pages are experimental, and this one has only been tried in Chromium.
 
-    stet run --watch    # serves it at http://127.0.0.1:8080, and needs Node 22.15 or later
-    stet prove          # proves the claims
-    stet test           # runs the tests, some of which need Chromium
-    stet release        # writes the site to site/dist
+    stet run --watch       # serves it at http://127.0.0.1:8080, and needs Node 22.15 or later
+    stet prove             # proves the claims
+    stet test --scripts    # runs the tests, some of which need Chromium
+    stet release --scripts # writes the site to site/dist
 
 ## How to play
 
@@ -30,11 +30,37 @@ There are 999 streets, each with a Friday, a Saturday and a Sunday. Later evenin
 | Crossings are wide enough to read. | Cords lie on a grid. Where two meet, or one meets itself, they cross at a right angle, and each runs straight on for a cell both ways. They never run together, or cross at a plug. | The smoothed curves that are drawn cross at 60° or more, and cords in neighboring cells don't touch. |
 | Two cords of the same color never vanish under the same object. | No two cords of one color enter the plot of the same table, rug or other cover, and no cord enters one twice. | That each cover is drawn within its plot, and no other cord's curve strays under it. |
 
-It's also proved that a cord is traced only by touching its plug while holding it, and then stays traced.
+These are proved for every fair and every position in a game:
 
-The planner that makes a fair isn't proved. It proposes cords, and the last two rules are checked on every one as it's laid. That each cord runs between the things that the wiring joins is checked on every fair as it's made. That the planner finishes is only tested. `stet test` tries it, and measures the curves, on five streets, and `slow/every_fair.sh` does the same on all 2,997 fairs.
+- **Lights.** Something is lit exactly if each plug on its path is in, and each of those that was loose has had its cord traced. So only tracing mends a loose plug.
+- **Moves.** Picking up, marking and tugging change no plug and no light. A plug moves only when you touch it or push them all back, and plugging back in undoes a pull. A cord is traced only by touching its plug while holding it, and then stays traced. No move makes the rules hang or panic, short of 2^63 hints or wrong plugs.
+- **Jobs.** An errand is done exactly when the cords from its stall to its loose plug are traced. You've won exactly when they're all done and a cord into the socket is traced, and no move undoes an errand or a win.
+- **You can always win.** From any position, tracing the cord that the next job offers, again and again, wins. Pushing the plugs back then lights everything.
+- **Tallies.** Until you win, a hint is counted for each tug short of the plug, and a wrong plug for each untraced one that you pull while holding another cord. Nothing else is counted. Turning those into stars is only tested.
+- **News.** After a plug is touched or pushed back, the stallholders are told just which appliances changed. Their words are only tested.
+- **The diagram's layout** has one symbol for each stall that asks, for the cord that you hold, and for each end of a traced cord, and no others. A traced cord's true feeder is always to its left. That the lines meet their strips, and that nothing overlaps, are only tested.
+- **A click** in a cell of the cord that you hold is never taken for another cord's plug. That a click reaches the plug or the stall that it's on is only tested.
 
-The errands, the score, the diagram's layout, the camera, clicks, keys and saving are only tested. No test listens to the sounds.
+The proofs stop at the grid, the game and the layout. None says what's drawn, or that a button makes the right move.
+
+### Checked as a fair is made
+
+The planner isn't proved. It proposes cords, and the table's last two rules are checked on every one as it's laid. Each fair is then checked to have cords that run between the things that the wiring joins, and errands that come from appliances beyond their loose plugs. The proofs are about fairs that pass.
+
+### Only tested
+
+| What | Where it's tried |
+|-|-|
+| The planner finishes, passes those checks, and makes the same puzzle that saved games were played in. | All 2,997 fairs, by test/same_fairs.stet |
+| Nothing is plugged into a stall. Each plug is in an outlet, clear of covers and other cords, and a click on it reaches it. Covers stand apart. The curves keep to the table, and the piece on top at a crossing spans the other cord. The diagram stays tidy through random games. | Five streets by `stet test`, and all 999 by slow/every_fair.sh |
+| The page draws every cord, plug and piece on top where it belongs, in its color. | Three fairs |
+| The street shows what each plug darkens, and the diagram is drawn as it's laid out. | One Sunday each |
+| Each kind of saved move means what it did. | One saved game |
+| The order of the layers, the camera, gestures, keys and saving. | Examples, mostly on the first fair |
+
+The first two rows run as native code, and only the page tests run the JavaScript that's shipped. Those read paths, classes and boxes, so none looks at the painted pixels, or listens to the sounds.
+
+A saved game is a list of moves. If you mean to change what the planner makes, save under a new key, record the new fingerprints in test/same_fairs.stet, and run slow/every_fair.sh.
 
 ## The code
 
@@ -42,7 +68,7 @@ All of it is in site/src.
 
 | Folder | What it has |
 |-|-|
-| rules | The wiring, the power, the tangle and the game, with all of the claims |
+| rules | The wiring, the power, the tangle and the game, with most of the claims. Those about several moves are in promises.stet |
 | planner | Makes a fair from its number: places things, routes cords and gathers a crowd |
 | shapes | Geometry: curves, the camera, the diagram's layout, and what a click is aimed at |
 | story | What people say |
