@@ -39,7 +39,7 @@ These are proved for every fair and every position in a game:
 - **Tallies.** Until you win, a hint is counted for each tug short of the plug, and a wrong plug for each untraced one that you pull while holding another cord. Nothing else is counted. Turning those into stars is only tested.
 - **News.** After a plug is touched or pushed back, the stallholders are told just which appliances changed. Their words are only tested.
 - **The diagram's layout** has one symbol for each stall that asks, for the cord that you hold, and for each end of a traced cord, and no others. A traced cord's true feeder is always to its left. That the lines meet their strips, and that nothing overlaps, are only tested.
-- **A click** in a cell of the cord that you hold is never taken for another cord's plug. That a click reaches the plug or the stall that it's on is only tested.
+- **A click** in a cell of the cord that you hold is never taken for another cord's plug. Finding a click's cell is only tested, and so is that it reaches the plug or the stall that it's on.
 
 The proofs stop at the grid, the game and the layout. None says what's drawn, or that a button makes the right move.
 

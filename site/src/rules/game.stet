@@ -142,7 +142,9 @@ pub fn Game.play(edit self, move: Move) {
   // She's charged only for a tug that shows something, and for pulling an untraced plug that isn't
   // her cord's. Once she has won, both are free.
   spec is_scored = old @held is not none and not (old self).is_won()
-  spec is_hint = move == :tug and not (old self).is_at_plug()
+  spec is_hint = move == :tug
+    and old @held is some(cord)
+    and (old @places)[cord] < (old @fair).tangle.cords[cord - 1].cells.size - 1
   spec is_wrong = move is :touch_plug(plug)
     and (old @fair).wiring.has_cord(plug)
     and old @held != plug
