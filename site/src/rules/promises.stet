@@ -12,6 +12,11 @@ pub fn plugging_back_undoes_a_pull(before: Game, plug: Int, pushes_all: Bool) ->
   var game = copy before
   game.play(:touch_plug(plug))
   game.play(if pushes_all { :push_all_back } else { :touch_plug(plug) })
+
+  // The same plugs are out and the same cords are traced, and those settle which plugs are loose.
+  prove every node in 0..game.plugs.size { game.is_traced[node] == before.is_traced[node] }
+  prove every node in 1..game.plugs.size { game.plugs[node] == before.plugs[node] }
+  prove game.plugs == before.plugs
   game.plugs == before.plugs and game.power() == before.power() and game.held == before.held
 }
 
