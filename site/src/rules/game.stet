@@ -46,8 +46,9 @@ pub type Game {
     @plugs[node] == :out
       or (@plugs[node] == :loose) == (was_loose(@fair, node) and not @is_traced[node])
   }
+  // The socket has no cord to trace or pull.
+  claim not @is_traced[socket] and @plugs[socket] != :out
   // She never holds a cord that's already traced, and her place on each cord is one of its steps.
-  claim not @is_traced[socket]
   claim if @held is some(held) { @fair.wiring.has_cord(held) and not @is_traced[held] }
   claim @places.size == @plugs.size
   claim every node in 1..@places.size { 0 <= @places[node] <= @fair.last_step(node) }
@@ -114,6 +115,7 @@ pub fn Game.play(edit self, move: Move) {
   }
 
   // A plug comes out or goes in only when she touches it, or pushes them all back.
+  claim @plugs[socket] == (old @plugs)[socket]
   claim every node in 1..@plugs.size {
     (@plugs[node] == :out)
       == if move == :touch_plug(node) {
