@@ -31,10 +31,16 @@ pub fn move_at(game: Game, curves: [Curve], point: Point) -> Move? {
 }
 
 fn plug_at(game: Game, curves: [Curve], point: Point) -> Int? {
+  claim if result is some(plug) and game.held is some(held) and plug != held {
+    not game.fair.cord(held).cells.has(point.cell())
+  }
+
   // A plug's reach spills into the cells beside it, and her own cord may run through one of those.
   is_on_her_cord = game.held is some(held) and game.fair.cord(held).cells.has(point.cell())
   var near = List<(F64, Int)>()
   for node in 1..curves.size {
+    invariant every found in near { not is_on_her_cord or game.held == found.1 }
+
     if is_on_her_cord and game.held != node { continue }
     last = game.fair.last_step(node)
 
