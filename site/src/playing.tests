@@ -55,18 +55,26 @@ fn Guest.pixel_of(self, point: Point) -> Point {
   Point { x: world.x - frame.x, y: world.y - frame.y } + point * scale
 }
 
-// Scrolls a point of the street into view, and clicks it.
-fn Guest.click_at(self, point: Point, times: Int = 1) {
-  before = @pixel_of(point)
-  @tab.scroll_by("The street", before.x - 200.0, before.y - 200.0)
-  pixel = @pixel_of(point)
-  @tab.point_at("The street", pixel.x, pixel.y)
+// Scrolls a point of the street as near to a pixel as the edges allow, and says where it ends up.
+pub fn Guest.scroll(self, point: Point, to: Point) -> Point {
+  distance = @pixel_of(point) - to
+  @tab.scroll_by("The street", distance.x, distance.y)
+  @pixel_of(point)
+}
+
+// Clicks whatever is uppermost at this pixel of the window.
+pub fn Guest.click_pixel(self, pixel: Point, times: Int = 1) {
+  @tab.point_at(css("main"), pixel.x, pixel.y)
   for _ in 0..times {
     @tab.pointer_down()
     @tab.pointer_up()
   }
 
   wait(2s)
+}
+
+fn Guest.click_at(self, point: Point, times: Int = 1) {
+  @click_pixel(@scroll(point, Point { x: 200.0, y: 200.0 }), times: times)
 }
 
 pub fn Guest.click_plug(self, node: Int, times: Int = 1) {
@@ -92,4 +100,9 @@ pub fn Guest.dark_stalls(self) -> Text {
 
 pub fn Guest.sees(self, selector: Str) -> Bool {
   @tab.bounding_box(css(selector)).overlaps(@tab.bounding_box("The street"))
+}
+
+pub fn Guest.middle_pixel(self, target: Str) -> Point {
+  box = @tab.bounding_box(target)
+  Point { x: box.x + box.width / 2.0, y: box.y + box.height / 2.0 }
 }

@@ -1,5 +1,6 @@
 import test_tabs { BrowserTab, css, open_tab, wait }
-import ../playing { arrive, popcorn }
+import ../playing { arrive, popcorn, strip_c }
+import ../shapes/point { center_of }
 
 with test_tabs
 
@@ -63,4 +64,14 @@ test "the thumbnail frames the patch that's in view" {
   patch = tab.bounding_box(css(".locator rect"))
   expect ((patch.x - map.x) / map.width + world.x / world.width).abs() < 0.02
   expect ((patch.y - map.y) / map.height + world.y / world.height).abs() < 0.02
+}
+
+test "a click on the thumbnail doesn't pull a plug that's hidden behind it" {
+  guest = arrive()
+  guest.choose("Help Mabel")
+  pixel =
+    guest.scroll(center_of(guest.fair.plug_cell(strip_c)), guest.middle_pixel(css(".locator")))
+  expect pixel.distance(guest.middle_pixel(css(".locator"))) < 10.0
+  guest.click_pixel(pixel)
+  expect guest.tab.texts(css(".tally li")) == ["0 of 15 cords", "0 wrong plugs", "0 hints"]
 }
