@@ -92,6 +92,9 @@ pub fn Guest.choose(self, button: Str) {
   wait(2s)
 }
 
+// The saved game, which changes with every move.
+pub fn Guest.saved(self) -> Text? { @tab.stored(:local, "game") }
+
 pub fn Guest.hears(self) -> Text { @tab.texts(css(".words"))[0] }
 
 pub fn Guest.dark_stalls(self) -> Text {

@@ -1,6 +1,8 @@
+import json
 import test_tabs { BrowserTab, css, open_tab, wait }
-import ../playing { arrive, popcorn, strip_c }
-import ../shapes/point { center_of }
+import ../playing { arrive, popcorn, resume, strip_c }
+import ../rules/game { tracing }
+import ../shapes/point { Point, center_of, middle_of }
 
 with test_tabs
 
@@ -74,4 +76,40 @@ test "a click on the thumbnail doesn't pull a plug that's hidden behind it" {
   expect pixel.distance(guest.middle_pixel(css(".locator"))) < 10.0
   guest.click_pixel(pixel)
   expect guest.tab.texts(css(".tally li")) == ["0 of 15 cords", "0 wrong plugs", "0 hints"]
+}
+
+// All that's drawn in front of the street, apart from the finale's clear sky and its fireworks.
+const panels = ".window > :not(#street, .finale), .finale > :not(.burst)"
+
+test "no click reaches the street through something that's drawn in front of it" {
+  set_time_limit(120s)
+  has_won = each(false, true)
+  traced = List.filled_by(if has_won { 15 } else { 0 }, i => 15 - i)
+  guest = resume(:friday, 253, moves: json.encode(tracing(traced)))
+  if has_won {
+    // She comes close enough for the street to fill the frame, and the finale stays up.
+    guest.choose("See it all")
+    for _ in 0..3 { guest.tab.press_in("The street", "=") }
+    expect guest.tab.is_visible("Friday is saved!")
+  }
+
+  // This stall is near the top and the middle, so it can be brought behind any panel.
+  stall = guest.fair.appliances()
+      .map(node => middle_of(guest.fair.fixtures[node].plot))
+      .min_by(middle => middle.distance(Point { x: 1280.0, y: 500.0 }))
+    else panic("there are stalls")
+  (before, boxes) = (guest.saved(), guest.tab.bounding_boxes(css(panels)))
+  expect not boxes.is_empty()
+  for box in boxes {
+    for share in [0.1, 0.5, 0.9] {
+      pixel = Point { x: box.x + share * box.width, y: box.y + share * box.height }
+      expect guest.scroll(stall, pixel).distance(pixel) < 2.0
+      guest.click_pixel(pixel)
+      expect guest.saved() == before
+    }
+  }
+
+  // In the open, the same click makes a move.
+  guest.click_pixel(guest.scroll(stall, Point { x: 460.0, y: 200.0 }))
+  expect guest.saved() != before
 }
