@@ -21,6 +21,8 @@
   background: #14112ad0;
   color: var(--paper);
   text-align: center;
+  pointer-events: auto;
+  touch-action: none;
 }
 
 h2, .stars { font: 700 clamp(1.1rem, 3.4cqw, 1.9rem) var(--font-heading); }

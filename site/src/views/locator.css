@@ -6,7 +6,7 @@
   border-radius: 6px;
   background: #14112a;
   box-shadow: 0 0 0 1px #fff3;
-  pointer-events: none;
+  touch-action: none;
 }
 
 circle { fill: #57527a; }
