@@ -1,7 +1,7 @@
 // People press twice by habit, and the second press mustn't be taken for another move.
-import test_tabs { css, wait }
-import ./playing { Guest, arrive, cotton_candy, popcorn, strip_c }
-import ./shapes/point { Point, center_of }
+import test_tabs { css, role, wait }
+import ./playing { Guest, arrive, carousel, cotton_candy, popcorn, resume, save, strip_c }
+import ./shapes/point { Point, center_of, middle_of }
 
 with test_tabs
 
@@ -46,4 +46,103 @@ test "a double click on Stay here doesn't pull a plug that the dialog was hiding
   guest.choose("Friday on street 253")
   guest.tab.double_click("Stay here")
   expect guest.tab.texts(css(".tally li")) == ["0 of 15 cords", "0 wrong plugs", "0 hints"]
+}
+
+type Way = mouse | finger | keys
+
+// Brings a point of the street to the middle of the frame, where `press` will touch it.
+fn aim(guest: Guest, way: Way, point: Point) {
+  middle = guest.middle_pixel("The street")
+  expect guest.scroll(point, middle).distance(middle) < 2.0
+  if way == :keys { aim_keys(guest, point) }
+}
+
+// A hand never comes down twice on quite the same pixel, so `slip` moves it sideways.
+fn press(guest: Guest, way: Way, slip: F64 = 0.0) {
+  pixel = guest.middle_pixel("The street") + Point { x: slip }
+  match way {
+    :mouse => {
+      guest.tab.point_at(css("main"), pixel.x, pixel.y)
+      guest.tab.pointer_down()
+      guest.tab.pointer_up()
+    }
+    :finger => {
+      guest.tab.finger_down(css("main"), pixel.x, pixel.y)
+      guest.tab.finger_up()
+    }
+    :keys => guest.tab.press("enter")
+  }
+}
+
+fn start_afresh(guest: Guest) {
+  save(guest.tab, :friday, 253, "[\{\"pick_up\":{popcorn}}]")
+  wait(1s)
+}
+
+test "quick presses on the street make just one move, however they're made and whatever is there" {
+  set_time_limit(180s)
+  (guest, way) = (resume(:friday, 253), each(Way.all))
+  targets = [
+    center_of(guest.fair.plug_cell(popcorn)),
+    center_of(guest.fair.plug_cell(strip_c)),
+    center_of(guest.fair.cord(popcorn).cells[guest.fair.last_step(popcorn) - 3]),
+    middle_of(guest.fair.fixtures[carousel].plot),
+  ]
+  for target in targets {
+    start_afresh(guest)
+    before = guest.saved()
+    aim(guest, way, target)
+    press(guest, way)
+    once = guest.saved()
+    expect once != before
+    for pause in [480ms, 30ms, 250ms] {
+      wait(pause)
+      press(guest, way, slip: 5.0)
+      expect guest.saved() == once
+    }
+  }
+}
+
+test "the rest of a double press that closes the dialog doesn't reach the street" {
+  set_time_limit(180s)
+  guest = resume(:friday, 253)
+  guest.choose("Friday on street 253")
+  (button, backdrop) = (guest.middle_pixel("Stay here"), Point { x: 300.0, y: 400.0 })
+  guest.choose("Stay here")
+  for pixel in [button, backdrop] {
+    expect guest.scroll(center_of(guest.fair.plug_cell(strip_c)), pixel).distance(pixel) < 2.0
+    before = guest.saved()
+    guest.choose("Friday on street 253")
+    dialog = guest.tab.bounding_box(role(:dialog))
+    guest.tab.point_at(role(:dialog), pixel.x - dialog.x, pixel.y - dialog.y)
+    for _ in 0..2 {
+      guest.tab.pointer_down()
+      guest.tab.pointer_up()
+      wait(300ms)
+    }
+
+    wait(1s)
+    expect guest.saved() == before and not guest.tab.is_visible("Stay here")
+    guest.click_pixel(pixel)
+    expect guest.saved() != before
+  }
+}
+
+test "a press counts after a pause, and at once if she has aimed again" {
+  set_time_limit(180s)
+  (guest, way) = (resume(:friday, 253), each(Way.all))
+  aim(guest, way, center_of(guest.fair.plug_cell(strip_c)))
+  press(guest, way)
+  expect guest.tab.count(css(".plug.out")) == 1
+  wait(520ms)
+  press(guest, way)
+  expect guest.tab.count(css(".plug.out")) == 0
+
+  // The next outlet has a plug too. She goes to it, and then brings the first one back.
+  if way == :keys { guest.tab.press("right") }
+  press(guest, way, slip: 35.0)
+  expect guest.tab.count(css(".plug.out")) == 1
+  if way == :keys { guest.tab.press("left") } else { guest.tab.scroll_by("The street", -35.0, 0.0) }
+  press(guest, way, slip: 35.0)
+  expect guest.tab.count(css(".plug.out")) == 2
 }
