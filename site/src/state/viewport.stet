@@ -3,6 +3,7 @@ import extra/gestures { Motion }
 import ../rules/grid { Heading }
 import ../shapes/camera { Camera, widest_zoom }
 import ../shapes/point { Point, center_of, middle_of, street_size }
+import ./presses
 import ./session
 
 const glide_ms = 550.0
@@ -37,8 +38,14 @@ pub fn resize(size: Point) {
   if size.x > 0.0 and size.y > 0.0 { @frame = size }
 }
 
-pub fn follow(motion: Motion) {
+// She's moving the view herself.
+fn take_over() {
   glide.stop()
+  presses.forget()
+}
+
+pub fn follow(motion: Motion) {
+  take_over()
   var moved = copy @camera
   moved.drag(
     Point { x: motion.x, y: motion.y },
@@ -52,7 +59,7 @@ pub fn follow(motion: Motion) {
 
 // Moves the focus by whole cells, so that the keys can land it on any plug.
 pub fn step(heading: Heading, cells: Int) {
-  glide.stop()
+  take_over()
   var moved = copy @camera
   moved.look_at(center_of(moved.focus.cell().toward(heading, steps: cells)))
   @focus = moved.focus

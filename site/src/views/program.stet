@@ -3,6 +3,7 @@ import icons { Icon }
 import widgets/dialog { Dialog }
 import ../rules/cast { Evening, fair_count }
 import ../state/player
+import ../state/presses
 import ../state/session { FairNumber }
 
 pub view Program(on.close) {
@@ -14,7 +15,12 @@ pub view Program(on.close) {
     on.close()
   }
 
-  <Dialog class="program" aria-label="Choose a fair" on.close={on.close()}>
+  <Dialog
+    class="program"
+    aria-label="Choose a fair"
+    on.close={on.close()}
+    on.pointerdown={presses.note_pointer(event)}
+  >
     <form on.submit={open_fair()}>
       <h2>"Choose a fair"</h2>
       <div class="evenings">

@@ -6,6 +6,7 @@ import ../rules/grid { Heading }
 import ../shapes/aim { move_at }
 import ../shapes/point { Point }
 import ../state/player
+import ../state/presses
 import ../state/session
 import ../state/viewport
 import ./scene { Scene }
@@ -39,15 +40,22 @@ pub fn steer(event: KeyEvent) {
 
 fn touch_crosshair(event: KeyEvent) {
   if event.repeat or not @is_using_keys { return }
-  if move_at(session.game, session.curves, viewport.camera.focus) is some(aimed) {
-    player.play(aimed)
-  }
+  presses.note_key(event)
+  touch(viewport.camera.focus)
+}
+
+fn touch(point: Point) {
+  if presses.is_repeat { return }
+  if move_at(session.game, session.curves, point) is some(aimed) { player.play(aimed) }
+}
+
+fn point_of(event: PointerEvent) -> Point {
+  viewport.camera.point_under(Point { x: event.x, y: event.y })
 }
 
 pub view Street() {
   var pointers = gestures.Pointers()
   var flick = gestures.Flick()
-  var taps = gestures.Taps()
   var is_over_target = false
   live scale = viewport.camera.scale()
   live shift = viewport.camera.corner() * -@scale
@@ -60,32 +68,24 @@ pub view Street() {
 
   fn press(event: PointerEvent) {
     if event.button != 0 { return }
+    presses.note_pointer(event)
     @is_using_keys = false
     @flick = gestures.Flick()
     @pointers.press(event)
   }
 
   fn move(event: PointerEvent) {
-    @is_over_target = @pointers.count() == 0 and aim(event) is not none
+    @is_over_target =
+      @pointers.count() == 0 and move_at(session.game, session.curves, point_of(event)) is not none
     motion = @pointers.move(event) else return
     @flick.add(motion, event.time_stamp)
     viewport.follow(motion)
   }
 
   fn lift(event: PointerEvent) {
-    if @pointers.lift(event) { return click(event) }
+    if @pointers.lift(event) { return touch(point_of(event)) }
     (x, y) = @flick.speed(event.time_stamp) else return
     viewport.coast(Point { x, y } * coasting_ms)
-  }
-
-  fn aim(event: PointerEvent) -> Move? {
-    point = viewport.camera.point_under(Point { x: event.x, y: event.y })
-    move_at(session.game, session.curves, point)
-  }
-
-  fn click(event: PointerEvent) {
-    // The second half of a double click would pull the plug that the first half had just found.
-    if not @taps.is_double(event) and aim(event) is some(aimed) { player.play(aimed) }
   }
 
   <div
