@@ -109,3 +109,9 @@ pub fn Guest.middle_pixel(self, target: Str) -> Point {
   box = @tab.bounding_box(target)
   Point { x: box.x + box.width / 2.0, y: box.y + box.height / 2.0 }
 }
+
+pub fn Guest.under_crosshair(self) -> Point {
+  world = @tab.bounding_box(css(".world"))
+  offset = @middle_pixel(css(".crosshair")) - Point { x: world.x, y: world.y }
+  offset * (street_size(@fair.ground).x / world.width)
+}

@@ -113,3 +113,12 @@ test "no click reaches the street through something that's drawn in front of it"
   guest.click_pixel(guest.scroll(stall, Point { x: 460.0, y: 200.0 }))
   expect guest.saved() != before
 }
+
+test "zooming in at the bottom of the street leaves the crosshair where it was" {
+  guest = arrive()
+  guest.tab.focus("The street")
+  for _ in 0..6 { guest.tab.press("shift+down") }
+  before = guest.under_crosshair().cell()
+  guest.tab.press("=")
+  expect guest.under_crosshair().cell() == before
+}
