@@ -1,7 +1,9 @@
 import json
+import random
 import test_tabs { BrowserTab, css, open_tab, wait }
 import ../playing { arrive, popcorn, resume, strip_c }
 import ../rules/game { tracing }
+import ../rules/grid { Heading, Plot }
 import ../shapes/point { Point, center_of, middle_of }
 
 with test_tabs
@@ -121,4 +123,30 @@ test "zooming in at the bottom of the street leaves the crosshair where it was" 
   before = guest.under_crosshair().cell()
   guest.tab.press("=")
   expect guest.under_crosshair().cell() == before
+}
+
+table arrow(heading: Heading) -> Str {
+  :east  => "right"
+  :south => "down"
+  :west  => "left"
+  :north => "up"
+}
+
+test "only the arrows move the crosshair, and it stays in sight, in the open and at every edge" {
+  set_time_limit(180s)
+  guest = resume(:friday, 253)
+  (tab, ground) = (guest.tab, guest.fair.ground)
+  street = Plot { ..ground, y: 0, height: ground.y + ground.height }
+  tab.press_in("The street", "left")
+  var cell = guest.under_crosshair().cell(), rng = random.new(1)
+
+  // She walks right round the street, and zooms at random after each stride.
+  for heading in Heading.all {
+    while street.has(cell.toward(heading, steps: stride)) {
+      tab.press("shift+{arrow(heading)}")
+      cell = cell.toward(heading, steps: stride)
+      tab.press(if rng.chance(0.5) { "=" } else { "-" })
+      expect guest.under_crosshair().distance(center_of(cell)) < 1.0 and guest.sees(".crosshair")
+    }
+  }
 }
