@@ -49,10 +49,14 @@ pub fn Camera.middle(self) -> Point { @point_under(@frame / 2.0) }
 
 pub fn Camera.look_at(edit self, point: Point) { @focus = point.clamped(Point {}, @street) }
 
+pub fn Camera.zoom_by(edit self, growth: F64, least_zoom: F64) {
+  @zoom = (@zoom * growth).clamp(least_zoom, closest_zoom)
+}
+
 // Drags the street by `moved` pixels to `pixel`, and enlarges it about there by `growth`.
 pub fn Camera.drag(edit self, pixel: Point, moved: Point, growth: F64, least_zoom: F64) {
   grabbed = @point_under(pixel - moved)
-  @zoom = (@zoom * growth).clamp(least_zoom, closest_zoom)
+  @zoom_by(growth, least_zoom)
   @look_at(grabbed + (@frame / 2.0 - pixel) / @scale())
 }
 

@@ -26,6 +26,7 @@ pub live camera = Camera {
 }
 
 // Seeing more than a patch is the reward for winning.
+live least_zoom = if session.game.is_won() { @camera.zoom_to_see_all() } else { widest_zoom }
 pub live is_standing_back = session.game.is_won() and @zoom < widest_zoom
 
 pub fn enter() {
@@ -51,7 +52,7 @@ pub fn follow(motion: Motion) {
     Point { x: motion.x, y: motion.y },
     Point { x: motion.dx, y: motion.dy },
     motion.scale,
-    if session.game.is_won() { @camera.zoom_to_see_all() } else { widest_zoom },
+    @least_zoom,
   )
   @focus = moved.focus
   @zoom = moved.zoom
@@ -65,8 +66,12 @@ pub fn step(heading: Heading, cells: Int) {
   @focus = moved.focus
 }
 
-pub fn zoom_by(scale: F64) {
-  follow(Motion { x: @frame.x / 2.0, y: @frame.y / 2.0, scale })
+// The focus stays put, since the crosshair is on it.
+pub fn zoom_by(growth: F64) {
+  take_over()
+  var moved = copy @camera
+  moved.zoom_by(growth, @least_zoom)
+  @zoom = moved.zoom
 }
 
 pub fn go_to(target: Point, delay: Duration = 0s) {
