@@ -1,5 +1,9 @@
-import test_tabs { css, wait }
-import ../playing { arrive, carousel, castle, popcorn, strip_a, strip_b, strip_d, strip_e }
+import json
+import test_tabs { css, open_tab, wait }
+import ../playing {
+  Guest, arrive, carousel, castle, popcorn, resume, strip_a, strip_b, strip_d, strip_e,
+}
+import ../rules/game { tracing }
 
 with test_tabs
 
@@ -35,4 +39,23 @@ test "a whole evening: three errands, the socket, the view of it all, and on to 
   guest.choose("See it all")
   guest.choose("On to Saturday")
   expect tab.is_visible("Saturday on street 253") and tab.count(css(".stall")) == 14
+}
+
+// Traces every cord of the first fair. The last move wins.
+const winning = tracing(List.filled_by(15, i => 15 - i))
+
+fn share_in_view(guest: Guest) -> F64 {
+  (world, frame) = (guest.tab.bounding_box(css(".world")), guest.tab.bounding_box("The street"))
+  min(frame.width / world.width, 1.0) * min(frame.height / world.height, 1.0)
+}
+
+test "starting a won fair again in another tab doesn't leave the whole street in view" {
+  set_time_limit(120s)
+  guest = resume(:friday, 253, moves: json.encode(winning))
+  guest.choose("See it all")
+  other = open_tab("/")
+  other.click("Friday on street 253")
+  other.click("Open the fair")
+  guest.choose("Help Mabel")
+  expect share_in_view(guest) < 0.2
 }
