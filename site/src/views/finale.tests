@@ -1,7 +1,7 @@
 import json
 import test_tabs { css, open_tab, wait }
 import ../playing {
-  Guest, arrive, carousel, castle, popcorn, resume, strip_a, strip_b, strip_d, strip_e,
+  Guest, arrive, carousel, castle, popcorn, resume, save, strip_a, strip_b, strip_d, strip_e,
 }
 import ../rules/game { tracing }
 
@@ -58,4 +58,29 @@ test "starting a won fair again in another tab doesn't leave the whole street in
   other.click("Open the fair")
   guest.choose("Help Mabel")
   expect share_in_view(guest) < 0.2
+}
+
+test "until she has won she sees only a patch, whenever a won game is replaced, and by whatever" {
+  set_time_limit(180s)
+  guest = resume(:friday, 253)
+  guest.tab.set_reduced_motion(false)
+  guest.tab.set_frame_rate(4)
+  (all_but_last, number) = (winning[..winning.size - 1], each(253, 254))
+
+  // The view pauses after the win, then draws back, and then rests.
+  for pause in [500ms, 1900ms, 4s] {
+    save(guest.tab, :friday, 253, json.encode(all_but_last + [:feel(strip_e, 999)]))
+    guest.tab.click("Try this plug")
+    wait(pause)
+    expect guest.tab.count(css(".done")) == 4
+    save(guest.tab, :friday, number, "[]")
+    for _ in 0..4 {
+      expect share_in_view(guest) < 0.2
+      wait(700ms)
+    }
+
+    guest.choose("Help Mabel")
+    guest.tab.press_in("The street", "-")
+    expect share_in_view(guest) < 0.2
+  }
 }
