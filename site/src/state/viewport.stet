@@ -10,7 +10,11 @@ const glide_ms = 550.0
 
 var frame = Point { x: 900.0, y: 600.0 }
 var focus: Point? = none
-var zoom = 1.0
+var wanted_zoom = 1.0
+
+// Seeing more than a patch is the reward for winning. Another tab can start the fair again at any
+// moment, so the limit is applied as the zoom is read.
+live zoom = if session.game.is_won() { @wanted_zoom } else { max(@wanted_zoom, widest_zoom) }
 
 // She arrives at the Ferris wheel, which every fair has.
 live entrance = middle_of(
@@ -25,14 +29,13 @@ pub live camera = Camera {
   zoom: @zoom,
 }
 
-// Seeing more than a patch is the reward for winning.
 live least_zoom = if session.game.is_won() { @camera.zoom_to_see_all() } else { widest_zoom }
-pub live is_standing_back = session.game.is_won() and @zoom < widest_zoom
+pub live is_standing_back = @zoom < widest_zoom
 
 pub fn enter() {
   glide.stop()
   @focus = none
-  @zoom = 1.0
+  @wanted_zoom = 1.0
 }
 
 pub fn resize(size: Point) {
@@ -55,7 +58,7 @@ pub fn follow(motion: Motion) {
     @least_zoom,
   )
   @focus = moved.focus
-  @zoom = moved.zoom
+  @wanted_zoom = moved.zoom
 }
 
 // Moves the focus by whole cells, so that the keys can land it on any plug.
@@ -71,7 +74,7 @@ pub fn zoom_by(growth: F64) {
   take_over()
   var moved = copy @camera
   moved.zoom_by(growth, @least_zoom)
-  @zoom = moved.zoom
+  @wanted_zoom = moved.zoom
 }
 
 pub fn go_to(target: Point, delay: Duration = 0s) {
@@ -98,10 +101,10 @@ action glide(target: Point, target_zoom: F64, delay: Duration) {
       left = 1.0 - (await Window.next_frame() - start) / glide_ms
       if left <= 0.0 { break }
       @focus = target + (from - target) * left.powi(3)
-      @zoom = target_zoom + (from_zoom - target_zoom) * left.powi(3)
+      @wanted_zoom = target_zoom + (from_zoom - target_zoom) * left.powi(3)
     }
   }
 
   @focus = target
-  @zoom = target_zoom
+  @wanted_zoom = target_zoom
 }
