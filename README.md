@@ -9,6 +9,16 @@ It's a page of HTML and SVG, written in Stet. Stet's pages are experimental, and
     stet test --scripts    # runs the tests, some of which need Chromium
     stet release --scripts # writes the site to site/dist
 
+## Questions for the owner
+
+The spec doesn't settle these.
+
+- **Should each fair keep its own save?** There's only one, and opening any fair erases it, even the fair that you're playing. The dialog says so, and there's no undo.
+- **Should a job wait for its stall to light?** Tracing is enough, so you can pull a plug, finish the jobs, and win three stars with the whole fair dark.
+- **Should asking about a cord cost anything?** A click on any cord, even under a cover, says whether it's yours. Trying the cord beside each plug wins three stars without following any.
+- **Should a near miss pull a plug?** A plug is easy to hit with a finger because its reach is wider than it looks. That takes in part of a strip's lamp and, rarely, the edge of a passing cord that you don't hold. A click there can count as a wrong plug.
+- **Should a new street begin on Friday?** Winning a Sunday leads to the next street's Sunday.
+
 ## How to play
 
 - Click a stall to pick up its cord, and drag the street to follow it. Pinch or Ctrl-scroll to zoom.
@@ -16,6 +26,7 @@ It's a page of HTML and SVG, written in Stet. Stet's pages are experimental, and
 - Click the cord to mark your place, which is free. A tug shows the next stretch, and counts as a hint.
 - If the strip that you reach is dead too, follow its own cord. A loose plug looks like any other, and only tracing its cord mends it.
 - With a keyboard, the arrows move a crosshair (faster with Shift), Enter touches what's under it, and + and - zoom.
+- A double click, tap or Enter on the street counts once. To press the same spot again, wait half a second.
 
 Help everyone who asks and find the socket, and you can stand back to see the whole fair. A clean run gets three stars, and up to six hints gets two, where a wrong plug counts as three hints.
 
@@ -33,8 +44,8 @@ There are 999 streets, each with a Friday, a Saturday and a Sunday. Later evenin
 These are proved for every fair and every position in a game:
 
 - **Lights.** Something is lit exactly if each plug on its path is in, and each of those that was loose has had its cord traced. So only tracing mends a loose plug.
-- **Moves.** Picking up, marking and tugging change no plug and no light. A plug moves only when you touch it or push them all back, and plugging back in undoes a pull. A cord is traced only by touching its plug while holding it, and then stays traced. No move makes the rules hang or panic, short of 2^63 hints or wrong plugs.
-- **Jobs.** An errand is done exactly when the cords from its stall to its loose plug are traced. You've won exactly when they're all done and a cord into the socket is traced, and no move undoes an errand or a win.
+- **Moves.** Picking up, marking and tugging change no plug and no light. Where they leave your place on the cord is only tested. A plug moves only when you touch it or push them all back, and plugging back in undoes a pull. A cord is traced only by touching its plug while holding it, and then stays traced. No move makes the rules hang or panic, short of 2^63 hints or wrong plugs.
+- **Jobs.** An errand is done exactly when the cords from its stall to its loose plug are traced, even if a plug that you pulled keeps the stall dark. You've won exactly when they're all done and a cord into the socket is traced, and no move undoes an errand or a win.
 - **You can always win.** From any position, tracing the cord that the next job offers, again and again, wins. Pushing the plugs back then lights everything.
 - **Tallies.** Until you win, a hint is counted for each tug short of the plug, and a wrong plug for each untraced one that you pull while holding another cord. Nothing else is counted. Turning those into stars is only tested.
 - **News.** After a plug is touched or pushed back, the stallholders are told just which appliances changed. Their words are only tested.
@@ -56,6 +67,7 @@ The planner isn't proved. It proposes cords, and the table's last two rules are 
 | The page draws every cord, plug and piece on top where it belongs, in its color. | Three fairs |
 | The street shows what each plug darkens, and the diagram is drawn as it's laid out. | One Sunday each |
 | Each kind of saved move means what it did. | One saved game |
+| No click passes through the thumbnail or the finale's banner. A double press makes one move. Zoom keys leave the crosshair still. Only a patch shows until you've won. | The first fair |
 | The order of the layers, the camera, gestures, keys and saving. | Examples, mostly on the first fair |
 
 The first two rows run as native code, and only the page tests run the JavaScript that's shipped. Those read paths, classes and boxes, so none looks at the painted pixels, or listens to the sounds.
@@ -72,13 +84,14 @@ All of it is in site/src.
 | planner | Makes a fair from its number: places things, routes cords and gathers a crowd |
 | shapes | Geometry: curves, the camera, the diagram's layout, and what a click is aimed at |
 | story | What people say |
-| state | The saved game, the viewport and the sound |
+| state | The saved game, the viewport, double presses and the sound |
 | art | The drawings |
 | views | The parts of the page |
 
 It uses Stet's look, icons, dialog, extra/panes and extra/gestures. These parts might have fitted, and were left:
 
 - **extra/zoomable** can always zoom out to the whole picture, and the player is meant to see only a patch.
+- **extra/gestures' Taps** hears only the street's pointer, so it misses a double Enter, and a double click that begins in the dialog.
 - **extra/tree_view** draws rows that fold. The diagram is a drawing, with colored cords, plugs and loose ends.
 - **widgets/toasts** would cover the street, and each move already gets an answer from someone at the fair.
 - **widgets/shortcuts** is for commands across a page. The few keys here only steer the street.
