@@ -1,7 +1,6 @@
 // The frame through which the street is seen, and the gestures that move it.
 import page
 import extra/gestures
-import ../rules/game { Move }
 import ../rules/grid { Heading }
 import ../shapes/aim { move_at }
 import ../shapes/point { Point }
