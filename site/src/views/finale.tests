@@ -49,6 +49,27 @@ fn share_in_view(guest: Guest) -> F64 {
   min(frame.width / world.width, 1.0) * min(frame.height / world.height, 1.0)
 }
 
+// These leave her holding strip D's cord, which is the last that any job needs.
+const all_but_strip_d = tracing([popcorn, strip_b, strip_e, carousel, strip_a, castle])
+
+test "doing the last job in the dark doesn't win, until she plugs back in" {
+  set_time_limit(120s)
+  guest = resume(:friday, 253, moves: json.encode(all_but_strip_d))
+  tab = guest.tab
+  for plug in [strip_e, strip_d] { guest.click_plug(plug) }
+  for _ in 0..2 {
+    expect tab.count(css(".done")) == 4 and tab.count(css(".stall.live")) == 0
+    expect tab.count(css(".finale")) == 0 and not tab.is_visible("See it all")
+    for _ in 0..6 { tab.press_in("The street", "-") }
+    expect share_in_view(guest) < 0.2
+    tab.reload()
+  }
+
+  guest.choose("Plug back in")
+  expect tab.count(css(".stall.live")) == 10
+  expect tab.is_visible("Friday is saved!") and tab.texts(css(".stars")) == ["★★★"]
+}
+
 test "starting a won fair again in another tab doesn't leave the whole street in view" {
   set_time_limit(120s)
   guest = resume(:friday, 253, moves: json.encode(winning))
