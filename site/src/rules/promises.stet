@@ -71,12 +71,22 @@ pub proof fn winning_takes_every_job(game: Game) {
   claim game.is_won() == (has_found_socket and game.fair.errands.all(it => game.is_done(it)))
 }
 
-// What would rob her: a job coming undone, or a won game being lost, as she plays on.
+// What would make a win hollow: being told that the fair is saved while some of it is dark.
+pub fn she_wins_with_the_lights_on(before: Game, move: Move) -> Bool {
+  require not before.is_won()
+  claim result
+
+  var game = copy before
+  game.play(move)
+  not game.is_won() or not game.power().has(false)
+}
+
+// What would rob her: a job coming undone, or the win or a star being lost, as she plays on.
 pub fn progress_is_kept(before: Game, move: Move) -> Bool {
   claim result
 
   var game = copy before
   game.play(move)
   before.fair.errands.all(errand => game.is_done(errand) or not before.is_done(errand))
-    and (game.is_won() or not before.is_won())
+    and (not before.is_won() or (game.is_won() and game.stars() == before.stars()))
 }
