@@ -14,7 +14,6 @@ It's a page of HTML and SVG, written in Stet. Stet's pages are experimental, and
 The spec doesn't settle these.
 
 - **Should each fair keep its own save?** There's only one, and opening any fair erases it, even the fair that you're playing. The dialog says so, and there's no undo.
-- **Should a job wait for its stall to light?** Tracing is enough, so you can pull a plug, finish the jobs, and win three stars with the whole fair dark.
 - **Should asking about a cord cost anything?** A click on any cord, even under a cover, says whether it's yours. Trying the cord beside each plug wins three stars without following any.
 - **Should a near miss pull a plug?** A plug is easy to hit with a finger because its reach is wider than it looks. That takes in part of a strip's lamp and, rarely, the edge of a passing cord that you don't hold. A click there can count as a wrong plug.
 - **Should a new street begin on Friday?** Winning a Sunday leads to the next street's Sunday.
@@ -28,7 +27,7 @@ The spec doesn't settle these.
 - With a keyboard, the arrows move a crosshair (faster with Shift), Enter touches what's under it, and + and - zoom.
 - A double click, tap or Enter on the street counts once. To press the same spot again, wait half a second.
 
-Help everyone who asks and find the socket, and you can stand back to see the whole fair. A clean run gets three stars, and up to six hints gets two, where a wrong plug counts as three hints.
+Help everyone who asks and find the socket. Tracing ticks a job, but you win only once no plug is out, and until then the page says so. Then you can stand back to see the whole fair, and pull what you like. A clean run gets three stars, and up to six hints gets two, where a wrong plug counts as three hints.
 
 There are 999 streets, each with a Friday, a Saturday and a Sunday. Later evenings have more stalls and fewer colors of cord. Each color also has its own marking. The browser saves the game that you're playing.
 
@@ -45,8 +44,9 @@ These are proved for every fair and every position in a game:
 
 - **Lights.** Something is lit exactly if each plug on its path is in, and each of those that was loose has had its cord traced. So only tracing mends a loose plug.
 - **Moves.** Picking up, marking and tugging change no plug and no light. Where they leave your place on the cord is only tested. A plug moves only when you touch it or push them all back, and plugging back in undoes a pull. A cord is traced only by touching its plug while holding it, and then stays traced. No move makes the rules hang or panic, short of 2^63 hints or wrong plugs.
-- **Jobs.** An errand is done exactly when the cords from its stall to its loose plug are traced, even if a plug that you pulled keeps the stall dark. You've won exactly when they're all done and a cord into the socket is traced, and no move undoes an errand or a win.
-- **You can always win.** From any position, tracing the cord that the next job offers, again and again, wins. Pushing the plugs back then lights everything.
+- **Jobs.** An errand is done exactly when the cords from its stall to its loose plug are traced, even if a plug that you pulled keeps the stall dark. The last job is to trace a cord into the socket. No move undoes an errand.
+- **The win** comes at the first move after which every job is done and no plug is out, and everything is lit at that moment. No later move takes away the win or a star.
+- **You can always win.** From any position, tracing the cord that the next job offers, again and again, and then pushing the plugs back, wins and lights everything.
 - **Tallies.** Until you win, a hint is counted for each tug short of the plug, and a wrong plug for each untraced one that you pull while holding another cord. Nothing else is counted. Turning those into stars is only tested.
 - **News.** After a plug is touched or pushed back, the stallholders are told just which appliances changed. Their words are only tested.
 - **The diagram's layout** has one symbol for each stall that asks, for the cord that you hold, and for each end of a traced cord, and no others. A traced cord's true feeder is always to its left. That the lines meet their strips, and that nothing overlaps, are only tested.

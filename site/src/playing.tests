@@ -18,6 +18,7 @@ pub const strip_b = 2
 pub const strip_c = 3
 pub const strip_d = 4
 pub const strip_a = 5
+pub const lemonade = 7
 pub const cotton_candy = 8
 pub const popcorn = 11
 pub const carousel = 13

@@ -38,6 +38,7 @@ pub type Game {
   pub readonly held: Int? = none,
   pub readonly wrong_plugs: Int = 0,
   pub readonly tugs: Int = 0,
+  pub readonly is_won: Bool = false,
   pub readonly news: News = :arrived,
 }
   claim @plugs.size == @fair.wiring.node_count() and @is_traced.size == @plugs.size
@@ -60,6 +61,7 @@ spec fn was_loose(fair: Fair, node: Int) -> Bool {
 pub fn Game.new(fair: Frozen<Fair>) -> Game {
   claim identical(result.fair, fair)
   claim not result.plugs.has(:out) and not result.is_traced.has(true) and result.held is none
+  claim not result.is_won
 
   count = fair.wiring.node_count()
   Game {
@@ -143,7 +145,7 @@ pub fn Game.play(edit self, move: Move) {
 
   // She's charged only for a tug that shows something, and for pulling an untraced plug that isn't
   // her cord's. Once she has won, both are free.
-  spec is_scored = old @held is not none and not (old self).is_won()
+  spec is_scored = old @held is not none and not old @is_won
   spec is_hint = move == :tug
     and old @held is some(cord)
     and (old @places)[cord] < (old @fair).tangle.cords[cord - 1].cells.size - 1
@@ -155,6 +157,14 @@ pub fn Game.play(edit self, move: Move) {
   claim @tugs == old @tugs + if is_scored and is_hint { 1 } else { 0 }
   claim @wrong_plugs == old @wrong_plugs + if is_scored and is_wrong { 1 } else { 0 }
 
+  // She wins at the first move after which every job is done and no plug is out, and that lasts.
+  claim @is_won == (old @is_won or (@are_jobs_done() and not @plugs.has(:out)))
+
+  @carry_out(move)
+  if @are_jobs_done() and not @plugs.has(:out) { @is_won = true }
+}
+
+fn Game.carry_out(edit self, move: Move) {
   match move {
     :pick_up(node) | :feel(node, _) | :touch_plug(node) if not @fair.wiring.has_cord(node) => return
     :pick_up(node) => @pick_up(node)
@@ -197,7 +207,7 @@ fn Game.feel(edit self, node: Int, step: Int) {
 fn Game.tug(edit self) {
   held = @held else return
   if @is_at_plug() { return }
-  if not @is_won() { count_one(edit @tugs) }
+  if not @is_won { count_one(edit @tugs) }
   @feel(held, @places[held] + tug_length)
 }
 
@@ -222,7 +232,7 @@ fn Game.pull_out(edit self, plug: Int) {
   before = @power()
   pull(@fair.wiring, edit @plugs, plug)
   is_mistake = @held is not none and not @is_traced[plug]
-  if is_mistake and not @is_won() { count_one(edit @wrong_plugs) }
+  if is_mistake and not @is_won { count_one(edit @wrong_plugs) }
   @news = :pulled(@changed_since(before), is_mistake)
 }
 
@@ -313,17 +323,20 @@ pub fn Game.lead_to_socket(self) -> Int? {
   nearest
 }
 
-// The cord to follow for her next job. There's one that she can pick up until she has won.
+// The cord to follow for her next job. There's one that she can pick up until they're all done.
 pub fn Game.lead(self) -> Int? {
   claim never panics
-  claim (result is none) == @is_won()
+  claim (result is none) == @are_jobs_done()
   claim if result is some(node) { can_pick_up(self, node) }
 
   errand = @open_errands().first() else return @lead_to_socket()
   @first_untraced(errand.asker)
 }
 
-pub fn Game.is_won(self) -> Bool { @is_reached(socket) and @open_errands().is_empty() }
+pub fn Game.are_jobs_done(self) -> Bool { @is_reached(socket) and @open_errands().is_empty() }
+
+// Whether only a pulled plug stands between her and the win.
+pub fn Game.is_waiting_for_lights(self) -> Bool { not @is_won and @are_jobs_done() }
 
 // A wrong plug costs as much as three hints. Neither is counted once she has won.
 pub fn Game.stars(self) -> Int {

@@ -78,9 +78,28 @@ test "she keeps her place on a cord while she touches or follows another" {
 }
 
 test "winning takes both the errands and the socket" {
-  expect not after(tracing([popcorn, strip_a])).is_won()
-  expect not after(tracing([popcorn, carousel, strip_b])).is_won()
-  expect after(tracing([popcorn, carousel, strip_b, strip_a])).is_won()
+  expect not after(tracing([popcorn, strip_a])).is_won
+  expect not after(tracing([popcorn, carousel, strip_b])).is_won
+  expect after(tracing([popcorn, carousel, strip_b, strip_a])).is_won
+}
+
+test "the win waits for the last plug that's out, whichever move puts it in" {
+  dark = after([Move.touch_plug(lemonade)] + tracing([popcorn, carousel, strip_b, strip_a]))
+  expect dark.is_waiting_for_lights() and not dark.is_won
+  endings: List<List<Move>> = [
+    [:push_all_back],
+    [:touch_plug(lemonade)],
+    [:pick_up(lemonade), :touch_plug(lemonade)],
+    [:touch_plug(strip_a), :touch_plug(lemonade), :touch_plug(strip_a)],
+  ]
+  var game = copy dark
+  for move in endings[each(0..endings.size)] {
+    expect not game.is_won
+    game.play(move)
+  }
+
+  game.play(:touch_plug(strip_a))
+  expect game.is_won and not game.is_waiting_for_lights()
 }
 
 test "after any moves, following the leads wins and lights everything" (
@@ -103,16 +122,16 @@ test "after any moves, following the leads wins and lights everything" (
   }
 
   game.play(:push_all_back)
-  expect game.is_won() and not game.power().has(false)
+  expect game.is_won and not game.power().has(false)
 }
 
 test "in every fair, the notebook's jobs can be done in any order, after any careless start" {
   set_time_limit(5m)
   number = each(1..=streets_tried)
   var rng = random.new(number), game = Game(Frozen.of(plan_fair(each(Evening.all), number)))
-  expect game.open_errands() == game.fair.errands and not game.is_won()
+  expect game.open_errands() == game.fair.errands and not game.is_won
   for _ in 0..rng.below(40) { game.play(careless_move(edit rng, game)) }
-  while not game.is_won() {
+  while not game.are_jobs_done() {
     var leads = game.open_errands().map(errand => game.first_untraced(errand.asker))
     if game.lead_to_socket() is some(lead) { leads.push(lead) }
     traced_before = game.traced_count()
@@ -120,8 +139,9 @@ test "in every fair, the notebook's jobs can be done in any order, after any car
     expect game.traced_count() == traced_before + 1
   }
 
+  expect game.is_won == game.pulled_plugs().is_empty()
   game.play(:push_all_back)
-  expect not game.power().has(false)
+  expect game.is_won and not game.power().has(false)
 }
 
 test "hints and wrong plugs cost stars, but not after she has won" {

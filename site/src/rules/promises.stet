@@ -52,7 +52,7 @@ pub fn she_can_always_win(take game: Game) -> Bool {
   }
 
   game.play(:push_all_back)
-  game.is_won() and not game.power().has(false)
+  game.is_won and not game.power().has(false)
 }
 
 // No errand is done by luck, and none asks for more than the cords from its asker to its plug.
@@ -63,22 +63,23 @@ pub proof fn errands_take_tracing(game: Game, errand: Errand) {
   }
 }
 
-pub proof fn winning_takes_every_job(game: Game) {
+pub proof fn the_jobs_are_the_errands_and_the_socket(game: Game) {
   spec has_found_socket = any node in 1..game.is_traced.size {
     game.is_traced[node] and game.fair.wiring.feeders[node] == socket
   }
 
-  claim game.is_won() == (has_found_socket and game.fair.errands.all(it => game.is_done(it)))
+  claim game.are_jobs_done() == (has_found_socket and game.fair.errands.all(it => game.is_done(it)))
 }
 
-// What would make a win hollow: being told that the fair is saved while some of it is dark.
+// What would make a win hollow: being told that the fair is saved with a job undone or a stall
+// dark.
 pub fn she_wins_with_the_lights_on(before: Game, move: Move) -> Bool {
-  require not before.is_won()
+  require not before.is_won
   claim result
 
   var game = copy before
   game.play(move)
-  not game.is_won() or not game.power().has(false)
+  not game.is_won or (game.are_jobs_done() and not game.power().has(false))
 }
 
 // What would rob her: a job coming undone, or the win or a star being lost, as she plays on.
@@ -88,5 +89,5 @@ pub fn progress_is_kept(before: Game, move: Move) -> Bool {
   var game = copy before
   game.play(move)
   before.fair.errands.all(errand => game.is_done(errand) or not before.is_done(errand))
-    and (not before.is_won() or (game.is_won() and game.stars() == before.stars()))
+    and (not before.is_won or (game.is_won and game.stars() == before.stars()))
 }

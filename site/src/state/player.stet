@@ -26,10 +26,10 @@ pub fn start(evening: Evening, number: FairNumber) {
 }
 
 pub fn play(move: Move) {
-  had_won = session.game.is_won()
+  had_won = session.game.is_won
   session.record(move)
   sound.announce(session.game)
-  if session.game.is_won() and not had_won {
+  if session.game.is_won and not had_won {
     return viewport.stand_back(delay: pause_before_finale)
   }
 

@@ -14,7 +14,7 @@ var wanted_zoom = 1.0
 
 // Seeing more than a patch is the reward for winning. Another tab can start the fair again at any
 // moment, so the limit is applied as the zoom is read.
-live zoom = if session.game.is_won() { @wanted_zoom } else { max(@wanted_zoom, widest_zoom) }
+live zoom = if session.game.is_won { @wanted_zoom } else { max(@wanted_zoom, widest_zoom) }
 
 // She arrives at the Ferris wheel, which every fair has.
 live entrance = middle_of(
@@ -29,7 +29,7 @@ pub live camera = Camera {
   zoom: @zoom,
 }
 
-live least_zoom = if session.game.is_won() { @camera.zoom_to_see_all() } else { widest_zoom }
+live least_zoom = if session.game.is_won { @camera.zoom_to_see_all() } else { widest_zoom }
 pub live is_standing_back = @zoom < widest_zoom
 
 pub fn enter() {

@@ -145,7 +145,7 @@ pub fn color_of(fair: Fair, node: Int) -> Text { fair.cord(node).color.name }
 
 // What to do next when she isn't holding a cord, and the words for its button.
 pub fn next_job(game: Game) -> (Text, Move)? {
-  claim (result is none) == game.is_won()
+  claim (result is none) == game.are_jobs_done()
   claim if result is some((_, move)) { move is :pick_up(node) and game.lead() == node }
 
   label = match game.open_errands().first() {

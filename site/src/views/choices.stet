@@ -19,7 +19,7 @@ pub view Choices() {
   } else if viewport.is_standing_back {
     <Choice label="Pull the big plug" icon={icons.unplug} on.choose={player.pull_the_big_plug()}/>
     <Onward/>
-  } else if session.game.is_won() {
+  } else if session.game.is_won {
     <Choice label="See it all" icon={icons.telescope} is_primary on.choose={viewport.stand_back()}/>
   }
 

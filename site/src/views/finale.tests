@@ -1,7 +1,8 @@
 import json
 import test_tabs { css, open_tab, wait }
 import ../playing {
-  Guest, arrive, carousel, castle, popcorn, resume, save, strip_a, strip_b, strip_d, strip_e,
+  Guest, arrive, carousel, castle, lemonade, popcorn, resume, save, strip_a, strip_b, strip_d,
+  strip_e,
 }
 import ../rules/game { tracing }
 
@@ -52,12 +53,17 @@ fn share_in_view(guest: Guest) -> F64 {
 // These leave her holding strip D's cord, which is the last that any job needs.
 const all_but_strip_d = tracing([popcorn, strip_b, strip_e, carousel, strip_a, castle])
 
+const waiting_words = "Every job is done, but a plug is still out. Plug back in to win."
+
 test "doing the last job in the dark doesn't win, until she plugs back in" {
   set_time_limit(120s)
   guest = resume(:friday, 253, moves: json.encode(all_but_strip_d))
   tab = guest.tab
-  for plug in [strip_e, strip_d] { guest.click_plug(plug) }
+  guest.click_plug(strip_e)
+  expect not tab.is_visible(waiting_words)
+  guest.click_plug(strip_d)
   for _ in 0..2 {
+    expect tab.is_visible(waiting_words)
     expect tab.count(css(".done")) == 4 and tab.count(css(".stall.live")) == 0
     expect tab.count(css(".finale")) == 0 and not tab.is_visible("See it all")
     for _ in 0..6 { tab.press_in("The street", "-") }
@@ -66,7 +72,32 @@ test "doing the last job in the dark doesn't win, until she plugs back in" {
   }
 
   guest.choose("Plug back in")
-  expect tab.count(css(".stall.live")) == 10
+  expect tab.count(css(".stall.live")) == 10 and not tab.is_visible(waiting_words)
+  expect tab.is_visible("Friday is saved!") and tab.texts(css(".stars")) == ["★★★"]
+}
+
+test "a hint still counts while the win waits, and the plug itself can be put back to win" {
+  set_time_limit(120s)
+  guest = resume(:friday, 253, moves: json.encode(all_but_strip_d))
+  tab = guest.tab
+  for plug in [popcorn, strip_d] { guest.click_plug(plug) }
+  expect tab.count(css(".finale")) == 0
+  guest.click_stall(lemonade)
+  guest.choose("Tug for a hint")
+  expect tab.is_visible("1 hint") and tab.is_visible(waiting_words)
+  guest.click_plug(popcorn)
+  expect tab.is_visible("Friday is saved!") and tab.texts(css(".stars")) == ["★★☆"]
+}
+
+test "pulling the big plug doesn't undo the win, even after a reload" {
+  set_time_limit(120s)
+  guest = resume(:friday, 253, moves: json.encode(all_but_strip_d))
+  tab = guest.tab
+  guest.click_plug(strip_d)
+  guest.choose("Pull the big plug")
+  tab.reload()
+  for _ in 0..6 { tab.press_in("The street", "-") }
+  expect tab.count(css(".stall.live")) == 0 and not tab.is_visible(waiting_words)
   expect tab.is_visible("Friday is saved!") and tab.texts(css(".stars")) == ["★★★"]
 }
 

@@ -9,6 +9,7 @@ const organizer_look = 13
 
 pub view Talk() {
   live said = speech_for(session.game)
+  live is_waiting = session.game.is_waiting_for_lights()
 
   <section class="talk" aria-label="Conversation">
     <Portrait speaker={@said.speaker}/>
@@ -16,14 +17,19 @@ pub view Talk() {
       <div role="status">
         <h2>{keeper_of(session.fair, @said.speaker)}</h2>
         <p class="words">{@said.words}</p>
-      </div>
-      <p class="hint">
-        if session.game.held is none {
-          "Drag to look around. Click any stall to pick up its cord."
-        } else {
-          "Drag to follow the cord, then click its plug. Click the cord to mark your place."
+        if @is_waiting {
+          <p class="hint waiting">"Every job is done, but a plug is still out. Plug back in to win."</p>
         }
-      </p>
+      </div>
+      if not @is_waiting {
+        <p class="hint">
+          if session.game.held is none {
+            "Drag to look around. Click any stall to pick up its cord."
+          } else {
+            "Drag to follow the cord, then click its plug. Click the cord to mark your place."
+          }
+        </p>
+      }
     </div>
     <div class="choices" tabindex="-1"><Choices/></div>
   </section>
