@@ -1,5 +1,5 @@
 import test_tabs { css, open_tab }
-import ./playing { arrive, carousel, cotton_candy, popcorn, strip_c, strip_e }
+import ./playing { arrive, carousel, cotton_candy, popcorn, strip_b, strip_c, strip_e }
 
 with test_tabs
 
@@ -90,6 +90,25 @@ test "she can mark her place, stray onto another cord, and come back" {
   expect not guest.sees(".place")
   guest.choose("My place")
   expect guest.sees(".place") and guest.sees("[data-strip=B]")
+}
+
+test "each click on another cord of her color costs a hint, and leaves her place alone" {
+  set_time_limit(120s)
+  guest = arrive()
+  tab = guest.tab
+  guest.click_stall(popcorn)
+  guest.click_middle_of_cord(popcorn)
+  place = ["cx", "cy"].map(name => tab.attribute(css(".place"), name))
+  guest.click_middle_of_cord(strip_b)
+  expect guest.hears() == "That one is blue. You're following the green one."
+  expect tab.is_visible("0 hints")
+  for tally in ["1 hint", "2 hints"] {
+    guest.click_middle_of_cord(carousel)
+    expect tab.is_visible(tally)
+  }
+
+  expect ["cx", "cy"].map(name => tab.attribute(css(".place"), name)) == place
+  expect tab.count(css("[data-branch='{popcorn}'] .held")) == 1
 }
 
 test "tugs alone lead to the plug" {

@@ -88,6 +88,8 @@ pub fn Guest.click_cord(self, node: Int, step: Int) {
   @click_at(curves_of(@fair)[node].point_at(step))
 }
 
+pub fn Guest.click_middle_of_cord(self, node: Int) { @click_cord(node, @fair.last_step(node) / 2) }
+
 pub fn Guest.choose(self, button: Str) {
   @tab.click(button)
   wait(2s)
