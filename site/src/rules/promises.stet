@@ -91,3 +91,27 @@ pub fn progress_is_kept(before: Game, move: Move) -> Bool {
   before.fair.errands.all(errand => game.is_done(errand) or not before.is_done(errand))
     and (not before.is_won or (game.is_won and game.stars() == before.stars()))
 }
+
+// What would skip the game: trying each cord that could be hers, and keeping all three stars.
+pub fn guessing_costs_a_star(before: Game, guess: Int, step: Int) -> Bool {
+  require before.stars() == 3 and not before.is_won
+  require before.fair.wiring.has_cord(guess) and not before.is_traced[guess]
+  require before.held is some(held)
+    and held != guess
+    and before.fair.cord(held).color == before.fair.cord(guess).color
+  claim result
+
+  var game = copy before
+  game.play(:feel(guess, step))
+  game.stars() < 3
+}
+
+// What would punish care: being charged for marking her place on her own cord.
+pub fn marking_is_free(before: Game, node: Int, step: Int) -> Bool {
+  require before.held == node
+  claim result
+
+  var game = copy before
+  game.play(:feel(node, step))
+  game.tugs == before.tugs and game.wrong_plugs == before.wrong_plugs and game.held == node
+}

@@ -102,6 +102,36 @@ test "in every fair, a click on the cord that she holds is never taken for anoth
   }
 }
 
+// She may click either edge of her cord, or press Enter with the crosshair on one of its cells.
+test "in every fair, no click on the cord that she holds costs her anything" {
+  set_time_limit(5m)
+  var game = Game(Frozen.of(plan_fair(each(Evening.all), each(1..=streets_tried))))
+  curves = curves_of(game.fair)
+  for node in reverse 1..curves.size {
+    game.play(:pick_up(node))
+    expect game.held == node
+    for step, cell in game.fair.cord(node).cells {
+      arc = curves[node].arc(step)
+      chord = arc.to - arc.from
+      edge = Point { x: -chord.y, y: chord.x } * (cord_width / 2.0 / chord.length())
+      var points: List<Point> = [center_of(cell)]
+
+      // These fall between the points that the aim measures from, where it's least sure.
+      for along in [0.0, 0.33, 0.67] {
+        points.extend([arc.point_at(along) + edge, arc.point_at(along) - edge])
+      }
+
+      for point in points {
+        var clicked = copy game
+        clicked.play(move_at(game, curves, point) else continue)
+        expect clicked.stars() == 3
+      }
+    }
+
+    game.play(:touch_plug(node))
+  }
+}
+
 test "where her cord brushes past another's plug, a click on it marks her place" {
   var game = Game(Frozen.of(plan_fair(:friday, 48)))
   (curves, point) = (curves_of(game.fair), Point { x: 836.2, y: 847.5 })

@@ -1,5 +1,8 @@
+import random
+import ../planner/planner { plan_fair, streets_tried }
+import ../rules/cast { Evening }
 import ../rules/fair { carousel, lemonade, popcorn, strip_a, strip_b }
-import ../rules/game { after, tracing }
+import ../rules/game { after, careless_move, tracing }
 
 fn said(moves: [Move]) -> Text {
   game = after(moves)
@@ -37,6 +40,23 @@ test "a blackout names just what went dark" {
 test "another cord of the same color is called a different cord" {
   expect said([:pick_up(lemonade), :feel(strip_b, 1)])
     == "Kit: That one is white too, but it's a different cord."
+}
+
+test "in every fair, a click on a cord costs a hint just when its answer rules that cord out" {
+  set_time_limit(5m)
+  number = each(1..=streets_tried)
+  var rng = random.new(number), game = Game(Frozen.of(plan_fair(each(Evening.all), number)))
+  for _ in 0..300 {
+    game.play(careless_move(edit rng, game))
+    (before, felt) = (copy game, 1 + rng.below(game.fair.tangle.cords.size))
+    game.play(:feel(felt, rng.below(200)))
+    words = speech_for(game).words
+    is_hint = words.contains("but it's a different cord")
+      and not before.is_traced[felt]
+      and not before.is_won
+    expect game.tugs == before.tugs + if is_hint { 1 } else { 0 }
+    expect words.contains("hint") == is_hint and game.wrong_plugs == before.wrong_plugs
+  }
 }
 
 test "the next job takes up an errand where it was left, and then the socket" {
