@@ -14,7 +14,6 @@ It's a page of HTML and SVG, written in Stet. Stet's pages are experimental, and
 The spec doesn't settle these.
 
 - **Should each fair keep its own save?** There's only one, and opening any fair erases it, even the fair that you're playing. The dialog says so, and there's no undo.
-- **Should asking about a cord cost anything?** A click on any cord, even under a cover, says whether it's yours. Trying the cord beside each plug wins three stars without following any.
 - **Should a near miss pull a plug?** A plug is easy to hit with a finger because its reach is wider than it looks. That takes in part of a strip's lamp and, rarely, the edge of a passing cord that you don't hold. A click there can count as a wrong plug.
 - **Should a new street begin on Friday?** Winning a Sunday leads to the next street's Sunday.
 
@@ -23,6 +22,7 @@ The spec doesn't settle these.
 - Click a stall to pick up its cord, and drag the street to follow it. Pinch or Ctrl-scroll to zoom.
 - Click the plug at the far end. The right one is pressed home. A wrong one comes out, and you'll hear about it.
 - Click the cord to mark your place, which is free. A tug shows the next stretch, and counts as a hint.
+- Each click on another cord of your color counts as a hint too, even under a cover, unless you've traced that cord or the click picks it up. Other colors are free.
 - If the strip that you reach is dead too, follow its own cord. A loose plug looks like any other, and only tracing its cord mends it.
 - With a keyboard, the arrows move a crosshair (faster with Shift), Enter touches what's under it, and + and - zoom.
 - A double click, tap or Enter on the street counts once. To press the same spot again, wait half a second.
@@ -47,10 +47,10 @@ These are proved for every fair and every position in a game:
 - **Jobs.** An errand is done exactly when the cords from its stall to its loose plug are traced, even if a plug that you pulled keeps the stall dark. The last job is to trace a cord into the socket. No move undoes an errand.
 - **The win** comes at the first move after which every job is done and no plug is out, and everything is lit at that moment. No later move takes away the win or a star.
 - **You can always win.** From any position, tracing the cord that the next job offers, again and again, and then pushing the plugs back, wins and lights everything.
-- **Tallies.** Until you win, a hint is counted for each tug short of the plug, and a wrong plug for each untraced one that you pull while holding another cord. Nothing else is counted. Turning those into stars is only tested.
+- **Tallies.** Until you win, a hint is counted for each tug short of the plug, and for each try of another untraced cord of your color. A wrong plug is counted for each untraced one that you pull while holding another cord. Nothing else is counted, so marking your place is free. One such try loses the third star, and the rest of the scale of stars is only tested.
 - **News.** After a plug is touched or pushed back, the stallholders are told just which appliances changed. Their words are only tested.
 - **The diagram's layout** has one symbol for each stall that asks, for the cord that you hold, and for each end of a traced cord, and no others. A traced cord's true feeder is always to its left. That the lines meet their strips, and that nothing overlaps, are only tested.
-- **A click** in a cell of the cord that you hold is never taken for another cord's plug. Finding a click's cell is only tested, and so is that it reaches the plug or the stall that it's on.
+- **A click** in a cell of the cord that you hold is never taken for another cord's plug. Finding a click's cell is only tested, and so is that it reaches the plug or the stall that it's on, and that a click on your own cord is never charged as a try of another.
 
 The proofs stop at the grid, the game and the layout. None says what's drawn, or that a button makes the right move.
 
@@ -63,7 +63,7 @@ The planner isn't proved. It proposes cords, and the table's last two rules are 
 | What | Where it's tried |
 |-|-|
 | The planner finishes, passes those checks, and makes the same puzzle that saved games were played in. | All 2,997 fairs, by test/same_fairs.stet |
-| Nothing is plugged into a stall. Each plug is in an outlet, clear of covers and other cords, and a click on it reaches it. Covers stand apart. The curves keep to the table, and the piece on top at a crossing spans the other cord. The diagram stays tidy through random games. | Five streets by `stet test`, and all 999 by slow/every_fair.sh |
+| Nothing is plugged into a stall. Each plug is in an outlet, clear of covers and other cords, and a click on it reaches it. A click on either edge of the cord that you hold costs nothing. An answer says when it has cost a hint. Covers stand apart. The curves keep to the table, and the piece on top at a crossing spans the other cord. The diagram stays tidy through random games. | Five streets by `stet test`, and all 999 by slow/every_fair.sh |
 | The page draws every cord, plug and piece on top where it belongs, in its color. | Three fairs |
 | The street shows what each plug darkens, and the diagram is drawn as it's laid out. | One Sunday each |
 | Each kind of saved move means what it did. | One saved game |

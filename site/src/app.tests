@@ -85,7 +85,7 @@ test "she can mark her place, stray onto another cord, and come back" {
   guest.click_cord(popcorn, 64)
   expect guest.hears() == "That's the one, as far as the ring. Keep going!"
   guest.click_cord(carousel, 5)
-  expect guest.hears() == "That one is green too, but it's a different cord."
+  expect guest.hears() == "That one is green too, but it's a different cord. That cost you a hint."
   guest.tab.scroll_by("The street", -2000.0, 0.0)
   expect not guest.sees(".place")
   guest.choose("My place")
@@ -97,6 +97,7 @@ test "each click on another cord of her color costs a hint, and leaves her place
   guest = arrive()
   tab = guest.tab
   guest.click_stall(popcorn)
+  expect tab.has_text(css(".hint"), "Clicking another green cord can cost a hint.")
   guest.click_middle_of_cord(popcorn)
   place = ["cx", "cy"].map(name => tab.attribute(css(".place"), name))
   guest.click_middle_of_cord(strip_b)
@@ -104,11 +105,21 @@ test "each click on another cord of her color costs a hint, and leaves her place
   expect tab.is_visible("0 hints")
   for tally in ["1 hint", "2 hints"] {
     guest.click_middle_of_cord(carousel)
-    expect tab.is_visible(tally)
+    expect tab.is_visible(tally) and guest.hears().ends_with("That cost you a hint.")
   }
 
   expect ["cx", "cy"].map(name => tab.attribute(css(".place"), name)) == place
   expect tab.count(css("[data-branch='{popcorn}'] .held")) == 1
+}
+
+test "a click on a traced cord of her color is free" {
+  guest = arrive()
+  guest.click_stall(popcorn)
+  guest.click_plug(popcorn)
+  guest.click_stall(carousel)
+  guest.click_middle_of_cord(popcorn)
+  expect guest.hears() == "That one is green too, but it's a different cord."
+  expect guest.tab.is_visible("0 hints")
 }
 
 test "tugs alone lead to the plug" {

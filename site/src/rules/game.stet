@@ -21,7 +21,7 @@ pub type News =
   | arrived
   | picked_up(node: Int)
   | moved_along(node: Int)
-  | wrong_cord(held: Int, felt: Int)
+  | wrong_cord(held: Int, felt: Int, is_hint: Bool)
   | nothing_leads_here
   | already_traced(node: Int)
   | traced(node: Int, lit: List<Int>)
@@ -37,7 +37,7 @@ pub type Game {
   pub readonly places: List<Int>,
   pub readonly held: Int? = none,
   pub readonly wrong_plugs: Int = 0,
-  pub readonly tugs: Int = 0,
+  pub readonly hints: Int = 0,
   pub readonly is_won: Bool = false,
   pub readonly news: News = :arrived,
 }
@@ -143,18 +143,24 @@ pub fn Game.play(edit self, move: Move) {
       and named == @fair.appliances().filter(node => @power()[node] != (old self).power()[node])
   }
 
-  // She's charged only for a tug that shows something, and for pulling an untraced plug that isn't
-  // her cord's. Once she has won, both are free.
+  // She's charged only for a tug that shows something, for feeling another untraced cord of her
+  // color, and for pulling an untraced plug that isn't her cord's. Once she has won, all are free.
   spec is_scored = old @held is not none and not old @is_won
-  spec is_hint = move == :tug
+  spec is_tug = move == :tug
     and old @held is some(cord)
     and (old @places)[cord] < (old @fair).tangle.cords[cord - 1].cells.size - 1
+  spec is_guess = move is :feel(felt, _)
+    and (old @fair).wiring.has_cord(felt)
+    and old @held is some(hers)
+    and hers != felt
+    and (old @fair).tangle.cords[hers - 1].color == (old @fair).tangle.cords[felt - 1].color
+    and not (old @is_traced)[felt]
   spec is_wrong = move is :touch_plug(plug)
     and (old @fair).wiring.has_cord(plug)
     and old @held != plug
     and (old @plugs)[plug] != :out
     and not (old @is_traced)[plug]
-  claim @tugs == old @tugs + if is_scored and is_hint { 1 } else { 0 }
+  claim @hints == old @hints + if is_scored and (is_tug or is_guess) { 1 } else { 0 }
   claim @wrong_plugs == old @wrong_plugs + if is_scored and is_wrong { 1 } else { 0 }
 
   // She wins at the first move after which every job is done and no plug is out, and that lasts.
@@ -196,7 +202,13 @@ fn Game.feel(edit self, node: Int, step: Int) {
   @news = match @held {
     none if @is_traced[node] => :already_traced(node)
     none => :nothing_leads_here
-    some(held) if held != node => :wrong_cord(held, node)
+    some(held) if held != node => {
+      // She already knows that a traced cord, or one of another color, isn't hers.
+      could_be_hers = @fair.cord(node).color == @fair.cord(held).color and not @is_traced[node]
+      is_hint = could_be_hers and not @is_won
+      if is_hint { count_one(edit @hints) }
+      :wrong_cord(held, node, is_hint)
+    }
     some(_) => {
       @places[node] = step.clamp(0, @fair.last_step(node))
       :moved_along(node)
@@ -207,7 +219,7 @@ fn Game.feel(edit self, node: Int, step: Int) {
 fn Game.tug(edit self) {
   held = @held else return
   if @is_at_plug() { return }
-  if not @is_won { count_one(edit @tugs) }
+  if not @is_won { count_one(edit @hints) }
   @feel(held, @places[held] + tug_length)
 }
 
@@ -340,7 +352,7 @@ pub fn Game.is_waiting_for_lights(self) -> Bool { not @is_won and @are_jobs_done
 
 // A wrong plug costs as much as three hints. Neither is counted once she has won.
 pub fn Game.stars(self) -> Int {
-  match 3 * @wrong_plugs + @tugs {
+  match 3 * @wrong_plugs + @hints {
     0 => 3
     1..=6 => 2
     else => 1

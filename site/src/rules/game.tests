@@ -69,7 +69,7 @@ test "a strip's cord can't be picked up until a traced cord leads to it" {
 test "tugs stop at the plug, and one that shows nothing isn't counted" {
   expect after([:pick_up(popcorn), :tug]).places[popcorn] == 12
   game = after([:tug, :pick_up(popcorn), :tug, :tug, :tug])
-  expect game.places[popcorn] == 20 and game.tugs == 2 and not game.is_traced[popcorn]
+  expect game.places[popcorn] == 20 and game.hints == 2 and not game.is_traced[popcorn]
 }
 
 test "she keeps her place on a cord while she touches or follows another" {
@@ -142,6 +142,13 @@ test "in every fair, the notebook's jobs can be done in any order, after any car
   expect game.is_won == game.pulled_plugs().is_empty()
   game.play(:push_all_back)
   expect game.is_won and not game.power().has(false)
+}
+
+test "feeling another untraced cord of her color is a hint each time" {
+  guess: List<Move> = [:pick_up(lemonade), :feel(strip_b, 1)]
+  expect after(guess + guess).hints == 2
+  expect after([:feel(strip_b, 1), :pick_up(popcorn), :feel(strip_b, 1)]).hints == 0
+  expect after(tracing([carousel, strip_b]) + guess).hints == 0
 }
 
 test "hints and wrong plugs cost stars, but not after she has won" {

@@ -113,5 +113,5 @@ pub fn marking_is_free(before: Game, node: Int, step: Int) -> Bool {
 
   var game = copy before
   game.play(:feel(node, step))
-  game.tugs == before.tugs and game.wrong_plugs == before.wrong_plugs and game.held == node
+  game.hints == before.hints and game.wrong_plugs == before.wrong_plugs and game.held == node
 }

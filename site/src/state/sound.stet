@@ -39,7 +39,7 @@ fn tune_for(game: Game) -> Tune {
     :pushed(_) => Tune { notes: [0, 7, 12] }
     :pulled(_, _) => Tune { notes: [-5, -8, -12, -17], voice: :sawtooth }
     :picked_up(_) | :moved_along(_) => Tune { notes: [12] }
-    :wrong_cord(_, _) => Tune { notes: [-3, -4] }
+    :wrong_cord(_, _, _) => Tune { notes: [-3, -4] }
     :arrived | :nothing_leads_here | :already_traced(_) => Tune { notes: [] }
   }
 }

@@ -25,10 +25,11 @@ pub fn speech_for(game: Game) -> Speech {
         "That's the one, as far as the ring. Keep going!"
       },
     }
-    :wrong_cord(held, felt) => Speech {
+    :wrong_cord(held, felt, is_hint) => Speech {
       speaker: patron(game, held),
       words: if color_of(fair, held) == color_of(fair, felt) {
         "That one is {color_of(fair, felt)} too, but it's a different cord."
+          + (if is_hint { " That cost you a hint." } else { "" })
       } else {
         "That one is {color_of(fair, felt)}. You're following the {color_of(fair, held)} one."
       },

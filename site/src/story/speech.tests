@@ -39,7 +39,7 @@ test "a blackout names just what went dark" {
 
 test "another cord of the same color is called a different cord" {
   expect said([:pick_up(lemonade), :feel(strip_b, 1)])
-    == "Kit: That one is white too, but it's a different cord."
+    == "Kit: That one is white too, but it's a different cord. That cost you a hint."
 }
 
 test "in every fair, a click on a cord costs a hint just when its answer rules that cord out" {
@@ -54,7 +54,7 @@ test "in every fair, a click on a cord costs a hint just when its answer rules t
     is_hint = words.contains("but it's a different cord")
       and not before.is_traced[felt]
       and not before.is_won
-    expect game.tugs == before.tugs + if is_hint { 1 } else { 0 }
+    expect game.hints == before.hints + if is_hint { 1 } else { 0 }
     expect words.contains("hint") == is_hint and game.wrong_plugs == before.wrong_plugs
   }
 }

@@ -83,10 +83,12 @@ test "a hint still counts while the win waits, and the plug itself can be put ba
   for plug in [popcorn, strip_d] { guest.click_plug(plug) }
   expect tab.count(css(".finale")) == 0
   guest.click_stall(lemonade)
+  expect tab.has_text(css(".speech"), "can cost a hint")
   guest.choose("Tug for a hint")
   expect tab.is_visible("1 hint") and tab.is_visible(waiting_words)
   guest.click_plug(popcorn)
   expect tab.is_visible("Friday is saved!") and tab.texts(css(".stars")) == ["★★☆"]
+  expect not tab.has_text(css(".speech"), "can cost a hint")
 }
 
 test "pulling the big plug doesn't undo the win, even after a reload" {

@@ -73,6 +73,6 @@ view Tally() {
   <ul class="tally">
     <li>"{session.game.traced_count()} of {session.fair.tangle.cords.size} cords"</li>
     <li>{session.game.wrong_plugs.with_noun("wrong plug", "wrong plugs")}</li>
-    <li>{session.game.tugs.with_noun("hint", "hints")}</li>
+    <li>{session.game.hints.with_noun("hint", "hints")}</li>
   </ul>
 }

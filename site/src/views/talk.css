@@ -21,7 +21,7 @@ p { margin: 0; max-width: none; }
   .talk {
     grid-template: 1fr auto / auto minmax(0, 1fr);
     column-gap: 0.7rem;
-    min-height: 10.5rem;
+    min-height: 10.75rem;
     padding: 0.4rem 0.7rem;
   }
 
@@ -32,6 +32,6 @@ p { margin: 0; max-width: none; }
 }
 
 @media (height < 480px) {
-  .talk { min-height: 7.5rem; }
+  .talk { min-height: 8.4rem; }
   h2 { font-size: 0.85rem; line-height: 1.1; }
 }

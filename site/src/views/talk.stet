@@ -2,7 +2,7 @@
 import ../art/people { Person }
 import ../art/stalls { Keeper }
 import ../state/session
-import ../story/speech { keeper_of, speech_for }
+import ../story/speech { color_of, keeper_of, speech_for }
 import ./choices { Choices }
 
 const organizer_look = 13
@@ -21,15 +21,18 @@ pub view Talk() {
           <p class="hint waiting">"Every job is done, but a plug is still out. Plug back in to win."</p>
         }
       </div>
-      if not @is_waiting {
-        <p class="hint">
+      <p class="hint">
+        if not @is_waiting {
           if session.game.held is none {
             "Drag to look around. Click any stall to pick up its cord."
           } else {
-            "Drag to follow the cord, then click its plug. Click the cord to mark your place."
+            "Drag to follow the cord, then click its plug. Click the cord to mark your place. "
           }
-        </p>
-      }
+        }
+        if session.game.held is some(held) and not session.game.is_won {
+          "Clicking another {color_of(session.fair, held)} cord can cost a hint."
+        }
+      </p>
     </div>
     <div class="choices" tabindex="-1"><Choices/></div>
   </section>
