@@ -52,6 +52,16 @@ test "opening another fair clears the notebook, in every tab" {
   }
 }
 
+test "opening the fair that she's playing keeps her game" {
+  guest = arrive()
+  tab = guest.tab
+  guest.choose("Help Mabel")
+  guest.click_plug(popcorn)
+  guest.choose(first_fair)
+  guest.choose("Open the fair")
+  expect tab.is_visible("1 of 15 cords") and not tab.is_visible("Choose a fair")
+}
+
 test "she can go back to a smaller fair while holding a cord" {
   tab = open_blank_tab()
   tab.store(:local, "game", `{"evening": "sunday", "number": 5, "moves": [{"pick_up": 27}]}`)
