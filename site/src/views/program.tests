@@ -1,5 +1,6 @@
 import test_tabs { css, open_blank_tab, open_tab, wait }
-import ../playing { arrive, popcorn, resume }
+import ../playing { arrive, popcorn, resume, save }
+import ../rules/cast { Evening }
 import ../shapes/point { Point }
 
 with test_tabs
@@ -60,6 +61,39 @@ test "opening the fair that she's playing keeps her game" {
   guest.choose(first_fair)
   guest.choose("Open the fair")
   expect tab.is_visible("1 of 15 cords") and not tab.is_visible("Choose a fair")
+}
+
+type Detour = straight | by_evening | by_street
+type Exit = open_button | enter | enter_in_field | stay_here | escape
+
+test "with her own fair chosen, no ordinary way out of the dialog touches her game" {
+  set_time_limit(180s)
+  (tab, evening) = (open_blank_tab(), each(Evening.friday, :saturday))
+  save(tab, evening, 253, `[{"pick_up":11}, "tug"]`)
+  tab.visit("/")
+  before = tab.stored(:local, "game")
+  for detour in Detour.all {
+    for exit in Exit.all {
+      tab.click("{evening.title} on street 253")
+      match detour {
+        :straight => {}
+        :by_evening => for title in ["Sunday", evening.title] { tab.click(title) }
+        :by_street => for number in ["25", "253"] { tab.type("Street number", number) }
+      }
+
+      expect tab.is_visible("Choose a fair")
+      match exit {
+        :open_button => tab.click("Open the fair")
+        :enter => tab.press("enter")
+        :enter_in_field => tab.press_in("Street number", "enter")
+        :stay_here => tab.click("Stay here")
+        :escape => tab.press("escape")
+      }
+
+      wait(1s)
+      expect tab.stored(:local, "game") == before and not tab.is_visible("Choose a fair")
+    }
+  }
 }
 
 test "she can go back to a smaller fair while holding a cord" {
