@@ -13,7 +13,6 @@ It's a page of HTML and SVG, written in Stet. Stet's pages are experimental, and
 
 The spec doesn't settle these.
 
-- **Should each fair keep its own save?** There's only one, and opening any fair erases it, even the fair that you're playing. The dialog says so, and there's no undo.
 - **Should a near miss pull a plug?** A plug is easy to hit with a finger because its reach is wider than it looks. That takes in part of a strip's lamp and, rarely, the edge of a passing cord that you don't hold. A click there can count as a wrong plug.
 - **Should a new street begin on Friday?** Winning a Sunday leads to the next street's Sunday.
 
@@ -29,7 +28,9 @@ The spec doesn't settle these.
 
 Help everyone who asks and find the socket. Tracing ticks a job, but you win only once no plug is out, and until then the page says so. Then you can stand back to see the whole fair, and pull what you like. A clean run gets three stars, and up to six hints gets two, where a wrong plug counts as three hints.
 
-There are 999 streets, each with a Friday, a Saturday and a Sunday. Later evenings have more stalls and fewer colors of cord. Each color also has its own marking. The browser saves the game that you're playing.
+There are 999 streets, each with a Friday, a Saturday and a Sunday. Later evenings have more stalls and fewer colors of cord. Each color also has its own marking.
+
+The browser saves the one game that you're playing. Opening the same fair keeps it. "Start over" clears it, and so does opening another fair. The dialog says which will happen, and there's no undo.
 
 ## The rules that it keeps
 
@@ -68,6 +69,7 @@ The planner isn't proved. It proposes cords, and the table's last two rules are 
 | The street shows what each plug darkens, and the diagram is drawn as it's laid out. | One Sunday each |
 | Each kind of saved move means what it did. | One saved game |
 | No click passes through the thumbnail or the finale's banner. A double press makes one move. Zoom keys leave the crosshair still. Only a patch shows until you've won. | The first fair |
+| With your own fair chosen, only "Start over" clears the game. | Five ways out of the dialog, in two fairs |
 | The order of the layers, the camera, gestures, keys and saving. | Examples, mostly on the first fair |
 
 The first two rows run as native code, and only the page tests run the JavaScript that's shipped. Those read paths, classes and boxes, so none looks at the painted pixels, or listens to the sounds.

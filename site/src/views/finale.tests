@@ -109,7 +109,7 @@ test "starting a won fair again in another tab doesn't leave the whole street in
   guest.choose("See it all")
   other = open_tab("/")
   other.click("Friday on street 253")
-  other.click("Open the fair")
+  other.click("Start over")
   guest.choose("Help Mabel")
   expect share_in_view(guest) < 0.2
 }

@@ -9,9 +9,17 @@ import ../state/session { FairNumber }
 pub view Program(on.close) {
   var evening = session.evening
   var number: FairNumber? = session.number
+  live is_her_fair = @evening == session.evening and @number == session.number
 
-  fn open_fair() {
+  fn start_afresh() {
     player.start(@evening, @number else return)
+    on.close()
+  }
+
+  // Enter would otherwise just choose the same evening again, and leave the dialog open.
+  fn enter_on(choice: Evening, event: KeyEvent) {
+    if not @is_her_fair or choice != @evening { return }
+    event.prevent_default()
     on.close()
   }
 
@@ -21,7 +29,7 @@ pub view Program(on.close) {
     on.close={on.close()}
     on.pointerdown={presses.note_pointer(event)}
   >
-    <form on.submit={open_fair()}>
+    <form on.submit={if @is_her_fair { on.close() } else { start_afresh() }}>
       <h2>"Choose a fair"</h2>
       <div class="evenings">
         for choice in Evening.all {
@@ -29,7 +37,9 @@ pub view Program(on.close) {
             type="button"
             aria-label={choice.title}
             aria-pressed={@evening == choice}
+            autofocus={choice == session.evening}
             on.click={@evening = choice}
+            on.keydown.enter={enter_on(choice, event)}
           >
             <strong>{choice.title}</strong>
             <span>"{choice.stall_count} stalls"</span>
@@ -44,10 +54,19 @@ pub view Program(on.close) {
         </button>
       </div>
       <p class="muted">
-        "Each number from 1 to {fair_count} is a different tangle, and is the same for everyone. "
-        "Opening a fair clears your notebook."
+        "Each number from 1 to {fair_count} is a different tangle, and is the same for everyone."
+      </p>
+      <p class="outcome" role="status">
+        if @is_her_fair {
+          "You're playing this fair. Opening it keeps your notebook, and starting over clears it."
+        } else {
+          "This isn't the fair that you're playing, so opening it clears your notebook."
+        }
       </p>
       <footer>
+        if @is_her_fair {
+          <button type="button" class="start-over" on.click={start_afresh()}>"Start over"</button>
+        }
         <button type="button" on.click={on.close()}>"Stay here"</button>
         <button class="primary" disabled={@number is none}>"Open the fair"</button>
       </footer>

@@ -53,14 +53,41 @@ test "opening another fair clears the notebook, in every tab" {
   }
 }
 
-test "opening the fair that she's playing keeps her game" {
+test "opening the fair that she's playing keeps her game, and only Start over clears it" {
+  set_time_limit(120s)
   guest = arrive()
   tab = guest.tab
   guest.choose("Help Mabel")
   guest.click_plug(popcorn)
   guest.choose(first_fair)
+  expect tab.has_text(css(".outcome"), "keeps your notebook")
   guest.choose("Open the fair")
   expect tab.is_visible("1 of 15 cords") and not tab.is_visible("Choose a fair")
+
+  guest.choose(first_fair)
+  guest.choose("Saturday")
+  expect not tab.is_visible("Start over") and tab.has_text(css(".outcome"), "clears your notebook")
+  guest.choose("Friday")
+  guest.choose("Start over")
+  expect tab.is_visible("0 of 15 cords") and not tab.is_visible("Choose a fair")
+}
+
+test "the same evening on another street is another fair" {
+  guest = resume(:friday, 253, moves: `[{"pick_up":11}, "tug"]`)
+  tab = guest.tab
+  guest.choose(first_fair)
+  tab.type("Street number", "254")
+  expect not tab.is_visible("Start over") and tab.has_text(css(".outcome"), "clears your notebook")
+  tab.press("enter")
+  expect tab.is_visible("Friday on street 254") and tab.is_visible("0 hints")
+}
+
+test "the dialog warns as soon as another tab has left the fair that's chosen" {
+  guest = arrive()
+  guest.choose(first_fair)
+  save(guest.tab, :sunday, 12, "[]")
+  expect not guest.tab.is_visible("Start over")
+  expect guest.tab.has_text(css(".outcome"), "clears your notebook")
 }
 
 type Detour = straight | by_evening | by_street
