@@ -138,3 +138,28 @@ test "until she has won she sees only a patch, whenever a won game is replaced, 
     expect share_in_view(guest) < 0.2
   }
 }
+
+// The picture is placed on whole pixels, so it may be off by half of one.
+fn sees_whole_street(guest: Guest) -> Bool {
+  (world, frame) = (guest.tab.bounding_box(css(".world")), guest.tab.bounding_box("The street"))
+  world.x > frame.x - 1.0
+    and world.y > frame.y - 1.0
+    and world.x + world.width < frame.x + frame.width + 1.0
+    and world.y + world.height < frame.y + frame.height + 1.0
+}
+
+fn resize(guest: Guest, size: (Int, Int)) {
+  guest.tab.resize(size.0, size.1)
+  wait(500ms)
+}
+
+test "the finale keeps the whole street in view as the window changes size" {
+  set_time_limit(120s)
+  guest = resume(:friday, 253, moves: json.encode(all_but_strip_d))
+  guest.click_plug(strip_d)
+  expect sees_whole_street(guest)
+  for size in [(800, 800), (390, 844), (1280, 500)] {
+    resize(guest, size)
+    expect sees_whole_street(guest)
+  }
+}
