@@ -163,3 +163,61 @@ test "the finale keeps the whole street in view as the window changes size" {
     expect sees_whole_street(guest)
   }
 }
+
+// Each of these ends with the whole street in view, or on its way there.
+type Pastime = pausing | drawing_back | resting | flicking | stepping | zooming_out | in_and_out
+
+fn pass_time(guest: Guest, pastime: Pastime) {
+  tab = guest.tab
+  wait(match pastime {
+    :pausing => 500ms
+    :drawing_back => 1800ms
+    else => 4s
+  })
+
+  match pastime {
+    :pausing | :drawing_back | :resting => return
+    :flicking => {
+      tab.finger_down("The street", 400.0, 400.0)
+      tab.finger_move("The street", 200.0, 400.0)
+      tab.finger_up()
+    }
+    :stepping => tab.press_in("The street", "shift+left")
+    :zooming_out => {
+      tab.reload()
+      for _ in 0..9 { tab.press_in("The street", "-") }
+    }
+    :in_and_out => for key in ["=", "=", "-", "-"] { tab.press_in("The street", key) }
+  }
+}
+
+const windows = [(390, 844), (844, 390), (1600, 900), (720, 720)]
+
+test "the whole street stays in view in any window, however she came to see it" {
+  set_time_limit(180s)
+  guest = resume(:friday, 253, moves: json.encode(all_but_strip_d + [:feel(strip_d, 999)]))
+  guest.tab.set_reduced_motion(false)
+  guest.tab.set_frame_rate(4)
+  guest.tab.click("Try this plug")
+  pass_time(guest, each(Pastime.all))
+  for size in windows {
+    resize(guest, size)
+    wait(2s)
+    expect sees_whole_street(guest)
+  }
+}
+
+test "once she has zoomed in on the finale, changing the window leaves her there" {
+  set_time_limit(120s)
+  guest = resume(:friday, 253, moves: json.encode(winning))
+  guest.choose("See it all")
+  for _ in 0..each(1, 4) { guest.tab.press_in("The street", "=") }
+  before = guest.tab.bounding_box(css(".world"))
+  for size in windows {
+    resize(guest, size)
+    if size.0 <= size.1 { expect not sees_whole_street(guest) }
+  }
+
+  resize(guest, (1280, 800))
+  expect guest.tab.bounding_box(css(".world")) == before
+}
