@@ -26,7 +26,9 @@ The spec doesn't settle these.
 - With a keyboard, the arrows move a crosshair (faster with Shift), Enter touches what's under it, and + and - zoom.
 - A double click, tap or Enter on the street counts once. To press the same spot again, wait half a second.
 
-Help everyone who asks and find the socket. Tracing ticks a job, but you win only once no plug is out, and until then the page says so. Then you can stand back to see the whole fair, and pull what you like. A clean run gets three stars, and up to six hints gets two, where a wrong plug counts as three hints.
+Help everyone who asks and find the socket. Tracing ticks a job, but you win only once no plug is out, and until then the page says so. Then you can stand back to see the whole fair, and pull what you like. It stays in view as the window changes size, unless you've zoomed in.
+
+A clean run gets three stars, and up to six hints gets two, where a wrong plug counts as three hints.
 
 There are 999 streets, each with a Friday, a Saturday and a Sunday. Later evenings have more stalls and fewer colors of cord. Each color also has its own marking.
 
@@ -68,7 +70,7 @@ The planner isn't proved. It proposes cords, and the table's last two rules are 
 | The page draws every cord, plug and piece on top where it belongs, in its color. | Three fairs |
 | The street shows what each plug darkens, and the diagram is drawn as it's laid out. | One Sunday each |
 | Each kind of saved move means what it did. | One saved game |
-| No click passes through the thumbnail or the finale's banner. A double press makes one move. Zoom keys leave the crosshair still. Only a patch shows until you've won. | The first fair |
+| No click passes through the thumbnail or the finale's banner. A double press makes one move. Zoom keys leave the crosshair still. Only a patch shows until you've won, and the whole street then stays in view as the window changes. | The first fair |
 | With your own fair chosen, only "Start over" clears the game. | Five ways out of the dialog, in two fairs |
 | The order of the layers, the camera, gestures, keys and saving. | Examples, mostly on the first fair |
 

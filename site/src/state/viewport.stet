@@ -8,13 +8,20 @@ import ./session
 
 const glide_ms = 550.0
 
+// The whole street has no one level of zoom, since that changes with the frame.
+type Zoom = whole_street | level(F64)
+
 var frame = Point { x: 900.0, y: 600.0 }
 var focus: Point? = none
-var wanted_zoom = 1.0
+var wanted_zoom = Zoom.level(1.0)
+
+live street = street_size(session.fair.ground)
+live zoom_to_see_all = Camera { frame: @frame, street: @street }.zoom_to_see_all()
 
 // Seeing more than a patch is the reward for winning. Another tab can start the fair again at any
 // moment, so the limit is applied as the zoom is read.
-live zoom = if session.game.is_won { @wanted_zoom } else { max(@wanted_zoom, widest_zoom) }
+live least_zoom = if session.game.is_won { @zoom_to_see_all } else { widest_zoom }
+live zoom = max(level_of(@wanted_zoom), @least_zoom)
 
 // She arrives at the Ferris wheel, which every fair has.
 live entrance = middle_of(
@@ -24,18 +31,29 @@ live entrance = middle_of(
 
 pub live camera = Camera {
   frame: @frame,
-  street: street_size(session.fair.ground),
+  street: @street,
   focus: @focus else @entrance,
   zoom: @zoom,
 }
 
-live least_zoom = if session.game.is_won { @camera.zoom_to_see_all() } else { widest_zoom }
 pub live is_standing_back = @zoom < widest_zoom
+
+fn level_of(wanted: Zoom) -> F64 {
+  match wanted {
+    :whole_street => @zoom_to_see_all
+    :level(level) => level
+  }
+}
+
+// Zooming in and out again may not come back to quite the same number.
+fn zoom_at(level: F64) -> Zoom {
+  if level - @zoom_to_see_all < 1e-9 { :whole_street } else { :level(level) }
+}
 
 pub fn enter() {
   glide.stop()
   @focus = none
-  @wanted_zoom = 1.0
+  @wanted_zoom = :level(1.0)
 }
 
 pub fn resize(size: Point) {
@@ -58,7 +76,7 @@ pub fn follow(motion: Motion) {
     @least_zoom,
   )
   @focus = moved.focus
-  @wanted_zoom = moved.zoom
+  @wanted_zoom = zoom_at(moved.zoom)
 }
 
 // Moves the focus by whole cells, so that the keys can land it on any plug.
@@ -74,23 +92,23 @@ pub fn zoom_by(growth: F64) {
   take_over()
   var moved = copy @camera
   moved.zoom_by(growth, @least_zoom)
-  @wanted_zoom = moved.zoom
+  @wanted_zoom = zoom_at(moved.zoom)
 }
 
 pub fn go_to(target: Point, delay: Duration = 0s) {
-  glide(target, if @is_standing_back { 1.0 } else { @zoom }, delay)
+  glide(target, :level(if @is_standing_back { 1.0 } else { @zoom }), delay)
 }
 
 pub fn coast(pixels: Point) {
   target = @camera.middle() - pixels / @camera.scale()
-  glide(target.clamped(Point {}, @camera.street), @zoom, 0s)
+  glide(target.clamped(Point {}, @street), @wanted_zoom, 0s)
 }
 
 pub fn stand_back(delay: Duration = 0s) {
-  glide(@camera.street / 2.0, @camera.zoom_to_see_all(), delay)
+  glide(@street / 2.0, :whole_street, delay)
 }
 
-action glide(target: Point, target_zoom: F64, delay: Duration) {
+action glide(target: Point, target_zoom: Zoom, delay: Duration) {
   restart if running
 
   await sleep(delay)
@@ -101,7 +119,8 @@ action glide(target: Point, target_zoom: F64, delay: Duration) {
       left = 1.0 - (await Window.next_frame() - start) / glide_ms
       if left <= 0.0 { break }
       @focus = target + (from - target) * left.powi(3)
-      @wanted_zoom = target_zoom + (from_zoom - target_zoom) * left.powi(3)
+      to_zoom = level_of(target_zoom)
+      @wanted_zoom = :level(to_zoom + (from_zoom - to_zoom) * left.powi(3))
     }
   }
 
