@@ -1,5 +1,7 @@
-import test_tabs { css }
-import ../playing { Guest, arrive, carousel, popcorn, strip_b, strip_a, strip_e }
+import json
+import test_tabs { css, wait }
+import ../playing { Guest, arrive, carousel, popcorn, resume, strip_b, strip_a, strip_e }
+import ../rules/game { tracing }
 
 with test_tabs
 
@@ -47,6 +49,20 @@ test "on a phone the notebook goes below the street, and nothing spills over" {
   guest.choose("Help Mabel")
   expect guest.tab.bounding_box(css(".notebook")).y > guest.tab.bounding_box(css(".talk")).y
   expect not guest.tab.overflows_horizontally(css("html, .talk, .notebook"))
+}
+
+test "on a small phone the notebook fits, either way up, and its longest name is whole" {
+  tab = resume(:friday, 253, moves: json.encode(tracing([popcorn, strip_b]))).tab
+  for (width, height) in [(568, 320), (320, 568)] {
+    tab.resize(width, height)
+    wait(1s)
+    (notebook, diagram) = (tab.bounding_box(css(".notebook")), tab.bounding_box(css(".schematic")))
+    name = tab.bounding_box(css(".schematic text", text: "Bouncy castle"))
+    expect notebook.x + notebook.width <= F64(width)
+    expect name.x + name.width <= diagram.x + diagram.width <= notebook.x + notebook.width
+    expect name.height >= 10.0
+    expect not tab.overflows_horizontally(css("html, main, main > *, .notebook"))
+  }
 }
 
 test "the sound stays off after a reload" {
