@@ -72,6 +72,7 @@ The planner isn't proved. It proposes cords, and the table's last two rules are 
 | Each kind of saved move means what it did. | One saved game |
 | No click passes through the thumbnail or the finale's banner. A double press makes one move. Zoom keys leave the crosshair still. Only a patch shows until you've won, and the whole street then stays in view as the window changes. | The first fair |
 | With your own fair chosen, only "Start over" clears the game. | Five ways out of the dialog, in two fairs |
+| The street, the buttons and the notebook fit across any window from 320 px wide. | Eleven widths, either way up, on one Sunday |
 | The order of the layers, the camera, gestures, keys and saving. | Examples, mostly on the first fair |
 
 The first two rows run as native code, and only the page tests run the JavaScript that's shipped. Those read paths, classes and boxes, so none looks at the painted pixels, or listens to the sounds.

@@ -1,4 +1,5 @@
 import extra/panes { Pane, Panes }
+import extra/panes/sizes { Pixels }
 import ./state/viewport
 import ./views/finale { Finale }
 import ./views/locator { Locator }
@@ -6,30 +7,40 @@ import ./views/notebook { Notebook }
 import ./views/street { Street, steer }
 import ./views/talk { Talk }
 
-const narrow_screen = "(width < 720px) and (orientation: portrait)"
+// These are the panes' widths, or their heights when they're stacked. A tiny window scrolls down.
+table Layout | is_stacked: Bool | least_fair: Pixels | notebook: Pixels | least_notebook: Pixels {
+  roomy      | false            | 340                | 360              | 280
+  snug       | false            | 270                | 240              | 200
+  upright    | true             | 340                | 190              | 48
+  tiny       | true             | 280                | 190              | 190
+}
 
-const side_by_side = [
-  Pane { label: "Fair", least: 340 },
-  Pane { label: "Notebook", size: 360, least: 280 },
-]
+// The panes go side by side only where their least widths fit, with the divider between.
+fn layout_for_window() -> Layout {
+  if Window.matches_media("(width < 720px) and (orientation: portrait)") { return :upright }
+  if Window.matches_media("(width < 480px)") { return :tiny }
+  if Window.matches_media("(width < 640px)") { :snug } else { :roomy }
+}
 
-const stacked = [
-  Pane { label: "Fair", least: 340 },
-  Pane { label: "Notebook", size: 190, least: 48 },
-]
+fn panes_of(layout: Layout) -> List<Pane> {
+  [
+    Pane { label: "Fair", least: layout.least_fair },
+    Pane { label: "Notebook", size: layout.notebook, least: layout.least_notebook },
+  ]
+}
 
 view Page() {
-  var is_narrow = Window.matches_media(narrow_screen)
+  var layout = layout_for_window()
 
   task follow_window {
     loop {
       await Window.wait_for(["resize"])
-      @is_narrow = Window.matches_media(narrow_screen)
+      @layout = layout_for_window()
     }
   }
 
   <main>
-    <Panes panes={if @is_narrow { stacked } else { side_by_side }} is_stacked={@is_narrow}>
+    <Panes panes={panes_of(@layout)} is_stacked={@layout.is_stacked}>
       view pane(index) {
         if index == 0 { <Stage/> } else { <Notebook/> }
       }

@@ -29,9 +29,7 @@ pub fn play(move: Move) {
   had_won = session.game.is_won
   session.record(move)
   sound.announce(session.game)
-  if session.game.is_won and not had_won {
-    return viewport.stand_back(delay: pause_before_finale)
-  }
+  if session.game.is_won and not had_won { return viewport.stand_back(delay: pause_before_finale) }
 
   match session.game.news {
     :picked_up(_) | :moved_along(_) => return_to_place()

@@ -104,9 +104,7 @@ pub fn coast(pixels: Point) {
   glide(target.clamped(Point {}, @street), @wanted_zoom, 0s)
 }
 
-pub fn stand_back(delay: Duration = 0s) {
-  glide(@street / 2.0, :whole_street, delay)
-}
+pub fn stand_back(delay: Duration = 0s) { glide(@street / 2.0, :whole_street, delay) }
 
 action glide(target: Point, target_zoom: Zoom, delay: Duration) {
   restart if running

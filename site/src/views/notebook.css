@@ -29,7 +29,9 @@ li { margin: 0; }
 
 .tally {
   display: flex;
+  flex-wrap: wrap;
   justify-content: space-between;
+  column-gap: 0.5rem;
   margin-top: auto;
   padding: 0.6rem 0;
   border-top: 2px solid;
@@ -42,4 +44,8 @@ li { margin: 0; }
   h1 { flex-basis: auto; font-size: 1rem; }
   h1 span { display: inline; font-size: inherit; }
   section:has(.jobs), .tally { order: 1; }
+}
+
+@media (width < 640px) and (orientation: landscape) {
+  .notebook { padding-inline: 0.6rem; }
 }

@@ -34,4 +34,10 @@ p { margin: 0; max-width: none; }
 @media (height < 480px) {
   .talk { min-height: 8.4rem; }
   h2 { font-size: 0.85rem; line-height: 1.1; }
+
+  /* With so little room either way, the words need the portrait's share. */
+  @container (width < 24rem) {
+    .talk { grid-template-columns: minmax(0, 1fr); }
+    .portrait { display: none; }
+  }
 }

@@ -18,7 +18,9 @@ pub view Talk() {
         <h2>{keeper_of(session.fair, @said.speaker)}</h2>
         <p class="words">{@said.words}</p>
         if @is_waiting {
-          <p class="hint waiting">"Every job is done, but a plug is still out. Plug back in to win."</p>
+          <p class="hint waiting">
+            "Every job is done, but a plug is still out. Plug back in to win."
+          </p>
         }
       </div>
       <p class="hint">
