@@ -37,6 +37,19 @@ test "a saved game still means what it did" {
   expect Point { x: ring[0], y: ring[1] }.cell() == guest.fair.cord(21).cells[32]
 }
 
+test "a save holds only moves, so one that was won in the dark, by guessing, is judged afresh" {
+  moves = """
+    [\{"pick_up":11}, \{"feel":[13,20]}, \{"touch_plug":11}, \{"pick_up":2}, \{"touch_plug":2},
+    \{"touch_plug":1}, \{"pick_up":13}, \{"touch_plug":13}, \{"touch_plug":5}, \{"pick_up":14},
+    \{"touch_plug":14}, \{"touch_plug":1}, \{"touch_plug":4}]
+    """
+  guest = resume(:friday, 253, moves: moves)
+  expect guest.tab.texts(css(".tally li")) == ["7 of 15 cords", "0 wrong plugs", "1 hint"]
+  expect guest.tab.count(css(".waiting")) == 1
+  guest.choose("Plug back in")
+  expect guest.tab.texts(css(".stars")) == ["★★☆"]
+}
+
 test "opening another fair clears the notebook, in every tab" {
   set_time_limit(120s)
   guest = arrive()
