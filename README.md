@@ -9,28 +9,22 @@ It's a page of HTML and SVG, written in Stet. Stet's pages are experimental, and
     stet test --scripts    # runs the tests, some of which need Chromium
     stet release --scripts # writes the site to site/dist
 
-## Questions for the owner
-
-The spec doesn't settle these.
-
-- **Should a near miss pull a plug?** A plug is easy to hit with a finger because its reach is wider than it looks. That takes in part of a strip's lamp and, rarely, the edge of a passing cord that you don't hold. A click there can count as a wrong plug.
-- **Should a new street begin on Friday?** Winning a Sunday leads to the next street's Sunday.
-
 ## How to play
 
 - Click a stall to pick up its cord, and drag the street to follow it. Pinch or Ctrl-scroll to zoom.
 - Click the plug at the far end. The right one is pressed home. A wrong one comes out, and you'll hear about it.
+- A plug's reach is wider than it looks, since fingers need that. It takes in part of a strip's lamp and, rarely, the edge of a passing cord that you don't hold, so a click there can count as a wrong plug.
 - Click the cord to mark your place, which is free. A tug shows the next stretch, and counts as a hint.
 - Each click on another cord of your color counts as a hint too, even under a cover, unless you've traced that cord or the click picks it up. Other colors are free.
 - If the strip that you reach is dead too, follow its own cord. A loose plug looks like any other, and only tracing its cord mends it.
 - With a keyboard, the arrows move a crosshair (faster with Shift), Enter touches what's under it, and + and - zoom.
 - A double click, tap or Enter on the street counts once. To press the same spot again, wait half a second.
 
-Help everyone who asks and find the socket. Tracing ticks a job, but you win only once no plug is out, and until then the page says so. Then you can stand back to see the whole fair, and pull what you like. It stays in view as the window changes size, unless you've zoomed in.
+Help everyone who asks and find the socket. Tracing ticks a job, but you win only once no plug is out, and the page says so if that's all that's left. Once you've won you can stand back to see the whole fair, and pull what you like. It stays in view as the window changes size, unless you've zoomed in.
 
 A clean run gets three stars, and up to six hints gets two, where a wrong plug counts as three hints.
 
-There are 999 streets, each with a Friday, a Saturday and a Sunday. Later evenings have more stalls and fewer colors of cord. Each color also has its own marking.
+There are 999 streets, each with a Friday, a Saturday and a Sunday. Later evenings have more stalls and fewer colors of cord. Each color also has its own marking. A won Friday or Saturday leads to the next evening, and a won Sunday leads to the next street's Sunday.
 
 The browser saves the one game that you're playing. Opening the same fair keeps it. "Start over" clears it, and so does opening another fair. The dialog says which will happen, and there's no undo.
 
@@ -50,7 +44,7 @@ These are proved for every fair and every position in a game:
 - **Jobs.** An errand is done exactly when the cords from its stall to its loose plug are traced, even if a plug that you pulled keeps the stall dark. The last job is to trace a cord into the socket. No move undoes an errand.
 - **The win** comes at the first move after which every job is done and no plug is out, and everything is lit at that moment. No later move takes away the win or a star.
 - **You can always win.** From any position, tracing the cord that the next job offers, again and again, and then pushing the plugs back, wins and lights everything.
-- **Tallies.** Until you win, a hint is counted for each tug short of the plug, and for each try of another untraced cord of your color. A wrong plug is counted for each untraced one that you pull while holding another cord. Nothing else is counted, so marking your place is free. One such try loses the third star, and the rest of the scale of stars is only tested.
+- **Tallies.** Until you win, a hint is counted for each tug short of the plug, and for each try of another untraced cord of your color. A wrong plug is counted for each untraced one that you pull while holding another cord. Nothing else is counted, so marking your place is free. One try of a wrong cord loses the third star, and the rest of the scale of stars is only tested.
 - **News.** After a plug is touched or pushed back, the stallholders are told just which appliances changed. Their words are only tested.
 - **The diagram's layout** has one symbol for each stall that asks, for the cord that you hold, and for each end of a traced cord, and no others. A traced cord's true feeder is always to its left. That the lines meet their strips, and that nothing overlaps, are only tested.
 - **A click** in a cell of the cord that you hold is never taken for another cord's plug. Finding a click's cell is only tested, and so is that it reaches the plug or the stall that it's on, and that a click on your own cord is never charged as a try of another.
@@ -77,7 +71,7 @@ The planner isn't proved. It proposes cords, and the table's last two rules are 
 
 The first two rows run as native code, and only the page tests run the JavaScript that's shipped. Those read paths, classes and boxes, so none looks at the painted pixels, or listens to the sounds.
 
-A saved game is a list of moves. If you mean to change what the planner makes, save under a new key, record the new fingerprints in test/same_fairs.stet, and run slow/every_fair.sh.
+A saved game is a list of moves, which are judged by today's rules whenever it's opened. If you mean to change what the planner makes, save under a new key, record the new fingerprints in test/same_fairs.stet, and run slow/every_fair.sh.
 
 ## The code
 
