@@ -1,8 +1,8 @@
 import ../planner/planner { plan_fair, streets_tried }
 import ../rules/cast { Evening }
 import ../rules/fair { carousel, lemonade, popcorn, strip_b }
-import ../rules/game { after }
-import ../rules/grid { Heading, Plot }
+import ../rules/game { after, tracing }
+import ../rules/grid { Cell, Heading, Plot }
 import ./curves { cord_width, curves_of }
 import ./point { center_of }
 
@@ -138,4 +138,16 @@ test "where her cord brushes past another's plug, a click on it marks her place"
   expect move_at(game, curves, point) == :touch_plug(7)
   game.play(:pick_up(10))
   expect move_at(game, curves, point) == :feel(10, 31)
+}
+
+test "where her cord sags across another of its color, Enter on the crossing marks her place" {
+  var game = Game(Frozen.of(plan_fair(:saturday, 452)))
+  (curves, point) = (curves_of(game.fair), center_of(Cell { x: 80, y: 24 }))
+  expect move_at(game, curves, point) == :feel(1, 89)
+  for node in reverse 3..curves.size {
+    for move in tracing([node]) { game.play(move) }
+  }
+
+  game.play(:pick_up(2))
+  expect move_at(game, curves, point) == :feel(2, 46)
 }
