@@ -18,6 +18,14 @@ pub fn move_at(game: Game, curves: [Curve], point: Point) -> Move? {
     not game.fair.cord(held).cells.has(point.cell())
   }
 
+  // Nor a hint, which is what another cord of her color costs.
+  claim if result is some(:feel(felt, _))
+      and game.held is some(held)
+      and felt != held
+      and game.fair.cord(held).cells.has(point.cell()) {
+    game.fair.wiring.has_cord(felt) and game.fair.cord(felt).color != game.fair.cord(held).color
+  }
+
   if plug_at(game, curves, point) is some(plug) { return :touch_plug(plug) }
   if game.fair.fixtures.find_where(it => it.plot.has(point.cell())) is some(node) {
     // A click that just misses a plug mustn't make her drop her cord for the strip's.
