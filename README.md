@@ -15,7 +15,7 @@ It's a page of HTML and SVG, written in Stet. Stet's pages are experimental, and
 - Click the plug at the far end. The right one is pressed home. A wrong one comes out, and you'll hear about it.
 - A plug's reach is wider than it looks, since fingers need that. It takes in part of a strip's lamp and, rarely, the edge of a passing cord that you don't hold, so a click there can count as a wrong plug.
 - Click the cord to mark your place, which is free. A tug shows the next stretch, and counts as a hint.
-- Each click on another cord of your color counts as a hint too, even under a cover, unless you've traced that cord or the click picks it up. Other colors are free.
+- Each click on another cord of your color counts as a hint too, even under a cover, unless you've traced that cord or the click picks it up. Other colors are free. Where two cords of your color cross, a click on the crossing is taken for yours.
 - If the strip that you reach is dead too, follow its own cord. A loose plug looks like any other, and only tracing its cord mends it.
 - With a keyboard, the arrows move a crosshair (faster with Shift), Enter touches what's under it, and + and - zoom.
 - A double click, tap or Enter on the street counts once. To press the same spot again, wait half a second.
@@ -47,7 +47,7 @@ These are proved for every fair and every position in a game:
 - **Tallies.** Until you win, a hint is counted for each tug short of the plug, and for each try of another untraced cord of your color. A wrong plug is counted for each untraced one that you pull while holding another cord. Nothing else is counted, so marking your place is free. One try of a wrong cord loses the third star, and the rest of the scale of stars is only tested.
 - **News.** After a plug is touched or pushed back, the stallholders are told just which appliances changed. Their words are only tested.
 - **The diagram's layout** has one symbol for each stall that asks, for the cord that you hold, and for each end of a traced cord, and no others. A traced cord's true feeder is always to its left. That the lines meet their strips, and that nothing overlaps, are only tested.
-- **A click** in a cell of the cord that you hold is never taken for another cord's plug. Finding a click's cell is only tested, and so is that it reaches the plug or the stall that it's on, and that a click on your own cord is never charged as a try of another.
+- **A click** in a cell of the cord that you hold is never taken for another cord's plug, or for a try of another cord of its color. Finding a click's cell is only tested, and so is a click where your cord hangs outside its cells, and that a click reaches the plug or the stall that it's on.
 
 The proofs stop at the grid, the game and the layout. None says what's drawn, or that a button makes the right move.
 

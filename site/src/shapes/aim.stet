@@ -63,8 +63,18 @@ fn plug_at(game: Game, curves: [Curve], point: Point) -> Int? {
 }
 
 fn cord_at(game: Game, curves: [Curve], point: Point) -> (Int, Int)? {
+  claim if result is some((node, _)) {
+    game.fair.wiring.has_cord(node) and not gives_way(game, node, point)
+  }
+
   var found: (Int, Int)? = none, least = cord_reach
-  for node, curve in curves {
+  for node in 1..game.fair.fixtures.size {
+    invariant if found is some((other, _)) {
+      game.fair.wiring.has_cord(other) and not gives_way(game, other, point)
+    }
+
+    if gives_way(game, node, point) { continue }
+    curve = curves[node]
     allowance = if game.held == node { benefit_of_doubt } else { 0.0 }
     for step in 0..curve.anchors.size {
       for along in [0.17, 0.5, 0.83] {
@@ -75,4 +85,12 @@ fn cord_at(game: Game, curves: [Curve], point: Point) -> (Int, Int)? {
   }
 
   found
+}
+
+// Where another cord of her color crosses hers, the whole cell is hers, even if that one is nearer.
+fn gives_way(game: Game, node: Int, point: Point) -> Bool {
+  game.held is some(held)
+    and held != node
+    and game.fair.cord(held).color == game.fair.cord(node).color
+    and game.fair.cord(held).cells.has(point.cell())
 }
