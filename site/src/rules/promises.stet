@@ -79,6 +79,16 @@ pub fn she_wins_with_the_lights_on(before: Game, move: Move) -> Bool {
 
   var game = copy before
   game.play(move)
+
+  // Each loose plug belongs to an errand, so once they're done, every plug that's in is snug.
+  prove if game.is_won {
+    every errand in game.fair.errands { game.is_traced[errand.loose_plug] }
+  }
+
+  prove if game.is_won {
+    every node in 1..game.plugs.size { game.plugs[node] == :snug }
+  }
+
   not game.is_won or (game.are_jobs_done() and not game.power().has(false))
 }
 
