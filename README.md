@@ -20,13 +20,24 @@ It's a page of HTML and SVG, written in Stet. Stet's pages are experimental, and
 - With a keyboard, the arrows move a crosshair (faster with Shift), Enter touches what's under it, and + and - zoom.
 - A double click, tap or Enter on the street counts once. To press the same spot again, wait half a second.
 
-Help everyone who asks and find the socket. Tracing ticks a job, but you win only once no plug is out, and the page says so if that's all that's left. Once you've won you can stand back to see the whole fair, and pull what you like. It stays in view as the window changes size, unless you've zoomed in.
+Help everyone who asks, find the socket, and answer the repair calls. You win only once every job is ticked and no plug is out, and the page says so if that's all that's left. Once you've won you can stand back to see the whole fair, and pull what you like. It stays in view as the window changes size, unless you've zoomed in.
 
 A clean run gets three stars, and up to six hints gets two, where a wrong plug counts as three hints.
 
 There are 999 streets, each with a Friday, a Saturday and a Sunday. Later evenings have more stalls and fewer colors of cord. Each color also has its own marking. A won Friday or Saturday leads to the next evening, and a won Sunday leads to the next street's Sunday.
 
 The browser saves the one game that you're playing. Opening the same fair keeps it. "Start over" clears it, and so does opening another fair. The dialog says which will happen, and there's no undo.
+
+### Repair calls
+
+Two machines are sparking, and Hattie wants the one plug that cuts off both, and puts out as few other stalls as it can. That's the plug of their *meeting strip*, the first strip that their paths to the socket share.
+
+- **Which.** Friday has one call, Saturday two and Sunday three, or fewer if no pair is left. Each is the pair of stalls with the most cords on its two paths, counting shared cords once, among those with no errand and no earlier call. A pair is left out if its meeting strip is plugged into the socket, or is an earlier call's. Ties go by the stalls' signs in alphabetical order, each pair's earlier sign first.
+- **When.** Calls come one at a time, after the errands and the socket. Each opens at the first move after which every earlier job is done and no plug is out, and has no names until then. The page says so if only a pulled plug holds it up.
+- **Doing one.** It's done at the first move after which both cords are traced all the way to the socket, and the right plug is the only one out. Cords traced earlier count. Pull in the street or in the diagram, and plug back in yourself.
+- **Wrong plugs.** While a call is open, each pull of any other plug is one wrong plug, traced or not, whatever you hold. The right plug is scored as at any other time, so it's a wrong plug only if it's untraced and you hold another cord.
+- **What you see.** Both machines spark while they have power, are marked in the diagram, and are named under the street. The next-job button and the call's line in the notebook pick up the next cord that it needs. Nothing points out the right plug.
+- **Earlier games.** A game that was saved before there were calls goes on without them, even if it has no moves yet. Starting over, or opening another fair, has them.
 
 ## The rules that it keeps
 
