@@ -8,10 +8,11 @@ import ../site/src/rules/fair { Fair }
 import ../site/src/rules/grid { Plot }
 
 // These go with the storage key "game", in site/src/state/session.stet. Change both or neither.
-table recorded(evening: Evening) -> u64 {
-  :friday   => 12579954324361284330
-  :saturday => 16602163451001515398
-  :sunday   => 12458391540324523868
+// The first is of the streets, and the second of their repair calls, which came later.
+table recorded(evening: Evening) -> (u64, u64) {
+  :friday   => (12579954324361284330, 2416132442683035968)
+  :saturday => (16602163451001515398, 9657545701250552915)
+  :sunday   => (12458391540324523868, 16018463342775990466)
 }
 
 fn written(plot: Plot) -> Text { "{plot.x},{plot.y},{plot.width},{plot.height}" }
@@ -40,17 +41,25 @@ fn description(fair: Fair) -> Text {
   words.join(" ")
 }
 
-fn fingerprint(evening: Evening) -> u64 {
-  streets = List.filled_by(fair_count, i => i + 1)
-  fnv.hash_64(parallel.map(streets, street => description(plan_fair(evening, street))).join("\n"))
+fn calls_in(fair: Fair) -> Text {
+  fair.calls.map(call => "{call.first} {call.second} {call.right_plug}").join(", ")
+}
+
+fn fingerprints(evening: Evening) -> (u64, u64) {
+  texts = parallel.map(List.filled_by(fair_count, i => i + 1), street => {
+    fair = plan_fair(evening, street)
+    (description(fair), calls_in(fair))
+  })
+
+  (fnv.hash_64(texts.map(it => it.0).join("\n")), fnv.hash_64(texts.map(it => it.1).join("\n")))
 }
 
 fn main() -> u8 {
   var has_changed = false
   for evening in Evening.all {
-    found = fingerprint(evening)
+    found = fingerprints(evening)
     if found != recorded(evening) {
-      Log.line("The fairs for {evening.name} have changed. Their fingerprint is now {found}.")
+      Log.line("The fairs for {evening.name} have changed, and now give ({found.0}, {found.1}).")
       has_changed = true
     }
   }

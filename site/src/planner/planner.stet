@@ -5,6 +5,7 @@ import ../rules/fair { Fair }
 import ../rules/grid { Plot }
 import ../rules/tangle { Color }
 import ./cabling { Cabling, stubs_of }
+import ./calls { choose_calls }
 import ./crowd { gather_crowd }
 import ./detours { Detour, place_covers, place_knots, place_spans, strand_over }
 import ./errands { choose_errands }
@@ -44,6 +45,7 @@ fn attempt_fair(edit rng: Rng, evening: Evening) -> Fair {
   plots = fixtures.map(it => Plot { ..it.plot, height: it.plot.height + 1 }) + tangle.covers
   occupied = plots.flat_map(plot => plot.cells()) + tangle.cords.flat_map(cord => cord.cells)
   crowd = gather_crowd(edit rng, ground, occupied)
+  errands = choose_errands(edit rng, evening, wiring, fixtures)
   Fair {
     ground,
     wiring,
@@ -52,6 +54,7 @@ fn attempt_fair(edit rng: Rng, evening: Evening) -> Fair {
     covers: covers.map(cover => cover.0),
     spans: strung,
     crowd,
-    errands: choose_errands(edit rng, evening, wiring, fixtures),
+    errands,
+    calls: choose_calls(evening, wiring, fixtures, errands),
   }
 }

@@ -13,6 +13,13 @@ pub table Evening | title: Str | stall_count: Int | color_count: Int | errand_co
 
 pub Evening is Json
 
+// A fair has fewer repair calls than this if it runs out of pairs of stalls.
+pub table most_calls(evening: Evening) -> Int {
+  :friday   => 1
+  :saturday => 2
+  :sunday   => 3
+}
+
 // An evening has the first so many of these. `size` is the side of its square plot, in cells.
 pub table Appliance | noun: Str              | sign: Str       | keeper: Str   | size: Int {
   popcorn           | "popcorn machine"      | "Popcorn"       | "Mabel"       | 6

@@ -20,6 +20,11 @@ pub data Crowd { people: List<Cell> = [], litter: List<Cell> = [] }
 // The asker's appliance is dead because of a loose plug, which is its own or one nearer the socket.
 pub data Errand { asker: Int, loose_plug: Int }
 
+// Two stalls' machines are sparking, and this is the plug to pull. The first has the earlier sign.
+pub data Call { first: Int, second: Int, right_plug: Int }
+
+pub fn Call.names(self, node: Int) -> Bool { node == @first or node == @second }
+
 pub data Fair {
   ground: Plot,
   wiring: Wiring,
@@ -31,9 +36,11 @@ pub data Fair {
   spans: List<Plot>,
   crowd: Crowd,
   errands: List<Errand>,
+  calls: List<Call>,
 }
   where cords_match_wiring(tangle.cords, wiring, fixtures)
     and errands_can_be_done(errands, wiring, fixtures)
+    and calls.all(call => has_one_right_plug(call, wiring, fixtures))
 
 // Each node but the socket has one cord, which runs from that node to the one that feeds it.
 fn cords_match_wiring(cords: [Cord], wiring: Wiring, fixtures: [Fixture]) -> Bool {
@@ -55,6 +62,32 @@ fn errands_can_be_done(errands: [Errand], wiring: Wiring, fixtures: [Fixture]) -
       and wiring.is_beyond(errand.asker, errand.loose_plug)
       and fixtures.get(errand.asker)?.role is some(:appliance(_))
   })
+}
+
+// The right plug cuts off both machines, and any other plug that does so feeds more stalls.
+fn has_one_right_plug(call: Call, wiring: Wiring, fixtures: [Fixture]) -> Bool {
+  is_stall(call.first, wiring, fixtures)
+    and is_stall(call.second, wiring, fixtures)
+    and wiring.has_cord(call.right_plug)
+    and cuts_off_both(call.right_plug, call, wiring)
+    and every plug in 1..wiring.node_count() {
+      plug == call.right_plug
+        or not cuts_off_both(plug, call, wiring)
+        or stalls_fed(plug, wiring, fixtures) > stalls_fed(call.right_plug, wiring, fixtures)
+    }
+}
+
+fn is_stall(node: Int, wiring: Wiring, fixtures: [Fixture]) -> Bool {
+  wiring.has_cord(node) and fixtures.get(node)?.role is some(:appliance(_))
+}
+
+fn cuts_off_both(plug: Int, call: Call, wiring: Wiring) -> Bool {
+  wiring.is_beyond(call.first, plug) and wiring.is_beyond(call.second, plug)
+}
+
+fn stalls_fed(plug: Int, wiring: Wiring, fixtures: [Fixture]) -> Int {
+  nodes = List.filled_by(wiring.node_count(), node => node)
+  nodes.count(node => is_stall(node, wiring, fixtures) and wiring.is_beyond(node, plug))
 }
 
 pub fn Fair.cord(self, node: Int) -> read Cord { @tangle.cords[node - 1] }

@@ -42,7 +42,18 @@ pub fn small_fair() -> Fair {
       Errand { asker: popcorn, loose_plug: popcorn },
       Errand { asker: carousel, loose_plug: strip_b },
     ],
+    calls: [],
   }
 }
 
 expect small_fair().plug_cell(lemonade) == Cell { x: 4, y: 8 }
+
+test "a call's plug has to cut off both machines, and as little else as it can" {
+  fair = small_fair()
+  passing = fair.nodes().filter(right_plug => {
+    call = Call { first: carousel, second: lemonade, right_plug }
+    has_one_right_plug(call, fair.wiring, fair.fixtures)
+  })
+
+  expect passing == [strip_b]
+}

@@ -55,6 +55,18 @@ pub fn Wiring.is_beyond(self, node: Int, plug: Int) -> Bool {
   reached == plug
 }
 
+// The first node that the two paths to the socket share. From there on they're one path.
+pub fn Wiring.meeting_of(self, one: Int, other: Int) -> Int {
+  require @has_node(one) and @has_node(other)
+  claim @has_node(result)
+  claim every plug in 0..@feeders.size {
+    (@is_beyond(one, plug) and @is_beyond(other, plug)) == @is_beyond(result, plug)
+  }
+
+  if one == other { return one }
+  @meeting_of(@feeders[max(one, other)], min(one, other))
+}
+
 // Every node has a path to the socket, which includes both of them.
 pub spec fn path(wiring: Wiring, node: Int) -> [Int] {
   require wiring.has_node(node)
