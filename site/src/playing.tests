@@ -33,18 +33,20 @@ pub fn arrive() -> Guest {
   Guest { tab, fair: plan_fair(:friday, first_fair_number) }
 }
 
-// Saves a game in any fair, as another tab would. Its moves are in JSON.
-pub fn save(tab: BrowserTab, evening: Evening, number: Int, moves: Str) {
+// Saves a game in any fair, as another tab would. Its moves are in JSON. One that has no calls is
+// written as it was before there were any.
+pub fn save(tab: BrowserTab, evening: Evening, number: Int, moves: Str, has_calls: Bool = false) {
+  calls = if has_calls { `,"has_calls":true` } else { "" }
   tab.store(
     :local,
     "game",
-    "\{\"evening\":\"{evening.name}\",\"number\":{number},\"moves\":{moves}}",
+    "\{\"evening\":\"{evening.name}\",\"number\":{number},\"moves\":{moves}{calls}}",
   )
 }
 
-pub fn resume(evening: Evening, number: Int, moves: Str = "[]") -> Guest {
+pub fn resume(evening: Evening, number: Int, moves: Str = "[]", has_calls: Bool = false) -> Guest {
   tab = open_blank_tab()
-  save(tab, evening, number, moves)
+  save(tab, evening, number, moves, has_calls: has_calls)
   tab.set_reduced_motion(true)
   tab.visit("/")
   Guest { tab, fair: plan_fair(evening, number) }

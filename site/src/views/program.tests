@@ -50,6 +50,18 @@ test "a save holds only moves, so one that was won in the dark, by guessing, is 
   expect guest.tab.texts(css(".stars")) == ["★★☆"]
 }
 
+test "a new game is saved as having calls, and an earlier one never gains them as it's played" {
+  tab = open_tab("/")
+  tab.click("Help Mabel")
+  expect tab.stored(:local, "game")?.contains(`"has_calls":true`) == true
+  save(tab, :friday, 253, "[]")
+  tab.click("Otto's carousel")
+  expect tab.stored(:local, "game")?.contains(`"has_calls":true`) == false
+  tab.click(first_fair)
+  tab.click("Start over")
+  expect tab.stored(:local, "game")?.contains(`"has_calls":true`) == true
+}
+
 test "opening another fair clears the notebook, in every tab" {
   set_time_limit(120s)
   guest = arrive()
