@@ -18,8 +18,10 @@ pub const strip_b = 2
 pub const strip_c = 3
 pub const strip_d = 4
 pub const strip_a = 5
+pub const ice_cream = 6
 pub const lemonade = 7
 pub const cotton_candy = 8
+pub const fortunes = 10
 pub const popcorn = 11
 pub const carousel = 13
 pub const castle = 14

@@ -116,3 +116,8 @@ pub fn Fair.appliances(self) -> List<Int> {
 pub fn Fair.is_on_errand(self, node: Int, errand: Errand) -> Bool {
   @wiring.is_beyond(errand.asker, node) and @wiring.is_beyond(node, errand.loose_plug)
 }
+
+// Whether the call needs this node's cord to be traced.
+pub fn Fair.is_on_call(self, node: Int, call: Call) -> Bool {
+  @wiring.is_beyond(call.first, node) or @wiring.is_beyond(call.second, node)
+}

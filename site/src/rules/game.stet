@@ -1,6 +1,6 @@
 // One evening's play: which cords the player has traced, and which plugs she has pulled.
 import json { Json }
-import ./fair { Errand, Fair }
+import ./fair { Call, Errand, Fair }
 import ./power { Plug, flow, pull }
 import ./wiring { path, socket }
 
@@ -38,6 +38,11 @@ pub type Game {
   pub readonly held: Int? = none,
   pub readonly wrong_plugs: Int = 0,
   pub readonly hints: Int = 0,
+  // The fair's calls are done in order, so this many of the first ones are.
+  pub readonly calls_done: Int = 0,
+  pub readonly open_call: Call? = none,
+  // The call that the latest move has done.
+  pub readonly just_mended: Call? = none,
   pub readonly is_won: Bool = false,
   pub readonly news: News = :arrived,
 }
@@ -53,6 +58,10 @@ pub type Game {
   claim if @held is some(held) { @fair.wiring.has_cord(held) and not @is_traced[held] }
   claim @places.size == @plugs.size
   claim every node in 1..@places.size { 0 <= @places[node] <= @fair.last_step(node) }
+  // Only the next call can be open, and the win waits for them all.
+  claim 0 <= @calls_done <= @fair.calls.size
+  claim @open_call is none or @open_call == @fair.calls.get(@calls_done)
+  claim if @is_won { @calls_done == @fair.calls.size }
 
 spec fn was_loose(fair: Fair, node: Int) -> Bool {
   any errand in fair.errands { errand.loose_plug == node }
@@ -61,7 +70,8 @@ spec fn was_loose(fair: Fair, node: Int) -> Bool {
 pub fn Game.new(fair: Frozen<Fair>) -> Game {
   claim identical(result.fair, fair)
   claim not result.plugs.has(:out) and not result.is_traced.has(true) and result.held is none
-  claim not result.is_won
+  claim not result.is_won and result.calls_done == 0 and result.open_call is none
+  claim result.hints == 0 and result.wrong_plugs == 0
 
   count = fair.wiring.node_count()
   Game {
@@ -163,11 +173,42 @@ pub fn Game.play(edit self, move: Move) {
   claim @hints == old @hints + if is_scored and (is_tug or is_guess) { 1 } else { 0 }
   claim @wrong_plugs == old @wrong_plugs + if is_scored and is_wrong { 1 } else { 0 }
 
+  // An open call is done at the first move after which both its cords are traced to the socket, and
+  // the right plug is the only one out.
+  claim @just_mended
+    == if old @open_call is some(call) and is_answered(self, call) { some(call) } else { none }
+  claim @calls_done == old @calls_done + if @just_mended is none { 0 } else { 1 }
+
+  // A call opens at the first move after which every earlier job is done and no plug is out. It
+  // stays open until it's done.
+  claim (@open_call is not none)
+    == ((old @open_call is not none and @just_mended is none)
+      or (@are_errands_and_socket_done() and not @plugs.has(:out) and not @are_jobs_done()))
+
   // She wins at the first move after which every job is done and no plug is out, and that lasts.
   claim @is_won == (old @is_won or (@are_jobs_done() and not @plugs.has(:out)))
 
   @carry_out(move)
-  if @are_jobs_done() and not @plugs.has(:out) { @is_won = true }
+  @review_jobs()
+}
+
+spec fn is_answered(game: Game, call: Call) -> Bool {
+  every node in 1..game.plugs.size {
+    (game.is_traced[node] or not game.fair.is_on_call(node, call))
+      and (game.plugs[node] == :out) == (node == call.right_plug)
+  }
+}
+
+fn Game.review_jobs(edit self) {
+  @just_mended = none
+  if @open_call is some(call) {
+    if @pulled_plugs() != [call.right_plug] or @lead_on(call) is not none { return }
+    @just_mended = @open_call.take()
+    @calls_done += 1
+  } else if not @plugs.has(:out) and @are_errands_and_socket_done() {
+    @open_call = @fair.calls.get(@calls_done)
+    if @open_call is none { @is_won = true }
+  }
 }
 
 fn Game.carry_out(edit self, move: Move) {
@@ -335,20 +376,42 @@ pub fn Game.lead_to_socket(self) -> Int? {
   nearest
 }
 
-// The cord to follow for her next job. There's one that she can pick up until they're all done.
-pub fn Game.lead(self) -> Int? {
-  claim never panics
-  claim (result is none) == @are_jobs_done()
-  claim if result is some(node) { can_pick_up(self, node) }
+// The next cord that a call needs, or none once both of its stalls are traced to the socket.
+pub fn Game.lead_on(self, call: Call) -> Int? {
+  require @fair.calls.has(call)
+  claim (result is none)
+    == every node in 1..@plugs.size { @is_traced[node] or not @fair.is_on_call(node, call) }
 
-  errand = @open_errands().first() else return @lead_to_socket()
-  @first_untraced(errand.asker)
+  claim if result is some(node) { can_pick_up(self, node) and @fair.is_on_call(node, call) }
+
+  [@first_untraced(call.first), @first_untraced(call.second)].first_where(node => node != socket)
 }
 
-pub fn Game.are_jobs_done(self) -> Bool { @is_reached(socket) and @open_errands().is_empty() }
+// The cord to follow for her next job. There's one that she can pick up, as long as an errand, the
+// socket or an open call needs any.
+pub fn Game.lead(self) -> Int? {
+  claim never panics
+  claim (result is none)
+    == (@are_errands_and_socket_done() and if @open_call is some(call) { @lead_on(call) is none })
+  claim if result is some(node) { can_pick_up(self, node) }
 
-// Whether only a pulled plug stands between her and the win.
-pub fn Game.is_waiting_for_lights(self) -> Bool { not @is_won and @are_jobs_done() }
+  if @open_errands().first() is some(errand) { return @first_untraced(errand.asker) }
+  if @lead_to_socket() is some(node) { return node }
+  @lead_on(try @open_call)
+}
+
+pub fn Game.are_errands_and_socket_done(self) -> Bool {
+  @is_reached(socket) and @open_errands().is_empty()
+}
+
+pub fn Game.are_jobs_done(self) -> Bool {
+  @are_errands_and_socket_done() and @calls_done == @fair.calls.size
+}
+
+// Whether only a pulled plug stands between her and the next call, or the win.
+pub fn Game.is_waiting_for_lights(self) -> Bool {
+  not @is_won and @open_call is none and @are_errands_and_socket_done()
+}
 
 // A wrong plug costs as much as three hints. Neither is counted once she has won.
 pub fn Game.stars(self) -> Int {

@@ -22,6 +22,20 @@ pub fn careless_move(edit rng: Rng, game: Game) -> Move {
   }
 }
 
+// Takes the next call, traces what it needs and pulls its plug, which she leaves out.
+fn answer_call(edit game: Game) {
+  game.play(:push_all_back)
+  (call, done_before) = (game.fair.calls[game.calls_done], game.calls_done)
+  while game.lead() is some(lead) {
+    for move in tracing([lead]) { game.play(move) }
+  }
+
+  expect game.open_call == call
+  game.play(:touch_plug(call.right_plug))
+  expect game.just_mended == call and game.calls_done == done_before + 1
+  expect game.is_waiting_for_lights() and not game.is_won
+}
+
 test "at first, everything beyond a loose plug is dark" {
   expect after([]).power() == [true, true, false, false, false, false]
 }
@@ -134,6 +148,11 @@ test "in every fair, the notebook's jobs can be done in any order, after any car
   while not game.are_jobs_done() {
     var leads = game.open_errands().map(errand => game.first_untraced(errand.asker))
     if game.lead_to_socket() is some(lead) { leads.push(lead) }
+    if leads.is_empty() {
+      answer_call(edit game)
+      continue
+    }
+
     traced_before = game.traced_count()
     for move in tracing(rng.sample(leads, 1)) { game.play(move) }
     expect game.traced_count() == traced_before + 1
@@ -142,6 +161,40 @@ test "in every fair, the notebook's jobs can be done in any order, after any car
   expect game.is_won == game.pulled_plugs().is_empty()
   game.play(:push_all_back)
   expect game.is_won and not game.power().has(false)
+}
+
+test "in every fair, the leads and the right plugs win three stars" {
+  set_time_limit(5m)
+  var game = Game(Frozen.of(plan_fair(each(Evening.all), each(1..=streets_tried))))
+  while game.open_call is none and game.lead() is some(lead) {
+    for move in tracing([lead]) { game.play(move) }
+  }
+
+  while not game.are_jobs_done() { answer_call(edit game) }
+  game.play(:push_all_back)
+  expect game.is_won and game.stars() == 3 and not game.power().has(false)
+}
+
+// The carousel and the lemon squeezer meet at strip B. Only the lemon squeezer's cord is untraced.
+pub fn on_call(moves: [Move]) -> Game {
+  call = Call { first: carousel, second: lemonade, right_plug: strip_b }
+  fair = Frozen.of(Fair { ..small_fair(), calls: [call] })
+  Game.replay(fair, tracing([popcorn, carousel, strip_b, strip_a]) + moves)
+}
+
+test "a call takes both the tracing and the right plug alone, whichever comes last" {
+  (trace, pull_b, pull_a) =
+    (tracing([lemonade]), Move.touch_plug(strip_b), Move.touch_plug(strip_a))
+  ways: List<List<Move>> = [
+    trace + [pull_b],
+    [pull_b] + trace,
+    trace + [pull_a, pull_b, pull_a],
+    [Move.touch_plug(lemonade), pull_b] + trace,
+  ]
+  moves = ways[each(0..ways.size)]
+  for count in 0..moves.size { expect on_call(moves[..count]).open_call is not none }
+  expect on_call(moves).calls_done == 1 and not on_call(moves).is_won
+  expect on_call(moves + [pull_b]).is_won
 }
 
 test "feeling another untraced cord of her color is a hint each time" {

@@ -37,11 +37,29 @@ pub proof fn only_tracing_mends(game: Game, errand: Errand, node: Int) {
   claim if game.power()[node] { game.is_traced[errand.loose_plug] }
 }
 
-// Whatever she has done, following the leads and plugging back in wins, and lights the whole fair.
-pub fn she_can_always_win(take game: Game) -> Bool {
+// Whatever she has done, following the leads, pulling each call's right plug and plugging back in
+// wins, lights the whole fair, and costs her nothing more.
+pub fn she_can_always_win(before: Game) -> Bool {
   claim result
   claim terminates
 
+  var game = copy before
+  follow_leads(edit game)
+  game.play(:push_all_back)
+  while game.open_call is some(call) {
+    decreases game.fair.calls.size - game.calls_done
+
+    follow_leads(edit game)
+    game.play(:touch_plug(call.right_plug))
+    game.play(:push_all_back)
+  }
+
+  game.is_won
+    and not game.power().has(false)
+    and (game.hints, game.wrong_plugs) == (before.hints, before.wrong_plugs)
+}
+
+fn follow_leads(edit game: Game) {
   while game.lead() is some(node) {
     decreases game.is_traced.count(it => not it)
 
@@ -50,9 +68,6 @@ pub fn she_can_always_win(take game: Game) -> Bool {
     game.play(:touch_plug(node))
     prove not before[node] and game.is_traced == before[..node] + [true] + before[node + 1..]
   }
-
-  game.play(:push_all_back)
-  game.is_won and not game.power().has(false)
 }
 
 // No errand is done by luck, and none asks for more than the cords from its asker to its plug.
@@ -63,12 +78,15 @@ pub proof fn errands_take_tracing(game: Game, errand: Errand) {
   }
 }
 
-pub proof fn the_jobs_are_the_errands_and_the_socket(game: Game) {
+pub proof fn the_jobs_are_the_errands_the_socket_and_the_calls(game: Game) {
   spec has_found_socket = any node in 1..game.is_traced.size {
     game.is_traced[node] and game.fair.wiring.feeders[node] == socket
   }
 
-  claim game.are_jobs_done() == (has_found_socket and game.fair.errands.all(it => game.is_done(it)))
+  claim game.are_errands_and_socket_done()
+    == (has_found_socket and game.fair.errands.all(it => game.is_done(it)))
+  claim game.are_jobs_done()
+    == (game.are_errands_and_socket_done() and game.calls_done == game.fair.calls.size)
 }
 
 // What would make a win hollow: being told that the fair is saved with a job undone or a stall
@@ -99,6 +117,7 @@ pub fn progress_is_kept(before: Game, move: Move) -> Bool {
   var game = copy before
   game.play(move)
   before.fair.errands.all(errand => game.is_done(errand) or not before.is_done(errand))
+    and game.calls_done >= before.calls_done
     and (not before.is_won or (game.is_won and game.stars() == before.stars()))
 }
 

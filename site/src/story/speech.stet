@@ -146,12 +146,13 @@ pub fn color_of(fair: Fair, node: Int) -> Text { fair.cord(node).color.name }
 
 // What to do next when she isn't holding a cord, and the words for its button.
 pub fn next_job(game: Game) -> (Text, Move)? {
-  claim (result is none) == game.are_jobs_done()
+  claim (result is none) == (game.lead() is none)
   claim if result is some((_, move)) { move is :pick_up(node) and game.lead() == node }
 
   label = match game.open_errands().first() {
     some(errand) => "Help {keeper_of(game.fair, errand.asker)}"
-    none => "Find the socket"
+    none if game.open_call is none => "Find the socket"
+    none => "Trace the sparks"
   }
 
   (label, :pick_up(try game.lead()))

@@ -1,14 +1,14 @@
 import json
 import test_tabs { css, open_tab, wait }
 import ../playing {
-  Guest, arrive, carousel, castle, lemonade, popcorn, resume, save, strip_a, strip_b, strip_d,
-  strip_e,
+  Guest, arrive, carousel, castle, cotton_candy, fortunes, ice_cream, lemonade, popcorn, resume,
+  save, strip_a, strip_b, strip_c, strip_d, strip_e,
 }
 import ../rules/game { tracing }
 
 with test_tabs
 
-test "a whole evening: three errands, the socket, the view of it all, and on to Saturday" {
+test "a whole evening: three errands, the socket, a call, the view of it all, and on to Saturday" {
   set_time_limit(180s)
   guest = arrive()
   tab = guest.tab
@@ -24,6 +24,12 @@ test "a whole evening: three errands, the socket, the view of it all, and on to 
   expect guest.dark_stalls() == "" and tab.count(css(".finale")) == 0
   guest.choose("Find the socket")
   for plug in [strip_b, strip_e] { guest.click_plug(plug) }
+  guest.choose("Trace the sparks")
+  for plug in [cotton_candy, strip_c] { guest.click_plug(plug) }
+  guest.choose("Trace the sparks")
+  for plug in [fortunes, strip_c] { guest.click_plug(plug) }
+  expect tab.count(css(".finale")) == 0
+  guest.choose("Plug back in")
   wait(2s)
   expect tab.is_visible("Friday is saved!") and tab.texts(css(".stars")) == ["★★★"]
   expect tab.bounding_box(css(".world")).width <= tab.bounding_box("The street").width
@@ -36,6 +42,7 @@ test "a whole evening: three errands, the socket, the view of it all, and on to 
 
   // She can come back down to finish her diagram.
   guest.choose("Go to strip C")
+  guest.click_stall(ice_cream)
   expect tab.count(css(".finale")) == 0 and guest.sees(".place")
   guest.choose("See it all")
   guest.choose("On to Saturday")

@@ -24,7 +24,7 @@ test "the diagram draws just the traced cords, each into its own strip, with not
     moves.push(move)
   }
 
-  tab = resume(:sunday, 871, moves: json.encode(moves)).tab
+  tab = resume(:sunday, 871, moves: json.encode(moves), has_calls: true).tab
   shown = lay_out(game).map(symbol => symbol.node)
   traced = game.fair.nodes().filter(node => game.is_traced[node])
   for node in shown {

@@ -19,7 +19,11 @@ pub view Talk() {
         <p class="words">{@said.words}</p>
         if @is_waiting {
           <p class="hint waiting">
-            "Every job is done, but a plug is still out. Plug back in to win."
+            if session.game.are_jobs_done() {
+              "Every job is done, but a plug is still out. Plug back in to win."
+            } else {
+              "A repair call is waiting, but a plug is still out. Plug back in to take it."
+            }
           </p>
         }
       </div>
