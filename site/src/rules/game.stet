@@ -25,7 +25,7 @@ pub type News =
   | nothing_leads_here
   | already_traced(node: Int)
   | traced(node: Int, lit: List<Int>)
-  | pulled(darkened: List<Int>, is_mistake: Bool)
+  | pulled(node: Int, darkened: List<Int>, is_mistake: Bool)
   | pushed(lit: List<Int>)
 
 // Each list has an item for every node.
@@ -149,13 +149,14 @@ pub fn Game.play(edit self, move: Move) {
 
   // The news of a plug names exactly the appliances whose lights it changed.
   claim if move == :push_all_back or (move is :touch_plug(plug) and @fair.wiring.has_cord(plug)) {
-    @news is :traced(_, named) | :pulled(named, _) | :pushed(named)
+    @news is :traced(_, named) | :pulled(_, named, _) | :pushed(named)
       and named == @fair.appliances().filter(node => @power()[node] != (old self).power()[node])
   }
 
   // She's charged only for a tug that shows something, for feeling another untraced cord of her
-  // color, and for pulling an untraced plug that isn't her cord's. Once she has won, all are free.
-  spec is_scored = old @held is not none and not old @is_won
+  // color, for pulling an untraced plug while she holds another cord, and for pulling any plug but
+  // the right one during a call. Once she has won, all are free.
+  spec is_scored = not old @is_won
   spec is_tug = move == :tug
     and old @held is some(cord)
     and (old @places)[cord] < (old @fair).tangle.cords[cord - 1].cells.size - 1
@@ -169,7 +170,8 @@ pub fn Game.play(edit self, move: Move) {
     and (old @fair).wiring.has_cord(plug)
     and old @held != plug
     and (old @plugs)[plug] != :out
-    and not (old @is_traced)[plug]
+    and ((old @held is not none and not (old @is_traced)[plug])
+      or (old @open_call is some(call) and call.right_plug != plug))
   claim @hints == old @hints + if is_scored and (is_tug or is_guess) { 1 } else { 0 }
   claim @wrong_plugs == old @wrong_plugs + if is_scored and is_wrong { 1 } else { 0 }
 
@@ -284,9 +286,10 @@ fn Game.pull_out(edit self, plug: Int) {
 
   before = @power()
   pull(@fair.wiring, edit @plugs, plug)
-  is_mistake = @held is not none and not @is_traced[plug]
+  is_wrong_for_call = @open_call is some(call) and plug != call.right_plug
+  is_mistake = is_wrong_for_call or (@held is not none and not @is_traced[plug])
   if is_mistake and not @is_won { count_one(edit @wrong_plugs) }
-  @news = :pulled(@changed_since(before), is_mistake)
+  @news = :pulled(plug, @changed_since(before), is_mistake)
 }
 
 // It would take 2^63 moves to overflow a tally.
@@ -326,6 +329,9 @@ pub fn Game.is_reached(self, node: Int) -> Bool {
 
   @fair.wiring.fed_by(node).any(fed => @is_traced[fed])
 }
+
+// Whether the open call is about this stall.
+pub fn Game.is_called(self, node: Int) -> Bool { @open_call is some(call) and call.names(node) }
 
 pub fn Game.is_at_plug(self) -> Bool {
   @held is some(held) and @places[held] == @fair.last_step(held)

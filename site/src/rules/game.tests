@@ -60,7 +60,7 @@ test "an asker who is lit by a neighbor's cord still wants her own traced" {
 
 test "a wrong plug is pulled and counted, and she keeps hold of her cord" {
   var game = after(tracing([popcorn]) + [:pick_up(carousel), :touch_plug(strip_a)])
-  expect game.news == :pulled([popcorn], true) and game.held == carousel
+  expect game.news == :pulled(strip_a, [popcorn], true) and game.held == carousel
   game.play(:touch_plug(strip_a))
   expect game.news == :pushed([popcorn]) and game.wrong_plugs == 1
 }
@@ -195,6 +195,16 @@ test "a call takes both the tracing and the right plug alone, whichever comes la
   for count in 0..moves.size { expect on_call(moves[..count]).open_call is not none }
   expect on_call(moves).calls_done == 1 and not on_call(moves).is_won
   expect on_call(moves + [pull_b]).is_won
+}
+
+test "during a call, each pull of another plug is one wrong plug, traced or not, whatever she holds" {
+  holding: List<Move> = if each(false, true) { [:pick_up(lemonade)] } else { [] }
+  touch = Move.touch_plug(each(strip_a, popcorn, carousel))
+  expect on_call(holding + [touch, touch]).wrong_plugs == 1
+  expect on_call(holding + [touch, touch, touch]).wrong_plugs == 2
+  expect on_call([:touch_plug(lemonade)]).wrong_plugs == 1
+  expect on_call(holding + [:touch_plug(strip_b)]).wrong_plugs == 0
+  expect on_call(tracing([lemonade]) + [:touch_plug(strip_b), touch]).wrong_plugs == 0
 }
 
 test "feeling another untraced cord of her color is a hint each time" {

@@ -135,6 +135,17 @@ pub fn guessing_costs_a_star(before: Game, guess: Int, step: Int) -> Bool {
   game.stars() < 3
 }
 
+// What would skip a call: trying each plug in turn, and keeping all three stars.
+pub fn trying_plugs_costs_a_star(before: Game, plug: Int) -> Bool {
+  require before.stars() == 3 and before.open_call is some(call) and plug != call.right_plug
+  require before.fair.wiring.has_cord(plug) and before.held != plug and before.plugs[plug] != :out
+  claim result
+
+  var game = copy before
+  game.play(:touch_plug(plug))
+  game.stars() < 3 and game.calls_done == before.calls_done
+}
+
 // What would punish care: being charged for marking her place on her own cord.
 pub fn marking_is_free(before: Game, node: Int, step: Int) -> Bool {
   require before.held == node

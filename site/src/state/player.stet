@@ -36,7 +36,7 @@ pub fn play(move: Move) {
     :traced(_, []) => return_to_place()
     :traced(_, _) => visit(speech_for(session.game).speaker, delay: pause_before_thanks)
     :already_traced(node) => visit(node)
-    :arrived | :wrong_cord(_, _, _) | :nothing_leads_here | :pulled(_, _) | :pushed(_) => return
+    :arrived | :wrong_cord(_, _, _) | :nothing_leads_here | :pulled(_, _, _) | :pushed(_) => return
   }
 }
 

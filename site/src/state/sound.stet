@@ -7,6 +7,7 @@ import ../rules/game { Game }
 data Tune { notes: List<Int>, seconds_each: F64 = 0.08, voice: OscillatorType = :triangle }
 
 const middle_c = 261.63
+const fanfare: List<Int> = [0, 4, 7, 12, 16, 19, 24]
 const waltz: List<Int> = [7, 12, 16, 19, 16, 12, 17, 14, 11, 7, 11, 14, 16, 12, 7, 14, 11, 7, 12]
 
 live muting = storage.slot("muted", false)
@@ -28,6 +29,7 @@ pub fn announce(game: Game) {
 }
 
 fn tune_for(game: Game) -> Tune {
+  if game.just_mended is not none { return Tune { notes: fanfare } }
   match game.news {
     :traced(_, lit) | :pushed(lit)
       if lit.any(node => game.fair.appliance(node) == :carousel) => Tune {
@@ -35,9 +37,9 @@ fn tune_for(game: Game) -> Tune {
         seconds_each: 0.17,
       }
     :traced(_, []) => Tune { notes: [7, 12, 16] }
-    :traced(_, _) => Tune { notes: [0, 4, 7, 12, 16, 19, 24] }
+    :traced(_, _) => Tune { notes: fanfare }
     :pushed(_) => Tune { notes: [0, 7, 12] }
-    :pulled(_, _) => Tune { notes: [-5, -8, -12, -17], voice: :sawtooth }
+    :pulled(_, _, _) => Tune { notes: [-5, -8, -12, -17], voice: :sawtooth }
     :picked_up(_) | :moved_along(_) => Tune { notes: [12] }
     :wrong_cord(_, _, _) => Tune { notes: [-3, -4] }
     :arrived | :nothing_leads_here | :already_traced(_) => Tune { notes: [] }

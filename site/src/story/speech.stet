@@ -1,16 +1,25 @@
 // Puts the news of each move into someone's mouth.
-import ../rules/fair { Fair }
+import ../rules/fair { Call, Fair }
 import ../rules/game { Game, Move }
 import ../rules/wiring { socket }
 import ./lines { plea, thanks }
 
 const organizer = "Hattie"
 
-// The speaker is a node's keeper. The organizer keeps the strips and the socket.
-pub data Speech { speaker: Int = socket, words: Text }
+// The speaker is a node's keeper. The organizer keeps the strips and the socket. A second keeper
+// may join in.
+pub data Speech { speaker: Int = socket, second: Int? = none, words: Text }
 
 pub fn speech_for(game: Game) -> Speech {
   fair = game.fair
+  if game.just_mended is some(call) {
+    return Speech {
+      speaker: call.first,
+      second: call.second,
+      words: "That's the plug! We've mended {machines_of(fair, call)}. Thank you from us both!",
+    }
+  }
+
   match game.news {
     :arrived => Speech {
       words: "The whole fair runs from one socket, and nobody remembers where it is. "
@@ -41,7 +50,11 @@ pub fn speech_for(game: Game) -> Speech {
       words: "You've traced {name_of(fair, node)} already. It's plugged into {feeder_of(fair, node)}.",
     }
     :traced(node, lit) => on_tracing(game, node, lit)
-    :pulled(darkened, is_mistake) => Speech {
+    :pulled(plug, _, is_mistake) if game.open_call is some(call) => Speech {
+      words: (if is_mistake { "Wrong plug! " } else { "" })
+        + on_pulling(game, call, plug, is_mistake),
+    }
+    :pulled(_, darkened, is_mistake) => Speech {
       speaker: darkened.first() else socket,
       words: (if is_mistake { "Wrong plug! " } else { "" }) + blackout(fair, darkened),
     }
@@ -64,6 +77,8 @@ fn on_picking_up(game: Game, node: Int) -> Speech {
     none => "Where does {name_of(game.fair, node)} get its power? Follow the {color} cord from its left end."
     some(appliance) if not game.power()[node] =>
       "{plea(appliance)} Which plug is mine? It's the {color} cord."
+    some(_) if game.is_called(node) =>
+      "It's spitting sparks! Which plug is mine? It's the {color} cord."
     some(_) => "It's working now, but I'd love to know which plug is mine. It's the {color} cord."
   }
 
@@ -111,6 +126,25 @@ fn on_tracing(game: Game, node: Int, lit: [Int]) -> Speech {
   }
 }
 
+// Why this pull hasn't done the call.
+fn on_pulling(game: Game, call: Call, plug: Int, is_mistake: Bool) -> Text {
+  fair = game.fair
+  missed = [call.first, call.second].filter(node => not fair.wiring.is_beyond(node, plug))
+  if not missed.is_empty() {
+    return "It doesn't feed {missed.map(node => name_of(fair, node)).join(" or ")}."
+  }
+
+  if plug != call.right_plug {
+    return "It cuts off both, but it feeds more stalls than it needs to."
+  }
+
+  if game.lead_on(call) is none { return "That cuts off both, but another plug is still out." }
+
+  // Even the right plug is a mistake if she took it for the end of the cord in her hand.
+  opening = if is_mistake { "It isn't your cord's." } else { "I can't go by a guess." }
+  "{opening} Please finish tracing both machines to the socket."
+}
+
 fn blackout(fair: Fair, darkened: [Int]) -> Text {
   if darkened.is_empty() {
     return "It's out, but everything beyond it was dark already."
@@ -139,6 +173,15 @@ pub fn name_of(fair: Fair, node: Int) -> Text {
 }
 
 pub fn keeper_of(fair: Fair, node: Int) -> Text { fair.appliance(node)?.keeper else organizer }
+
+pub fn speakers_of(fair: Fair, speech: Speech) -> Text {
+  first = keeper_of(fair, speech.speaker)
+  if speech.second is some(second) { "{first} and {keeper_of(fair, second)}" } else { first }
+}
+
+pub fn machines_of(fair: Fair, call: Call) -> Text {
+  "{name_of(fair, call.first)} and {name_of(fair, call.second)}"
+}
 
 fn feeder_of(fair: Fair, node: Int) -> Text { name_of(fair, fair.wiring.feeders[node]) }
 

@@ -2,12 +2,13 @@ import random
 import ../planner/planner { plan_fair, streets_tried }
 import ../rules/cast { Evening }
 import ../rules/fair { carousel, lemonade, popcorn, strip_a, strip_b }
-import ../rules/game { after, careless_move, tracing }
+import ../rules/game { after, careless_move, on_call, tracing }
 
-fn said(moves: [Move]) -> Text {
-  game = after(moves)
+fn said(moves: [Move]) -> Text { said_in(after(moves)) }
+
+fn said_in(game: Game) -> Text {
   speech = speech_for(game)
-  "{keeper_of(game.fair, speech.speaker)}: {speech.words}"
+  "{speakers_of(game.fair, speech)}: {speech.words}"
 }
 
 test "an asker names her cord's color, and thanks whoever finds its plug" {
@@ -70,4 +71,28 @@ test "a traced cord is recognized, and any other could be anybody's" {
   expect said(tracing([popcorn]) + [:feel(popcorn, 9)])
     == "Hattie: You've traced the popcorn machine already. It's plugged into strip A."
   expect said([:feel(popcorn, 9)]).starts_with("Hattie: That could be anybody's.")
+}
+
+test "a wrong plug on a call is told which machines it misses, or that it feeds too much" {
+  (plug, reason) = each(
+    (carousel, "It doesn't feed the lemon squeezer."),
+    (lemonade, "It doesn't feed the carousel."),
+    (popcorn, "It doesn't feed the carousel or the lemon squeezer."),
+    (strip_a, "It cuts off both, but it feeds more stalls than it needs to."),
+  )
+  expect said_in(on_call([:touch_plug(plug)])) == "Hattie: Wrong plug! {reason}"
+}
+
+test "the right plug is told what's still missing, and then both keepers thank her" {
+  expect said_in(on_call([:touch_plug(strip_b)]))
+    == "Hattie: I can't go by a guess. Please finish tracing both machines to the socket."
+  pulls = tracing([lemonade]) + [:touch_plug(strip_a), :touch_plug(strip_b)]
+  expect said_in(on_call(pulls)) == "Hattie: That cuts off both, but another plug is still out."
+  expect said_in(on_call(pulls + [:touch_plug(strip_a)]))
+    == "Otto and Kit: That's the plug! We've mended the carousel and the lemon squeezer. Thank you from us both!"
+}
+
+test "the keeper of a sparking machine doesn't say that it's working" {
+  expect said_in(on_call([:pick_up(lemonade)]))
+    == "Kit: It's spitting sparks! Which plug is mine? It's the white cord."
 }

@@ -2,7 +2,7 @@
 import ../art/people { Person }
 import ../art/stalls { Keeper }
 import ../state/session
-import ../story/speech { color_of, keeper_of, speech_for }
+import ../story/speech { color_of, speakers_of, speech_for }
 import ./choices { Choices }
 
 const organizer_look = 13
@@ -15,7 +15,7 @@ pub view Talk() {
     <Portrait speaker={@said.speaker}/>
     <div class="speech">
       <div role="status">
-        <h2>{keeper_of(session.fair, @said.speaker)}</h2>
+        <h2>{speakers_of(session.fair, @said)}</h2>
         <p class="words">{@said.words}</p>
         if @is_waiting {
           <p class="hint waiting">
