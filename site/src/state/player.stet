@@ -1,5 +1,6 @@
 // Makes the player's moves, and takes the view to wherever each one leads.
 import ../rules/cast { Evening }
+import ../rules/fair { Call }
 import ../rules/game { Move }
 import ../rules/wiring { socket }
 import ../shapes/point { middle_of }
@@ -48,6 +49,11 @@ pub fn pull_the_big_plug() {
 // Goes to a node, and picks up its cord if that's still to be traced.
 pub fn go_to(node: Int) {
   if node == socket { visit(socket) } else { play(:pick_up(node)) }
+}
+
+// With nothing left to trace she only looks, since naming a stall's strip could give the plug away.
+pub fn go_to_call(call: Call) {
+  if session.game.lead_on(call) is some(node) { play(:pick_up(node)) } else { visit(call.first) }
 }
 
 pub fn return_to_place() {

@@ -23,6 +23,7 @@ li { margin: 0; }
 
 .jobs button { display: flex; justify-content: start; gap: 0.5rem; width: 100%; padding: 0.2rem 0; }
 .jobs button:hover { color: #c8400c; }
+.to-come { display: flex; align-items: center; gap: 0.5rem; padding: 0.2rem 0; color: #655e7a; }
 .done { color: #2c7048; }
 .done span { text-decoration: line-through; }
 .caption { margin: 0.3rem 0 0; font-size: 0.8rem; color: #655e7a; }

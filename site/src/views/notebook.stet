@@ -4,6 +4,7 @@ import ../rules/wiring { socket }
 import ../state/player
 import ../state/session
 import ../state/sound
+import ../story/speech { machines_of }
 import ./program { Program }
 import ./schematic { Schematic }
 
@@ -35,6 +36,9 @@ pub view Notebook() {
         } else {
           "Click a name to go there, or a plug to pull it."
         }
+        if session.game.open_call is not none {
+          " Any plug but the one that Hattie wants counts as a wrong plug."
+        }
       </p>
     </section>
     <Tally/>
@@ -46,22 +50,33 @@ view Jobs() {
     for errand in session.fair.errands key errand.asker {
       appliance = session.fair.appliance(errand.asker) else continue
       is_done = session.game.is_done(errand)
-      <Job
-        is_done={is_done}
-        node={if is_done { errand.asker } else { session.game.first_untraced(errand.asker) }}
-      >
+      node = if is_done { errand.asker } else { session.game.first_untraced(errand.asker) }
+      <Job is_done={is_done} on.choose={player.go_to(node)}>
         "{appliance.keeper}'s {appliance.noun}"
       </Job>
     }
-    <Job is_done={session.game.is_reached(socket)} node={session.game.lead_to_socket() else socket}>
+    <Job
+      is_done={session.game.is_reached(socket)}
+      on.choose={player.go_to(session.game.lead_to_socket() else socket)}
+    >
       "The one socket"
     </Job>
+    for i, call in session.fair.calls key i {
+      is_done = i < session.game.calls_done
+      if is_done or session.game.open_call == call {
+        <Job is_done={is_done} on.choose={player.go_to_call(call)}>
+          "Repair {machines_of(session.fair, call)}"
+        </Job>
+      } else {
+        <li class="to-come"><Icon name={icons.square_dashed}/>"A repair call, still to come"</li>
+      }
+    }
   </ul>
 }
 
-view Job(is_done: Bool, node: Int, children: view()) {
+view Job(is_done: Bool, children: view(), on.choose) {
   <li class.done={is_done}>
-    <button class="plain" on.click={player.go_to(node)}>
+    <button class="plain" on.click={on.choose()}>
       <Icon name={if is_done { icons.square_check_big } else { icons.square }}/>
       <span>children()</span>
       if is_done { <span class="sr-only">" (done)"</span> }

@@ -14,7 +14,7 @@ h2 { margin: 0; font-size: 1rem; color: #f2c14e; }
 p { margin: 0; max-width: none; }
 .words { font-size: 1.1rem; line-height: 1.3; color: var(--paper); }
 .hint { margin-top: 0.25rem; font-size: 0.8rem; color: #b4aed0; }
-.waiting { font-weight: 700; color: #f2c14e; }
+.waiting, .call { font-weight: 700; color: #f2c14e; }
 .choices { display: grid; gap: 0.3rem; outline: none; }
 
 @container (width < 46rem) {

@@ -2,7 +2,7 @@
 import ../art/people { Person }
 import ../art/stalls { Keeper }
 import ../state/session
-import ../story/speech { color_of, speakers_of, speech_for }
+import ../story/speech { color_of, machines_of, speakers_of, speech_for }
 import ./choices { Choices }
 
 const organizer_look = 13
@@ -26,9 +26,22 @@ pub view Talk() {
             }
           </p>
         }
+        if session.game.open_call is some(call) {
+          <p class="hint call">
+            "Sparks from {machines_of(session.fair, call)}! "
+            if session.game.lead_on(call) is none {
+              "Now choose a plug to pull."
+            } else {
+              "Trace both to the socket."
+            }
+          </p>
+        }
       </div>
       <p class="hint">
-        if not @is_waiting {
+        if session.game.open_call is not none {
+          "Pull the one plug that cuts off both, and the fewest other stalls. "
+          "Any other counts as a wrong plug. "
+        } else if not @is_waiting {
           if session.game.held is none {
             "Drag to look around. Click any stall to pick up its cord."
           } else {

@@ -1,0 +1,242 @@
+// Repair calls, as they're played on the page. The first fair's is for the cotton candy spinner and
+// the crystal ball, which meet at strip C.
+import json
+import test_tabs { css }
+import ./playing {
+  Guest, arrive, carousel, castle, cotton_candy, fortunes, ice_cream, lemonade, popcorn, resume,
+  strip_a, strip_b, strip_c, strip_d, strip_e,
+}
+import ./planner/planner { plan_fair }
+import ./rules/cast { Evening }
+import ./rules/game { tracing }
+import ./story/speech
+
+with test_tabs
+
+// The cords that the errands and the socket need, and the others that the call needs.
+const seven: List<Int> = [popcorn, strip_b, strip_e, carousel, strip_a, castle, strip_d]
+const three: List<Int> = [cotton_candy, strip_c, fortunes]
+
+const machines = "the cotton candy spinner and the crystal ball"
+const job = "Repair {machines}"
+const to_come = "A repair call, still to come"
+const held_up = "A repair call is waiting, but a plug is still out. Plug back in to take it."
+
+fn having_traced(cords: [Int]) -> Guest {
+  resume(:friday, 253, moves: json.encode(tracing(cords)), has_calls: true)
+}
+
+fn trace_cords(guest: Guest, cords: [Int]) {
+  for node in cords {
+    if guest.fair.appliance(node) is none {
+      guest.choose("Go to {speech.name_of(guest.fair, node)}")
+    } else {
+      guest.click_stall(node)
+    }
+
+    guest.click_plug(node)
+  }
+}
+
+// The notebook's lines after those of the errands and the socket.
+fn calls_listed(guest: Guest) -> List<Text> {
+  guest.tab.texts(css(".jobs li"))[guest.fair.errands.size + 1..]
+}
+
+fn wrong_plugs(guest: Guest) -> Text { guest.tab.texts(css(".tally li"))[1] }
+
+fn holds(guest: Guest, node: Int) -> Bool {
+  guest.tab.count(css("[data-branch='{node}'] .held")) == 1
+}
+
+test "a call is listed without names, and opens in place of the win" {
+  set_time_limit(180s)
+  guest = arrive()
+  tab = guest.tab
+  tab.set_reduced_motion(true)
+  expect calls_listed(guest) == [to_come] and tab.count(css(".call")) == 0
+  trace_cords(guest, seven)
+  for _ in 0..6 { tab.press_in("The street", "-") }
+  expect tab.count(css(".finale")) == 0
+  expect tab.bounding_box(css(".world")).width > 2.0 * tab.bounding_box("The street").width
+  expect calls_listed(guest) == [job]
+  expect tab.texts(css(".call")) == ["Sparks from {machines}! Trace both to the socket."]
+  for help in [".speech", ".caption"] { expect tab.has_text(css(help), "counts as a wrong plug") }
+
+  tab.resize(390, 844)
+  guest.choose("Trace the sparks")
+  guest.click_middle_of_cord(cotton_candy)
+  expect guest.hears().starts_with("That's the one") and tab.has_text(css(".call"), machines)
+  expect tab.has_text(css(".speech"), "counts as a wrong plug")
+}
+
+test "the button and the notebook's line each lead through a call's cords, and no further" {
+  set_time_limit(120s)
+  (guest, lead) = (having_traced(seven), each("Trace the sparks", job))
+  guest.choose(lead)
+  expect holds(guest, cotton_candy)
+  guest.click_plug(cotton_candy)
+  guest.click_stall(lemonade)
+  guest.choose(job)
+  expect holds(guest, strip_c)
+  guest.click_plug(strip_c)
+  guest.choose(lead)
+  expect holds(guest, fortunes)
+  guest.click_plug(fortunes)
+  expect guest.tab.texts(css(".call")) == ["Sparks from {machines}! Now choose a plug to pull."]
+
+  before = guest.saved()
+  guest.choose(job)
+  expect guest.saved() == before and guest.tab.count(css(".choices button")) == 0
+}
+
+test "the right plug does the call, and plugging back in wins" {
+  set_time_limit(120s)
+  guest = having_traced(seven + three)
+  tab = guest.tab
+  expect calls_listed(guest) == [job]
+  guest.choose("Unplug strip C")
+  for _ in 0..2 {
+    expect guest.dark_stalls() == "Bouncy castle, Cotton candy, Fortunes, Hook a duck"
+    expect tab.count(css(".stall.live")) == 6 and calls_listed(guest) == ["{job} (done)"]
+    expect tab.texts(css(".talk h2")) == ["Noor and Madame Zora"]
+      and guest.hears().contains("Thank")
+    expect tab.count(css(".finale, .call")) == 0 and tab.has_text(css(".waiting"), "to win")
+    tab.reload()
+  }
+
+  guest.choose("Plug back in")
+  expect tab.texts(css(".stars")) == ["★★★"] and tab.is_visible("10 of 15 cords")
+}
+
+test "wrong plugs are counted and explained, and the right one has to be out alone" {
+  set_time_limit(120s)
+  guest = having_traced(seven + three)
+  guest.choose("Unplug strip D")
+  expect wrong_plugs(guest) == "1 wrong plug"
+  expect guest.hears() == "Wrong plug! It doesn't feed the cotton candy spinner."
+  guest.choose("Plug in strip D")
+  guest.choose("Unplug strip E")
+  expect wrong_plugs(guest) == "2 wrong plugs"
+  expect guest.hears().ends_with("feeds more stalls than it needs to.")
+  guest.choose("Unplug strip C")
+  expect wrong_plugs(guest) == "2 wrong plugs" and calls_listed(guest) == [job]
+  guest.click_plug(strip_e)
+  expect calls_listed(guest) == ["{job} (done)"]
+  guest.choose("Plug back in")
+  expect guest.tab.texts(css(".stars")) == ["★★☆"]
+}
+
+test "the right plug is free before the tracing, and the last cord then does the call" {
+  set_time_limit(120s)
+  guest = having_traced(seven)
+  for cords in [three[..0], three[..2]] {
+    trace_cords(guest, cords)
+    guest.click_plug(strip_c)
+    expect wrong_plugs(guest) == "0 wrong plugs" and calls_listed(guest) == [job]
+    expect guest.tab.texts(css(".talk h2")) == ["Hattie"]
+      and guest.hears().contains("finish tracing")
+    if cords.is_empty() { guest.click_plug(strip_c) }
+  }
+
+  trace_cords(guest, [fortunes])
+  expect wrong_plugs(guest) == "0 wrong plugs" and calls_listed(guest) == ["{job} (done)"]
+}
+
+test "the right plug is still wrong if she takes it for the end of her cord" {
+  guest = having_traced(seven)
+  guest.choose("Trace the sparks")
+  guest.click_plug(strip_c)
+  expect wrong_plugs(guest) == "1 wrong plug"
+  expect guest.hears()
+    == "Wrong plug! It isn't your cord's. Please finish tracing both machines to the socket."
+}
+
+test "a plug that's out holds up the call, even the right one" {
+  set_time_limit(120s)
+  guest = having_traced(three + seven[..6])
+  guest.choose("Unplug strip C")
+  expect not guest.tab.is_visible(held_up)
+  trace_cords(guest, [strip_d])
+  expect calls_listed(guest) == [to_come] and guest.tab.is_visible(held_up)
+  guest.choose("Unplug strip B")
+  expect wrong_plugs(guest) == "0 wrong plugs"
+  guest.choose("Plug back in")
+  expect calls_listed(guest) == [job] and not guest.tab.is_visible(held_up)
+  guest.click_stall(lemonade)
+  guest.click_plug(ice_cream)
+  expect wrong_plugs(guest) == "1 wrong plug"
+}
+
+fn with_every_cord_traced(evening: Evening, number: Int) -> Guest {
+  moves = tracing(plan_fair(evening, number).nodes().reversed())
+  resume(evening, number, moves: json.encode(moves), has_calls: true)
+}
+
+test "each call is named only once the last one's plug is back in" {
+  set_time_limit(180s)
+  evening = each(Evening.saturday, :sunday)
+  calls: List<(Text, Text)> = if evening == :saturday {
+    [
+      ("the Ferris wheel and the popcorn machine", "G"),
+      ("the bouncy castle and the duck pond pump", "B"),
+    ]
+  } else {
+    [
+      ("the bubble machine and the crystal ball", "G"),
+      ("the carousel and the Ferris wheel", "J"),
+      ("the cotton candy spinner and the lemon squeezer", "E"),
+    ]
+  }
+
+  guest = with_every_cord_traced(evening, 253)
+  var lines: List<Text> = calls.map(_ => to_come)
+  for i, (names, strip) in calls {
+    lines[i] = "Repair {names}"
+    expect calls_listed(guest) == lines and guest.tab.has_text(css(".call"), names)
+    guest.choose("Unplug strip {strip}")
+    lines[i] += " (done)"
+    expect calls_listed(guest) == lines and guest.tab.count(css(".call")) == 0
+    expect guest.tab.is_visible(held_up) == (i + 1 < calls.size)
+    guest.choose("Plug back in")
+  }
+
+  expect guest.tab.texts(css(".stars")) == ["★★★"]
+}
+
+test "a Sunday with only two calls lists two, and can be won" {
+  set_time_limit(120s)
+  guest = with_every_cord_traced(:sunday, 262)
+  expect calls_listed(guest).size == 2
+  for call in guest.fair.calls {
+    guest.click_plug(call.right_plug)
+    guest.choose("Plug back in")
+  }
+
+  expect guest.tab.texts(css(".stars")) == ["★★★"]
+}
+
+test "a game from before there were calls is won without them, until she starts over" {
+  set_time_limit(180s)
+  traced = each(7, 1)
+  guest = resume(:friday, 253, moves: json.encode(tracing(seven[..traced])))
+  if traced == 7 { guest.choose("See it all") }
+  for node in seven[traced..] {
+    guest.tab.reload()
+    trace_cords(guest, [node])
+  }
+
+  expect guest.tab.texts(css(".stars")) == ["★★★"] and calls_listed(guest) == []
+  guest.choose("Friday on street 253")
+  guest.choose("Start over")
+  expect calls_listed(guest) == [to_come]
+  guest.tab.reload()
+  expect calls_listed(guest) == [to_come]
+}
+
+test "opening another fair from an earlier game has calls" {
+  guest = resume(:friday, 253, moves: json.encode(tracing(seven)))
+  guest.choose("See it all")
+  guest.choose("On to Saturday")
+  expect guest.tab.texts(css(".to-come")) == [to_come, to_come]
+}
