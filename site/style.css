@@ -44,6 +44,7 @@ svg { stroke-linecap: round; stroke-linejoin: round; }
   .moving .bob { animation: bob 0.6s ease-in-out infinite alternate; }
   .moving .hop { animation: hop 0.4s ease-out infinite alternate; }
   .moving .rise { animation: rise 1.8s linear infinite; }
+  .moving .flicker { animation: flicker 0.7s ease-out infinite; }
   .moving .turns { animation: spin 18s linear infinite; }
   .moving .circles { animation: circle 8s ease-in-out infinite; }
   .moving .backward { animation-direction: reverse; }
@@ -55,6 +56,7 @@ svg { stroke-linecap: round; stroke-linejoin: round; }
 @keyframes sway { from { rotate: -9deg; } to { rotate: 9deg; } }
 @keyframes bob { to { translate: 0 -5px; } }
 @keyframes hop { to { translate: 0 -27px; } }
+@keyframes flicker { from { scale: 0.5; } 60% { opacity: 1; } to { opacity: 0; } }
 @keyframes rise { to { translate: 0 -20px; opacity: 0; } }
 
 /* A carousel horse passes in front, turns, and goes back more faintly behind. */

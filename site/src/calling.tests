@@ -1,7 +1,7 @@
 // Repair calls, as they're played on the page. The first fair's is for the cotton candy spinner and
 // the crystal ball, which meet at strip C.
 import json
-import test_tabs { css }
+import test_tabs { css, wait }
 import ./playing {
   Guest, arrive, carousel, castle, cotton_candy, fortunes, ice_cream, lemonade, popcorn, resume,
   strip_a, strip_b, strip_c, strip_d, strip_e,
@@ -9,6 +9,7 @@ import ./playing {
 import ./planner/planner { plan_fair }
 import ./rules/cast { Evening }
 import ./rules/game { tracing }
+import ./shapes/point { cell_size, street_size }
 import ./story/speech
 
 with test_tabs
@@ -18,6 +19,7 @@ const seven: List<Int> = [popcorn, strip_b, strip_e, carousel, strip_a, castle, 
 const three: List<Int> = [cotton_candy, strip_c, fortunes]
 
 const machines = "the cotton candy spinner and the crystal ball"
+const signs: List<Text> = ["Cotton candy", "Fortunes"]
 const job = "Repair {machines}"
 const to_come = "A repair call, still to come"
 const held_up = "A repair call is waiting, but a plug is still out. Plug back in to take it."
@@ -49,18 +51,26 @@ fn holds(guest: Guest, node: Int) -> Bool {
   guest.tab.count(css("[data-branch='{node}'] .held")) == 1
 }
 
+fn sparking(guest: Guest) -> List<Text> { guest.tab.texts(css(".stall:has(.sparks) text")) }
+
+fn marked(guest: Guest) -> List<Text> {
+  guest.tab.texts(css(".called:has(.rays) [role=button] text"))
+}
+
 test "a call is listed without names, and opens in place of the win" {
   set_time_limit(180s)
   guest = arrive()
   tab = guest.tab
   tab.set_reduced_motion(true)
-  expect calls_listed(guest) == [to_come] and tab.count(css(".call")) == 0
+  expect calls_listed(guest) == [to_come] and tab.count(css(".call, .called, .sparks")) == 0
   trace_cords(guest, seven)
   for _ in 0..6 { tab.press_in("The street", "-") }
   expect tab.count(css(".finale")) == 0
   expect tab.bounding_box(css(".world")).width > 2.0 * tab.bounding_box("The street").width
   expect calls_listed(guest) == [job]
   expect tab.texts(css(".call")) == ["Sparks from {machines}! Trace both to the socket."]
+  expect sparking(guest) == signs and marked(guest) == signs
+  expect tab.count(css(".called .loose-end")) == 2
   for help in [".speech", ".caption"] { expect tab.has_text(css(help), "counts as a wrong plug") }
 
   tab.resize(390, 844)
@@ -107,6 +117,40 @@ test "the right plug does the call, and plugging back in wins" {
 
   guest.choose("Plug back in")
   expect tab.texts(css(".stars")) == ["★★★"] and tab.is_visible("10 of 15 cords")
+  expect sparking(guest) == [] and marked(guest) == []
+}
+
+test "a machine sparks only while it has power, but stays marked" {
+  guest = having_traced(seven + three)
+  guest.choose("Unplug strip D")
+  expect sparking(guest) == ["Cotton candy"] and marked(guest) == signs
+  guest.choose("Plug back in")
+  expect sparking(guest) == signs
+}
+
+test "sparks stay in their stalls and below the cords, and move unless motion is reduced" {
+  set_time_limit(120s)
+  guest = with_every_cord_traced(:saturday, 253)
+  tab = guest.tab
+  expect tab.count(css(".sparks")) == 2 and tab.count(css("#tangle .sparks")) == 0
+  street = tab.bounding_box(css(".world"))
+  scale = street.width / street_size(guest.fair.ground).x * F64(cell_size)
+  for node in [guest.fair.calls[0].first, guest.fair.calls[0].second] {
+    (plot, name) = (guest.fair.fixtures[node].plot, guest.fair.appliance(node)?.name else "")
+    box = tab.bounding_box(css("[data-stall={name}] .sparks"))
+    (left, top) = ((box.x - street.x) / scale, (box.y - street.y) / scale)
+    expect F64(plot.x) < left and left + box.width / scale < F64(plot.x + plot.width)
+    expect F64(plot.y) < top and top + box.height / scale < F64(plot.y + plot.height)
+  }
+
+  // A spark that's animated is almost never at its full size, whatever the browser's clock says.
+  guest.choose("Go to the Ferris wheel")
+  still = tab.bounding_boxes(css(".moving .flicker"))
+  for is_reduced in [false, true] {
+    tab.set_reduced_motion(is_reduced)
+    wait(200ms)
+    expect (tab.bounding_boxes(css(".moving .flicker")) == still) == is_reduced
+  }
 }
 
 test "wrong plugs are counted and explained, and the right one has to be out alone" {

@@ -11,7 +11,7 @@ const paints: List<Literal> = [
   "#d9414e", "#3d7fd1", "#e0762b", "#dba514", "#7c4dc4", "#1f9e8f", "#e0609a",
 ]
 
-pub view Stall(appliance: Appliance, plot: Plot, is_live: Bool, is_in_view: Bool) {
+pub view Stall(appliance: Appliance, plot: Plot, is_live: Bool, is_in_view: Bool, is_faulty: Bool) {
   live side = plot.width * cell_size
 
   <g
@@ -33,8 +33,27 @@ pub view Stall(appliance: Appliance, plot: Plot, is_live: Bool, is_in_view: Bool
       }
       else => <Booth appliance={appliance} is_live={is_live}/>
     }
+    if is_faulty and is_live { <Sparks side={@side}/> }
     // The cord comes out of this.
     <circle cx={@side - 48} cy={@side - 16} r="9" fill="#17142b" stroke="#e8dfc8" stroke-width="3"/>
+  </g>
+}
+
+// They fly from where a booth has its machine, and stay inside the plot.
+view Sparks(side: Int) {
+  <g class="sparks" transform="scale({F64(side) / 192.0}) translate(120 104)">
+    for i in 0..7 {
+      <g transform="rotate({i * 38 - 114})">
+        <path
+          class="flicker"
+          style.animation-delay="{i * -290}ms"
+          d="M1 -24l-9 -20l8 1l-3 -21l12 28l-8 -1z"
+          fill="#fff6a8"
+          stroke="#e8590c"
+          stroke-width="2"
+        />
+      </g>
+    }
   </g>
 }
 

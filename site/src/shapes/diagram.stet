@@ -40,11 +40,13 @@ pub fn lay_out(game: Game) -> List<Symbol> {
   symbols.sorted_by(symbol => symbol.node)
 }
 
-// She knows of those who ask, of the cord in her hand, and of both ends of each traced cord.
+// She knows of those who ask, of the open call's stalls, of the cord in her hand, and of both ends
+// of each traced cord.
 spec fn is_known(game: Game, node: Int) -> Bool {
   require game.fair.wiring.has_node(node)
 
   (any errand in game.fair.errands { errand.asker == node })
+    or (game.open_call is some(call) and (call.first == node or call.second == node))
     or game.held == node
     or game.is_traced[node]
     or (any fed in 1..game.is_traced.size {
@@ -61,7 +63,7 @@ spec fn is_fed(game: Game, symbol: Symbol, symbols: [Symbol]) -> Bool {
 }
 
 fn is_loose_end(game: Game, node: Int) -> Bool {
-  is_asking = game.fair.errands.any(errand => errand.asker == node)
+  is_asking = game.fair.errands.any(errand => errand.asker == node) or game.is_called(node)
   not game.is_traced[node] and (is_asking or game.held == node or game.is_reached(node))
 }
 

@@ -2,7 +2,7 @@ import random
 import ../planner/planner { plan_fair, streets_tried }
 import ../rules/cast { Evening }
 import ../rules/fair { carousel, lemonade, popcorn, strip_a, strip_b }
-import ../rules/game { after, careless_move, tracing }
+import ../rules/game { after, careless_move, on_call, tracing }
 import ../rules/wiring { socket }
 
 fn layout_after(traced: [Int]) -> List<(Int, Int, F64, F64)> {
@@ -26,6 +26,12 @@ test "a strip spans the lines to all that it feeds" {
     (carousel, 0, 0.0, 0.0),
     (lemonade, 0, 1.0, 1.0),
   ]
+}
+
+test "an open call's stall has a row of its own before its cord is traced" {
+  expect not lay_out(after(tracing([popcorn, carousel, strip_b, strip_a])))
+    .any(it => it.node == lemonade)
+  expect lay_out(on_call([])).last() == Symbol { node: lemonade, column: 0, top: 2.0, bottom: 2.0 }
 }
 
 // A symbol's line runs left from its middle, to its feeder's bar or else to a loose end.

@@ -61,6 +61,7 @@ view Stalls() {
       plot={fixture.plot}
       is_live={session.power[node]}
       is_in_view={is_in_view}
+      is_faulty={session.game.is_called(node)}
     />
   }
 }

@@ -34,6 +34,7 @@ pub view Schematic() {
       <g
         class="branch"
         class.powered={session.power[node]}
+        class.called={session.game.is_called(node)}
         data-branch={node}
         style.translate="{-symbol.column * @column_width}px {symbol.middle() * row_height}px"
       >
@@ -90,6 +91,9 @@ view Figure(symbol: Symbol) {
     }
     :appliance(appliance) => {
       <rect x="-13" y="-14" width={label_width} height="28" fill="transparent"/>
+      if session.game.is_called(symbol.node) {
+        <circle class="rays" r="14" pathLength="12"/>
+      }
       <circle class="inked body" r="13"/>
       <svg x="-8" y="-8" width="16" height="16" viewBox="0 0 24 24">
         <Icon name={icon_of(appliance)} width="24" height="24"/>
