@@ -4,11 +4,11 @@ import json
 import test_tabs { css, wait }
 import ./playing {
   Guest, arrive, carousel, castle, cotton_candy, fortunes, ice_cream, lemonade, popcorn, resume,
-  strip_a, strip_b, strip_c, strip_d, strip_e,
+  save, strip_a, strip_b, strip_c, strip_d, strip_e,
 }
 import ./planner/planner { plan_fair }
 import ./rules/cast { Evening }
-import ./rules/game { tracing }
+import ./rules/game { Move, tracing }
 import ./shapes/point { cell_size, street_size }
 import ./story/speech
 
@@ -283,4 +283,36 @@ test "opening another fair from an earlier game has calls" {
   guest.choose("See it all")
   guest.choose("On to Saturday")
   expect guest.tab.texts(css(".to-come")) == [to_come, to_come]
+}
+
+test "both names stay in view on any phone, and on most the street doesn't shift as she works" {
+  set_time_limit(180s)
+  (width, height, is_steady) = each(
+    (1280, 800, true),
+    (390, 844, true),
+    (844, 390, true),
+    (320, 568, false),
+    (568, 320, false),
+  )
+  guest = having_traced(seven)
+  tab = guest.tab
+  tab.resize(width, height)
+  wait(1s)
+  street = tab.bounding_box("The street")
+  var moves = tracing(seven)
+  for move in [
+    Move.pick_up(cotton_candy),
+    :feel(cotton_candy, 9),
+    :touch_plug(strip_c),
+    :touch_plug(popcorn),
+    :push_all_back,
+  ] + tracing(three) {
+    moves.push(move)
+    save(tab, :friday, 253, json.encode(moves), has_calls: true)
+    (names, bar) = (tab.bounding_box(css(".call")), tab.bounding_box(css(".talk")))
+    expect tab.has_text(css(".call"), machines)
+      and not tab.overflows_horizontally(css("html, .talk"))
+    expect 0.0 < bar.y < names.y and names.y + names.height < bar.y + bar.height <= F64(height)
+    if is_steady { expect tab.bounding_box("The street") == street }
+  }
 }

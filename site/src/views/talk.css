@@ -9,6 +9,9 @@
   background: var(--night);
 }
 
+/* A call's names take two more lines. */
+.tall { min-height: 9.75rem; }
+
 .portrait { width: 5rem; border-radius: 50%; background: #f2c14e; }
 h2 { margin: 0; font-size: 1rem; color: #f2c14e; }
 p { margin: 0; max-width: none; }
@@ -25,6 +28,7 @@ p { margin: 0; max-width: none; }
     padding: 0.4rem 0.7rem;
   }
 
+  .tall { min-height: 12.75rem; }
   .portrait { width: 3rem; }
   .words { font-size: 0.9rem; }
   .hint { font-size: 0.7rem; line-height: 1.25; }
@@ -33,6 +37,7 @@ p { margin: 0; max-width: none; }
 
 @media (height < 480px) {
   .talk { min-height: 8.4rem; }
+  .tall { min-height: 10.4rem; }
   h2 { font-size: 0.85rem; line-height: 1.1; }
 
   /* With so little room either way, the words need the portrait's share. */

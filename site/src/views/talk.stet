@@ -10,8 +10,9 @@ const organizer_look = 13
 pub view Talk() {
   live said = speech_for(session.game)
   live is_waiting = session.game.is_waiting_for_lights()
+  live is_time_for_calls = not session.fair.calls.is_empty() and session.game.are_errands_and_socket_done() and not session.game.is_won
 
-  <section class="talk" aria-label="Conversation">
+  <section class="talk" class.tall={@is_time_for_calls} aria-label="Conversation">
     <Portrait speaker={@said.speaker}/>
     <div class="speech">
       <div role="status">
@@ -39,8 +40,7 @@ pub view Talk() {
       </div>
       <p class="hint">
         if session.game.open_call is not none {
-          "Pull the one plug that cuts off both, and the fewest other stalls. "
-          "Any other counts as a wrong plug. "
+          "Pull the plug that cuts off both and the fewest others. Any other counts as a wrong plug. "
         } else if not @is_waiting {
           if session.game.held is none {
             "Drag to look around. Click any stall to pick up its cord."
