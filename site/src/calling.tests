@@ -316,3 +316,13 @@ test "both names stay in view on any phone, and on most the street doesn't shift
     if is_steady { expect tab.bounding_box("The street") == street }
   }
 }
+
+test "a double click that puts a plug back in the diagram doesn't pull it again during a call" {
+  guest = having_traced(seven + three)
+  guest.choose("Unplug strip D")
+  guest.tab.double_click("Plug in strip D")
+  expect wrong_plugs(guest) == "1 wrong plug" and guest.dark_stalls() == ""
+  wait(1s)
+  guest.choose("Unplug strip D")
+  expect wrong_plugs(guest) == "2 wrong plugs"
+}

@@ -56,10 +56,16 @@ view TracedCord(node: Int, length: Int) {
   live is_out = session.game.plugs[node] == :out
   live tip = (if @is_out { 9 } else { 0 }) - length
 
+  // During a call a pull can cost a star, so it takes a press of its own.
+  fn touch(is_repeat: Bool) {
+    if is_repeat and not @is_out and session.game.open_call is not none { return }
+    player.play(:touch_plug(node))
+  }
+
   <g transform="scale(0.625)"><Length color={@color} path="M0 0H{(@tip + 5) * 8 / 5}"/></g>
   <Button
     label="{if @is_out { "Plug in" } else { "Unplug" }} {name_of(session.fair, node)}"
-    on.press={player.play(:touch_plug(node))}
+    on.press={touch(value)}
   >
     <rect x={-length} y="-14" width={length - 12} height="28" fill="transparent"/>
     if @is_out { <path class="inked" d="M{@tip} -3h-5m0 6h5"/> }
@@ -103,15 +109,15 @@ view Figure(symbol: Symbol) {
   }
 }
 
-// SVG has no button of its own.
-view Button(label: Str, children: view(), on.press) {
+// SVG has no button of its own. A press says whether it's the rest of a double click or a held key.
+view Button(label: Str, children: view(), on.press: Bool) {
   <g
     role="button"
     tabindex="0"
     aria-label={label}
-    on.click={on.press()}
-    on.keydown.enter={on.press()}
-    on.keydown.space.prevent={on.press()}
+    on.click={on.press(event.click_count > 1)}
+    on.keydown.enter={on.press(event.repeat)}
+    on.keydown.space.prevent={on.press(event.repeat)}
   >
     children()
   </g>
