@@ -149,8 +149,7 @@ pub fn Game.play(edit self, move: Move) {
 
   // The news of a plug names exactly the appliances whose lights it changed.
   claim if move == :push_all_back or (move is :touch_plug(plug) and @fair.wiring.has_cord(plug)) {
-    @news is :traced(_, named) | :pulled(_, named, _) | :pushed(named)
-      and named == @fair.appliances().filter(node => @power()[node] != (old self).power()[node])
+    names_what_changed(old self, self)
   }
 
   // She's charged only for a tug that shows something, for feeling another untraced cord of her
@@ -194,6 +193,11 @@ pub fn Game.play(edit self, move: Move) {
   @review_jobs()
 }
 
+spec fn names_what_changed(before: Game, now: Game) -> Bool {
+  now.news is :traced(_, named) | :pulled(_, named, _) | :pushed(named)
+    and named == now.fair.appliances().filter(node => now.power()[node] != before.power()[node])
+}
+
 spec fn is_answered(game: Game, call: Call) -> Bool {
   every node in 1..game.plugs.size {
     (game.is_traced[node] or not game.fair.is_on_call(node, call))
@@ -202,9 +206,19 @@ spec fn is_answered(game: Game, call: Call) -> Bool {
 }
 
 fn Game.review_jobs(edit self) {
+  claim identical(@fair, old @fair)
+    and identical(@plugs, old @plugs)
+    and identical(@is_traced, old @is_traced)
+  claim @news == old @news
+    and @held == old @held
+    and @hints == old @hints
+    and @wrong_plugs == old @wrong_plugs
+  claim @just_mended
+    == if old @open_call is some(call) and is_answered(self, call) { some(call) } else { none }
+
   @just_mended = none
   if @open_call is some(call) {
-    if @pulled_plugs() != [call.right_plug] or @lead_on(call) is not none { return }
+    if not @is_only_plug_out(call.right_plug) or @lead_on(call) is not none { return }
     @just_mended = @open_call.take()
     @calls_done += 1
   } else if not @plugs.has(:out) and @are_errands_and_socket_done() {
@@ -214,6 +228,10 @@ fn Game.review_jobs(edit self) {
 }
 
 fn Game.carry_out(edit self, move: Move) {
+  claim if move == :push_all_back or (move is :touch_plug(plug) and @fair.wiring.has_cord(plug)) {
+    names_what_changed(old self, self)
+  }
+
   match move {
     :pick_up(node) | :feel(node, _) | :touch_plug(node) if not @fair.wiring.has_cord(node) => return
     :pick_up(node) => @pick_up(node)
@@ -321,6 +339,10 @@ fn Game.changed_since(self, before: [Bool]) -> List<Int> {
 pub fn Game.traced_count(self) -> Int { @is_traced.count(it => it) }
 
 pub fn Game.pulled_plugs(self) -> List<Int> { @fair.nodes().filter(node => @plugs[node] == :out) }
+
+fn Game.is_only_plug_out(self, plug: Int) -> Bool {
+  every node in 1..@plugs.size { (@plugs[node] == :out) == (node == plug) }
+}
 
 // Whether a traced cord leads to this strip, or to the socket.
 pub fn Game.is_reached(self, node: Int) -> Bool {

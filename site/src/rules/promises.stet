@@ -48,26 +48,50 @@ pub fn she_can_always_win(before: Game) -> Bool {
   game.play(:push_all_back)
   while game.open_call is some(call) {
     decreases game.fair.calls.size - game.calls_done
+    invariant game.hints == before.hints and game.wrong_plugs == before.wrong_plugs
+    invariant game.are_errands_and_socket_done() and not game.plugs.has(:out)
+    invariant game.is_won or game.open_call is not none
 
     follow_leads(edit game)
+    prove game.fair.is_on_call(call.right_plug, call) and game.is_traced[call.right_plug]
     game.play(:touch_plug(call.right_plug))
+    prove game.just_mended == call
+    prove game.are_errands_and_socket_done()
     game.play(:push_all_back)
   }
 
+  prove every errand in game.fair.errands { game.is_traced[errand.loose_plug] }
+  prove every node in 1..game.plugs.size { game.plugs[node] == :snug }
   game.is_won
     and not game.power().has(false)
     and (game.hints, game.wrong_plugs) == (before.hints, before.wrong_plugs)
 }
 
 fn follow_leads(edit game: Game) {
+  claim terminates
+  claim game.lead() is none and is_no_worse(old game, game)
+
   while game.lead() is some(node) {
     decreases game.is_traced.count(it => not it)
+    invariant is_no_worse(old game, game)
 
     spec before = game.is_traced
     game.play(:pick_up(node))
     game.play(:touch_plug(node))
     prove not before[node] and game.is_traced == before[..node] + [true] + before[node + 1..]
   }
+}
+
+// Tracing costs nothing and pulls nothing, so if no plug was out, an open call stays open.
+spec fn is_no_worse(before: Game, now: Game) -> Bool {
+  identical(now.fair, before.fair)
+    and now.hints == before.hints
+    and now.wrong_plugs == before.wrong_plugs
+    and if before.open_call is not none and not before.plugs.has(:out) {
+      now.open_call == before.open_call
+        and now.calls_done == before.calls_done
+        and not now.plugs.has(:out)
+    }
 }
 
 // No errand is done by luck, and none asks for more than the cords from its asker to its plug.
@@ -133,6 +157,23 @@ pub fn guessing_costs_a_star(before: Game, guess: Int, step: Int) -> Bool {
   var game = copy before
   game.play(:feel(guess, step))
   game.stars() < 3
+}
+
+// What would make a repair hollow: a call being ticked with a machine still live, or with a cord
+// that she never followed, or while more is cut off than its own plug feeds.
+pub fn no_call_is_done_by_luck(before: Game, move: Move) -> Bool {
+  claim result
+
+  var game = copy before
+  game.play(move)
+  if game.calls_done == before.calls_done { return true }
+  call = before.open_call else return false
+  game.calls_done == before.calls_done + 1
+    and not game.power()[call.first]
+    and not game.power()[call.second]
+    and game.first_untraced(call.first) == socket
+    and game.first_untraced(call.second) == socket
+    and every node in 1..game.plugs.size { game.plugs[node] != :out or node == call.right_plug }
 }
 
 // What would skip a call: trying each plug in turn, and keeping all three stars.

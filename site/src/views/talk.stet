@@ -10,7 +10,9 @@ const organizer_look = 13
 pub view Talk() {
   live said = speech_for(session.game)
   live is_waiting = session.game.is_waiting_for_lights()
-  live is_time_for_calls = not session.fair.calls.is_empty() and session.game.are_errands_and_socket_done() and not session.game.is_won
+  live is_time_for_calls = not session.fair.calls.is_empty()
+    and session.game.are_errands_and_socket_done()
+    and not session.game.is_won
 
   <section class="talk" class.tall={@is_time_for_calls} aria-label="Conversation">
     <Portrait speaker={@said.speaker}/>
