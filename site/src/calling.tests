@@ -165,6 +165,7 @@ test "wrong plugs are counted and explained, and the right one has to be out alo
   expect guest.hears().ends_with("feeds more stalls than it needs to.")
   guest.choose("Unplug strip C")
   expect wrong_plugs(guest) == "2 wrong plugs" and calls_listed(guest) == [job]
+  expect guest.tab.has_text(css(".call"), "Choose just one plug to leave out.")
   guest.click_plug(strip_e)
   expect calls_listed(guest) == ["{job} (done)"]
   guest.choose("Plug back in")

@@ -32,10 +32,12 @@ pub view Talk() {
         if session.game.open_call is some(call) {
           <p class="hint call">
             "Sparks from {machines_of(session.fair, call)}! "
-            if session.game.lead_on(call) is none {
-              "Now choose a plug to pull."
-            } else {
+            if session.game.lead_on(call) is not none {
               "Trace both to the socket."
+            } else if session.game.pulled_plugs().size > 1 {
+              "Choose just one plug to leave out."
+            } else {
+              "Now choose a plug to pull."
             }
           </p>
         }
