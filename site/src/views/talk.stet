@@ -64,7 +64,9 @@ pub view Talk() {
 view Portrait(speaker: Int) {
   <svg class="portrait" viewBox="-22 -76 44 44" aria-hidden="true">
     if session.fair.appliance(speaker) is some(appliance) {
-      <Keeper appliance={appliance} is_live={session.power[speaker]}/>
+      // Her machine has to be dark to be mended, but that's no reason to look glum.
+      is_glad = session.power[speaker] or session.game.just_mended is not none
+      <Keeper appliance={appliance} is_live={is_glad}/>
     } else {
       <Person look={organizer_look}/>
     }
