@@ -34,7 +34,7 @@ Two machines are sparking, and Hattie wants the one plug that cuts off both, and
 
 - **Which.** Friday has one call, Saturday two and Sunday three, or fewer if no pair is left. Each is the pair of stalls with the most cords on its two paths, counting shared cords once, among those with no errand and no earlier call. A pair is left out if its meeting strip is plugged into the socket, or is an earlier call's. Ties go by the stalls' signs in alphabetical order, each pair's earlier sign first.
 - **When.** Calls come one at a time, after the errands and the socket. Each opens at the first move after which every earlier job is done and no plug is out, and has no names until then. The page says so if only a pulled plug holds it up.
-- **Doing one.** It's done at the first move after which both cords are traced all the way to the socket, and the right plug is the only one out. Cords traced earlier count. Pull in the street or in the diagram, and plug back in yourself.
+- **Doing one.** It's done at the first move after which both cords are traced all the way to the socket, and the right plug is the only one out. Cords traced earlier count. Pull in the street or in the diagram, and plug back in yourself. In the diagram, the rest of a double click or a held key pulls nothing while a call is open.
 - **Wrong plugs.** While a call is open, each pull of any other plug is one wrong plug, traced or not, whatever you hold. The right plug is scored as at any other time, so it's a wrong plug only if it's untraced and you hold another cord.
 - **What you see.** Both machines spark while they have power, are marked in the diagram, and are named under the street. The next-job button and the call's line in the notebook pick up the next cord that it needs. Nothing points out the right plug.
 - **Earlier games.** A game that was saved before there were calls goes on without them, even if it has no moves yet. Starting over, or opening another fair, has them.
@@ -52,28 +52,31 @@ These are proved for every fair and every position in a game:
 
 - **Lights.** Something is lit exactly if each plug on its path is in, and each of those that was loose has had its cord traced. So only tracing mends a loose plug.
 - **Moves.** Picking up, marking and tugging change no plug and no light. Where they leave your place on the cord is only tested. A plug moves only when you touch it or push them all back, and plugging back in undoes a pull. A cord is traced only by touching its plug while holding it, and then stays traced. No move makes the rules hang or panic, short of 2^63 hints or wrong plugs.
-- **Jobs.** An errand is done exactly when the cords from its stall to its loose plug are traced, even if a plug that you pulled keeps the stall dark. The last job is to trace a cord into the socket. No move undoes an errand.
+- **Jobs.** An errand is done exactly when the cords from its stall to its loose plug are traced, even if a plug that you pulled keeps the stall dark. The socket is found by tracing a cord into it. No move undoes an errand.
+- **Calls** open and are done just when "Repair calls" says, in the fair's order. None is done by luck: at that move both machines are dark, both are traced to the socket, and only the right plug is out. No move undoes one. Pulling another plug during a call loses the third star. The cord that's offered for a call is one that it needs, and that you can pick up.
 - **The win** comes at the first move after which every job is done and no plug is out, and everything is lit at that moment. No later move takes away the win or a star.
-- **You can always win.** From any position, tracing the cord that the next job offers, again and again, and then pushing the plugs back, wins and lights everything.
-- **Tallies.** Until you win, a hint is counted for each tug short of the plug, and for each try of another untraced cord of your color. A wrong plug is counted for each untraced one that you pull while holding another cord. Nothing else is counted, so marking your place is free. One try of a wrong cord loses the third star, and the rest of the scale of stars is only tested.
-- **News.** After a plug is touched or pushed back, the stallholders are told just which appliances changed. Their words are only tested.
-- **The diagram's layout** has one symbol for each stall that asks, for the cord that you hold, and for each end of a traced cord, and no others. A traced cord's true feeder is always to its left. That the lines meet their strips, and that nothing overlaps, are only tested.
+- **You can always win.** From any position, tracing the cords that the next job offers, pulling each call's right plug and pushing the plugs back wins, lights everything, and adds no hint or wrong plug. A game starts with neither, so every fair can be won with three stars.
+- **Tallies.** Until you win, a hint is counted for each tug short of the plug, and for each try of another untraced cord of your color. A wrong plug is counted for each untraced one that you pull while holding another cord, and for each pull of any but the right one while a call is open. A pull that's both counts once. Nothing else is counted, so marking your place is free. One try of a wrong cord loses the third star, and the rest of the scale of stars is only tested.
+- **News.** After a plug is touched or pushed back, the stallholders are told just which appliances changed. Their words are only tested, and during a call Hattie answers a pull in their place.
+- **The diagram's layout** has one symbol for each stall that asks or is in the open call, for the cord that you hold, and for each end of a traced cord, and no others. A traced cord's true feeder is always to its left. That the lines meet their strips, and that nothing overlaps, are only tested.
 - **A click** in a cell of the cord that you hold is never taken for another cord's plug, or for a try of another cord of its color. Finding a click's cell is only tested, and so is a click where your cord hangs outside its cells, and that a click reaches the plug or the stall that it's on.
 
 The proofs stop at the grid, the game and the layout. None says what's drawn, or that a button makes the right move.
 
 ### Checked as a fair is made
 
-The planner isn't proved. It proposes cords, and the table's last two rules are checked on every one as it's laid. Each fair is then checked to have cords that run between the things that the wiring joins, and errands that come from appliances beyond their loose plugs. The proofs are about fairs that pass.
+The planner isn't proved. It proposes cords, and the table's last two rules are checked on every one as it's laid. Each fair is then checked to have cords that run between the things that the wiring joins, and errands that come from appliances beyond their loose plugs. Each call is checked to have exactly one right plug, which cuts off both machines, while any other that does so feeds more stalls. The proofs are about fairs that pass.
 
 ### Only tested
 
 | What | Where it's tried |
 |-|-|
-| The planner finishes, passes those checks, and makes the same puzzle that saved games were played in. | All 2,997 fairs, by test/same_fairs.stet |
-| Nothing is plugged into a stall. Each plug is in an outlet, clear of covers and other cords, and a click on it reaches it. A click on either edge of the cord that you hold costs nothing. An answer says when it has cost a hint. Covers stand apart. The curves keep to the table, and the piece on top at a crossing spans the other cord. The diagram stays tidy through random games. | Five streets by `stet test`, and all 999 by slow/every_fair.sh |
+| The planner finishes, passes those checks, and makes the same puzzle and calls that saved games were played in. | All 2,997 fairs, by test/same_fairs.stet |
+| Nothing is plugged into a stall. Each plug is in an outlet, clear of covers and other cords, and a click on it reaches it. A click on either edge of the cord that you hold costs nothing. An answer says when it has cost a hint. Covers stand apart. The curves keep to the table, and the piece on top at a crossing spans the other cord. The diagram stays tidy through random games. The calls are the pairs that a slow model chooses. | Five streets by `stet test`, and all 999 by slow/every_fair.sh |
 | The page draws every cord, plug and piece on top where it belongs, in its color. | Three fairs |
 | The street shows what each plug darkens, and the diagram is drawn as it's laid out. | One Sunday each |
+| A call's names, sparks, marks, help and answers, and the notice that a plug holds it up. Sparks stay inside their stalls, below the cords, and stand still with reduced motion. | Street 253 and Sunday 262. The names in five windows, from 320 px wide |
+| A game from before there were calls goes on without them. | Saves of the first fair |
 | Each kind of saved move means what it did. | One saved game |
 | No click passes through the thumbnail or the finale's banner. A double press makes one move. Zoom keys leave the crosshair still. Only a patch shows until you've won, and the whole street then stays in view as the window changes. | The first fair |
 | With your own fair chosen, only "Start over" clears the game. | Five ways out of the dialog, in two fairs |
@@ -91,7 +94,7 @@ All of it is in site/src.
 | Folder | What it has |
 |-|-|
 | rules | The wiring, the power, the tangle and the game, with most of the claims. Those about several moves are in promises.stet |
-| planner | Makes a fair from its number: places things, routes cords and gathers a crowd |
+| planner | Makes a fair from its number: places things, routes cords, gathers a crowd and chooses the errands and calls |
 | shapes | Geometry: curves, the camera, the diagram's layout, and what a click is aimed at |
 | story | What people say |
 | state | The saved game, the viewport, double presses and the sound |
