@@ -71,7 +71,7 @@ pub fn Game.new(fair: Frozen<Fair>) -> Game {
   claim identical(result.fair, fair)
   claim not result.plugs.has(:out) and not result.is_traced.has(true) and result.held is none
   claim not result.is_won and result.calls_done == 0 and result.open_call is none
-  claim result.hints == 0 and result.wrong_plugs == 0
+  claim result.hints == 0 and result.wrong_plugs == 0 and result.stars() == 3
 
   count = fair.wiring.node_count()
   Game {
@@ -422,6 +422,7 @@ pub fn Game.lead(self) -> Int? {
   claim (result is none)
     == (@are_errands_and_socket_done() and if @open_call is some(call) { @lead_on(call) is none })
   claim if result is some(node) { can_pick_up(self, node) }
+  claim if @are_errands_and_socket_done() and @open_call is some(call) { result == @lead_on(call) }
 
   if @open_errands().first() is some(errand) { return @first_untraced(errand.asker) }
   if @lead_to_socket() is some(node) { return node }
