@@ -28,6 +28,14 @@ There are 999 streets, each with a Friday, a Saturday and a Sunday. Later evenin
 
 The browser saves the one game that you're playing. Opening the same fair keeps it. "Start over" clears it, and so does opening another fair. The dialog says which will happen, and there's no undo.
 
+### Tape
+
+Each cord is taped down at the move that traces it, so the taped cords are exactly the traced ones, in earlier saves too. Tape stays when you pull the plug. It changes no light, tally or saved game, and a click on it does what a click on that spot would do without it.
+
+- **A piece** is a silver rectangle, a cell long and half a cell wide, that lies across the cord.
+- **Where.** There's about one to every five cells that lie in the open, from end to end, and every cord gets at least one. There's none up a pole, overhead or on a cover. The places depend only on the fair, so they never shift.
+- **One cord each.** A piece touches no other cord, which would then look traced. A stretch that's too crowded for that goes without.
+
 ### Repair calls
 
 Two machines are sparking, and Hattie wants the one plug that cuts off both, and puts out as few other stalls as it can. That's the plug of their *meeting strip*, the first strip that their paths to the socket share.
@@ -37,6 +45,7 @@ Two machines are sparking, and Hattie wants the one plug that cuts off both, and
 - **Doing one.** It's done at the first move after which both cords are traced all the way to the socket, and the right plug is the only one out. Cords traced earlier count. Pull in the street or in the diagram, and plug back in yourself. In the diagram, the rest of a double click or a held key pulls nothing while a call is open.
 - **Wrong plugs.** While a call is open, each pull of any other plug is one wrong plug, traced or not, whatever you hold. The right plug is scored as at any other time, so it's a wrong plug only if it's untraced and you hold another cord.
 - **What you see.** Both machines spark while they have power, are marked in the diagram, and are named under the street. The next-job button and the call's line in the notebook pick up the next cord that it needs. Nothing points out the right plug.
+- **"Show the diagram"** is offered while a call has no cord left to trace, and any of the notebook's diagram is out of view. It shows the whole diagram with the call's names, shrunk if the window is too small, until you pull a plug, close it or finish the call. Opening and closing it are no moves. Only its plugs can be pressed, and putting one back leaves it open.
 - **Earlier games.** A game that was saved before there were calls goes on without them, even if it has no moves yet. Starting over, or opening another fair, has them.
 
 ## The rules that it keeps
