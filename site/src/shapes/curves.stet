@@ -90,7 +90,7 @@ fn swaying(center: Point) -> Point {
 }
 
 // Where a cord is as it winds up a pole or hangs between two, or none if it's on the ground.
-fn anchor_aloft(cells: [Cell], step: Int, spans: [Plot]) -> Point? {
+pub fn anchor_aloft(cells: [Cell], step: Int, spans: [Plot]) -> Point? {
   cell = cells[step]
   span = try spans.first_where(it => it.has(cell))
   is_on_pole = cell.x == span.x or cell.x == span.x + span.width - 1

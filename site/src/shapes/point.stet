@@ -8,6 +8,8 @@ pub Point is vector
 
 pub fn Point.length(self) -> F64 { (@x * @x + @y * @y).sqrt() }
 
+pub fn Point.dot(self, other: Point) -> F64 { @x * other.x + @y * other.y }
+
 pub fn Point.distance(self, other: Point) -> F64 { (self - other).length() }
 
 pub fn Point.clamped(self, low: Point, high: Point) -> Point {
