@@ -33,7 +33,7 @@ The browser saves the one game that you're playing. Opening the same fair keeps 
 Each cord is taped down at the move that traces it, so the taped cords are exactly the traced ones, in earlier saves too. Tape stays when you pull the plug. It changes no light, tally or saved game, and a click on it does what a click on that spot would do without it.
 
 - **A piece** is a silver rectangle, a cell long and half a cell wide, that lies across the cord.
-- **Where.** There's about one to every five cells that lie in the open, from end to end, and every cord gets at least one. There's none up a pole, overhead or on a cover. The places depend only on the fair, so they never shift.
+- **Where.** There's about one to every five cells that lie in the open, from end to end, and every cord gets at least one. There's none on a cover, up a pole or overhead. The ground between two poles gets a piece only where the cord has no better place nearby. The places depend only on the fair, so they never shift.
 - **One cord each.** A piece touches no other cord, which would then look traced. A stretch that's too crowded for that goes without.
 
 ### Repair calls

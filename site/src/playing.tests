@@ -78,7 +78,7 @@ pub fn Guest.click_pixel(self, pixel: Point, times: Int = 1) {
   wait(2s)
 }
 
-fn Guest.click_at(self, point: Point, times: Int = 1) {
+pub fn Guest.click_at(self, point: Point, times: Int = 1) {
   @click_pixel(@scroll(point, Point { x: 200.0, y: 200.0 }), times: times)
 }
 

@@ -1,9 +1,10 @@
-// Cords, power strips, plugs and the socket.
+// Cords, their tape, power strips, plugs and the socket.
 import ../rules/fair { Fair }
 import ../rules/grid { Plot }
 import ../rules/tangle { Color, Cord }
 import ../shapes/curves { Curve }
 import ../shapes/point { cell_size }
+import ../shapes/tape { Piece, tape_length, tape_width }
 import ./placing { at_center, at_corner }
 
 pub view Cords(fair: Fair, curves: [Curve]) {
@@ -27,6 +28,21 @@ pub view Length(color: Color, path: Str, ...g) {
     <path class="outline" d={path}/>
     <path class="jacket" d={path}/>
     <path class="marking" d={path}/>
+  </g>
+}
+
+pub view Tape(pieces: [Piece], ...g) {
+  <g class="tape" ...>
+    for piece in pieces {
+      angle = piece.forward.y.atan2(piece.forward.x).to_degrees()
+      <rect
+        x={-tape_width / 2.0}
+        y={-tape_length / 2.0}
+        width={tape_width}
+        height={tape_length}
+        transform="translate({piece.middle.written()}) rotate({angle.round_to(1)})"
+      />
+    }
   </g>
 }
 

@@ -23,9 +23,7 @@ pub data Piece { key step: Int, middle: Point, forward: Point }
 pub fn tape_of(fair: Fair, curves: [Curve]) -> List<List<Piece>> {
   var clutter = clutter_of(fair, curves)
   var tape: List<List<Piece>> = [[]]
-  for node in 1..fair.fixtures.size {
-    tape.push(tape_down(edit clutter, node, curves[node], open_steps(fair, node)))
-  }
+  for node in 1..fair.fixtures.size { tape.push(tape_down(edit clutter, fair, node, curves[node])) }
 
   tape
 }
@@ -39,13 +37,19 @@ fn open_steps(fair: Fair, node: Int) -> List<Int> {
   })
 }
 
-// Cuts the steps into stretches of about five, and tapes each as near its middle as there's room.
-fn tape_down(edit clutter: Clutter, node: Int, curve: Curve, steps: [Int]) -> List<Piece> {
+// Tapes each stretch of about five open steps, as near to its middle as there's room.
+fn tape_down(edit clutter: Clutter, fair: Fair, node: Int, curve: Curve) -> List<Piece> {
+  (cells, steps) = (fair.cord(node).cells, open_steps(fair, node))
   count = steps.size.ceil_div(cells_per_piece)
   var pieces = List<Piece>()
   for i in 0..count {
     stretch = steps[i * steps.size / count..(i + 1) * steps.size / count]
-    best_first = stretch.sorted_by(step => (step - stretch[stretch.size / 2]).abs())
+
+    // Tape on the ground between two poles can seem to hang there, so it's a last resort.
+    best_first = stretch.sorted_by(step => {
+      (fair.spans.any(span => span.has(cells[step])), (step - stretch[stretch.size / 2]).abs())
+    })
+
     piece = first_that_fits(clutter, node, curve, best_first) else continue
     for point in piece.outline() { clutter.add(Spot { point }) }
     pieces.push(piece)

@@ -6,6 +6,7 @@ import ../rules/cast { Evening, fair_count }
 import ../rules/fair { Fair }
 import ../rules/game { Game, Move }
 import ../shapes/curves { curves_of }
+import ../shapes/tape { tape_of }
 
 pub type FairNumber = Int where 1 <= it <= fair_count, "Choose a number from 1 to 999."
 
@@ -31,6 +32,7 @@ live has_calls = @saved.value.has_calls
 live planned = plan_fair(@evening, @number)
 pub live fair = Frozen.of(if @has_calls { @planned } else { Fair { ..@planned, calls: [] } })
 pub live curves = curves_of(@fair)
+pub live tape = tape_of(@fair, @curves)
 pub live game = Game.replay(@fair, @saved.value.moves)
 pub live power = @game.power()
 

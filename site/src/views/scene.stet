@@ -1,6 +1,6 @@
 // The picture of the whole fair, from the ground up.
 import ../art/backdrop { Backdrop }
-import ../art/cords { Cords, Plug, Socket, Strip }
+import ../art/cords { Cords, Plug, Socket, Strip, Tape }
 import ../art/covers { CoverDrawing, Poles }
 import ../art/people { Litter, Visitor, look_of }
 import ../art/placing { at_center }
@@ -28,6 +28,9 @@ pub view Scene() {
       />
     }
     <Cords fair={session.fair} curves={session.curves}/>
+    for node, is_traced in session.game.is_traced key node {
+      if is_traced { <Tape pieces={session.tape[node]} data-tape={node}/> }
+    }
     <Outlets/>
     // The crowd and the stalls are below the cords, so only a cover can hide one.
     for i, cover in session.fair.covers key i {

@@ -156,9 +156,9 @@ test "at each crossing, and nowhere else, a piece of just one cord is drawn agai
   for _, are_on_top in passes { expect are_on_top.count(it => it) == are_on_top.size - 1 }
 }
 
-test "the pieces on top are painted after all of the cords, and the covers after those" {
-  tab = arrive().tab
-  layers = ["[data-cord]", "[data-bridges]", ":is(.strip, .socket)", ".plug", ".cover"]
+test "the pieces on top are painted after all of the cords, then the tape, and the covers last" {
+  tab = resume(:friday, 253, moves: json.encode(tracing([playing.popcorn]))).tab
+  layers = ["[data-cord]", "[data-bridges]", ".tape", ":is(.strip, .socket)", ".plug", ".cover"]
   for i in 1..layers.size {
     expect tab.count(css("{layers[i - 1]} + {layers[i]}")) == 1
     expect tab.count(css("{layers[i]} ~ {layers[i - 1]}")) == 0
