@@ -15,8 +15,8 @@ import ./story/speech
 with test_tabs
 
 // The cords that the errands and the socket need, and the others that the call needs.
-const seven: List<Int> = [popcorn, strip_b, strip_e, carousel, strip_a, castle, strip_d]
-const three: List<Int> = [cotton_candy, strip_c, fortunes]
+pub const seven: List<Int> = [popcorn, strip_b, strip_e, carousel, strip_a, castle, strip_d]
+pub const three: List<Int> = [cotton_candy, strip_c, fortunes]
 
 const machines = "the cotton candy spinner and the crystal ball"
 const signs: List<Text> = ["Cotton candy", "Fortunes"]
@@ -24,7 +24,7 @@ const job = "Repair {machines}"
 const to_come = "A repair call, still to come"
 const held_up = "A repair call is waiting, but a plug is still out. Plug back in to take it."
 
-fn having_traced(cords: [Int]) -> Guest {
+pub fn having_traced(cords: [Int]) -> Guest {
   resume(:friday, 253, moves: json.encode(tracing(cords)), has_calls: true)
 }
 
@@ -45,7 +45,7 @@ fn calls_listed(guest: Guest) -> List<Text> {
   guest.tab.texts(css(".jobs li"))[guest.fair.errands.size + 1..]
 }
 
-fn wrong_plugs(guest: Guest) -> Text { guest.tab.texts(css(".tally li"))[1] }
+pub fn wrong_plugs(guest: Guest) -> Text { guest.tab.texts(css(".tally li"))[1] }
 
 fn holds(guest: Guest, node: Int) -> Bool {
   guest.tab.count(css("[data-branch='{node}'] .held")) == 1
@@ -213,7 +213,7 @@ test "a plug that's out holds up the call, even the right one" {
   expect wrong_plugs(guest) == "1 wrong plug"
 }
 
-fn with_every_cord_traced(evening: Evening, number: Int) -> Guest {
+pub fn with_every_cord_traced(evening: Evening, number: Int) -> Guest {
   moves = tracing(plan_fair(evening, number).nodes().reversed())
   resume(evening, number, moves: json.encode(moves), has_calls: true)
 }

@@ -126,6 +126,22 @@ fn on_tracing(game: Game, node: Int, lit: [Int]) -> Speech {
   }
 }
 
+pub const rule_of_calls =
+  "Pull the plug that cuts off both and the fewest others. Any other counts as a wrong plug."
+
+// The open call's names, and what it still needs.
+pub fn request_of(game: Game, call: Call) -> Text {
+  task = if game.lead_on(call) is not none {
+    "Trace both to the socket."
+  } else if game.pulled_plugs().size > 1 {
+    "Choose just one plug to leave out."
+  } else {
+    "Now choose a plug to pull."
+  }
+
+  "Sparks from {machines_of(game.fair, call)}! {task}"
+}
+
 // Why this pull hasn't done the call.
 fn on_pulling(game: Game, call: Call, plug: Int, is_mistake: Bool) -> Text {
   fair = game.fair

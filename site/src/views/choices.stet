@@ -1,10 +1,13 @@
 // The buttons beside the speech. Which ones there are depends on how the game stands.
 import icons { Drawing, Icon }
+import page
 import ../rules/cast { Evening, fair_count }
+import ../rules/fair { Call }
 import ../state/player
 import ../state/session
 import ../state/viewport
 import ../story/speech { next_job }
+import ./whole_diagram { WholeDiagram }
 
 pub view Choices() {
   live has_pulled = not session.game.pulled_plugs().is_empty()
@@ -44,6 +47,42 @@ pub view Choices() {
       on.choose={player.play(move)}
     />
   }
+
+  if session.game.open_call is some(call) and session.game.lead_on(call) is none {
+    <ShowDiagram key={call.right_plug} call={call}/>
+  }
+}
+
+// This is drawn only while a call asks her to choose a plug, so the diagram closes with the call.
+view ShowDiagram(call: Call) {
+  var is_shown = false
+  var diagram: page.Rect? = none
+  var notebook: page.Rect? = none
+  var window = Window.size()
+
+  task follow_diagram {
+    await page.watch_rect(".notebook .schematic", box => @diagram = box)
+  }
+
+  task follow_notebook { await page.watch_rect(".notebook", box => @notebook = box) }
+
+  task follow_window {
+    loop {
+      await Window.wait_for(["resize"])
+      @window = Window.size()
+    }
+  }
+
+  if @diagram is some(box) and @notebook is some(frame) and is_cut_off(box, frame, @window.1) {
+    <Choice label="Show the diagram" icon={icons.network} on.choose={@is_shown = true}/>
+  }
+  if @is_shown { <WholeDiagram call={call} on.close={@is_shown = false}/> }
+}
+
+// The notebook scrolls, and in a tiny window the page does too, but neither goes sideways.
+fn is_cut_off(box: page.Rect, frame: page.Rect, window_height: Int) -> Bool {
+  (top, bottom) = (max(frame.y, 0.0), min(frame.y + frame.height, F64(window_height)))
+  box.y < top - 1.0 or box.y + box.height > bottom + 1.0
 }
 
 // After Sunday, the fair moves to the next street.

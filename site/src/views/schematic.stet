@@ -14,7 +14,8 @@ const least_width = 270
 const narrowest_column = 42
 const widest_column = 64
 
-pub view Schematic() {
+// Where the street is hidden, there's nowhere for a symbol to take her.
+pub view Schematic(is_street_hidden: Bool = false, on.pull, ...svg) {
   live symbols = lay_out(session.game)
   live columns = (@symbols.map(symbol => symbol.column).max() else 0) + 1
   live column_width =
@@ -27,6 +28,7 @@ pub view Schematic() {
     role="group"
     aria-label="Diagram"
     viewBox="{-@left} -19 {max(@left + label_width, least_width)} {@height + 7.0}"
+    ...
   >
     for symbol in @symbols {
       node = symbol.node
@@ -39,19 +41,27 @@ pub view Schematic() {
         style.translate="{-symbol.column * @column_width}px {symbol.middle() * row_height}px"
       >
         if session.game.is_traced[node] and feeder is some(strip) {
-          <TracedCord node={node} length={(strip.column - symbol.column) * @column_width - 9}/>
+          <TracedCord
+            node={node}
+            length={(strip.column - symbol.column) * @column_width - 9}
+            on.pull={on.pull()}
+          />
         } else if node != socket {
           <LooseEnd node={node}/>
         }
-        <Button label="Go to {name_of(session.fair, node)}" on.press={player.go_to(node)}>
+        if is_street_hidden {
           <Figure symbol={symbol}/>
-        </Button>
+        } else {
+          <Button label="Go to {name_of(session.fair, node)}" on.press={player.go_to(node)}>
+            <Figure symbol={symbol}/>
+          </Button>
+        }
       </g>
     }
   </svg>
 }
 
-view TracedCord(node: Int, length: Int) {
+view TracedCord(node: Int, length: Int, on.pull) {
   live color = session.fair.cord(node).color
   live is_out = session.game.plugs[node] == :out
   live tip = (if @is_out { 9 } else { 0 }) - length
@@ -60,6 +70,7 @@ view TracedCord(node: Int, length: Int) {
   fn touch(is_repeat: Bool) {
     if is_repeat and not @is_out and session.game.open_call is not none { return }
     player.play(:touch_plug(node))
+    if @is_out { on.pull() }
   }
 
   <g transform="scale(0.625)"><Length color={@color} path="M0 0H{(@tip + 5) * 8 / 5}"/></g>

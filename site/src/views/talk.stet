@@ -2,7 +2,7 @@
 import ../art/people { Person }
 import ../art/stalls { Keeper }
 import ../state/session
-import ../story/speech { color_of, machines_of, speakers_of, speech_for }
+import ../story/speech { color_of, request_of, rule_of_calls, speakers_of, speech_for }
 import ./choices { Choices }
 
 const organizer_look = 13
@@ -30,21 +30,12 @@ pub view Talk() {
           </p>
         }
         if session.game.open_call is some(call) {
-          <p class="hint call">
-            "Sparks from {machines_of(session.fair, call)}! "
-            if session.game.lead_on(call) is not none {
-              "Trace both to the socket."
-            } else if session.game.pulled_plugs().size > 1 {
-              "Choose just one plug to leave out."
-            } else {
-              "Now choose a plug to pull."
-            }
-          </p>
+          <p class="hint call">{request_of(session.game, call)}</p>
         }
       </div>
       <p class="hint">
         if session.game.open_call is not none {
-          "Pull the plug that cuts off both and the fewest others. Any other counts as a wrong plug. "
+          "{rule_of_calls} "
         } else if not @is_waiting {
           if session.game.held is none {
             "Drag to look around. Click any stall to pick up its cord."

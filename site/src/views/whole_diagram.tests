@@ -1,0 +1,195 @@
+import json
+import test_tabs { BoundingBox, css, wait }
+import ../calling { having_traced, seven, three, with_every_cord_traced, wrong_plugs }
+import ../planner/planner { plan_fair }
+import ../playing { Guest, resume, save }
+import ../rules/game { Game, Move, tracing }
+
+with test_tabs
+
+const show = "Show the diagram"
+
+fn is_offered(guest: Guest) -> Bool { guest.tab.count(css(".choices button", text: show)) == 1 }
+
+fn is_shown(guest: Guest) -> Bool { guest.tab.count(css("dialog .schematic")) == 1 }
+
+fn plug(label: Str) -> Text { css("dialog [aria-label='{label}']") }
+
+fn resize(guest: Guest, width: Int, height: Int) {
+  guest.tab.resize(width, height)
+  wait(1s)
+}
+
+fn is_within(box: BoundingBox, frame: BoundingBox) -> Bool {
+  frame.x <= box.x
+    and box.x + box.width <= frame.x + frame.width
+    and frame.y <= box.y
+    and box.y + box.height <= frame.y + frame.height
+}
+
+fn expect_all_in_view(guest: Guest, stall_count: Int, width: Int, height: Int) {
+  tab = guest.tab
+  (frame, diagram) = (tab.bounding_box(css("dialog")), tab.bounding_box(css("dialog .schematic")))
+  expect is_within(frame, BoundingBox { x: 0.0, y: 0.0, width: F64(width), height: F64(height) })
+  expect is_within(diagram, frame) and tab.count(css("dialog circle.body")) == stall_count
+  for box in tab.bounding_boxes(css("dialog :is(.body, .plug-symbol, text)")) {
+    expect is_within(box, diagram)
+  }
+
+  for box in tab.bounding_boxes(css("dialog :is(p, button)")) {
+    expect is_within(box, frame) and not box.overlaps(diagram)
+  }
+}
+
+// Does only what the jobs need, and stops with a hold of the third call's last cord.
+fn moves_to_last_cord() -> List<Move> {
+  var game = Game(Frozen.of(plan_fair(:sunday, 253))), moves = List<Move>()
+  while game.calls_done < 2 or game.open_call is none or game.lead() is not none {
+    next: List<Move> = match (game.lead(), game.open_call) {
+      (some(node), _) => tracing([node])
+      (none, some(call)) => [:touch_plug(call.right_plug), :push_all_back]
+      (none, none) => panic("there are three calls")
+    }
+
+    for move in next { game.play(move) }
+    moves.extend(next)
+  }
+
+  moves[..moves.size - 1]
+}
+
+test "on a phone, Sunday's third call offers the whole diagram once it's traced, at no cost" {
+  set_time_limit(180s)
+  moves = moves_to_last_cord()
+  guest = resume(:sunday, 253, moves: json.encode(moves), has_calls: true)
+  tab = guest.tab
+  resize(guest, 390, 844)
+  expect tab.has_text(css(".call"), "Trace both to the socket.") and not is_offered(guest)
+  some(:pick_up(last)) = moves.last() else panic("she holds the last cord")
+  street = tab.bounding_box("The street")
+  guest.click_plug(last)
+  (saved, tally) = (guest.saved(), tab.texts(css(".tally li")))
+  for way_out in ["Close", "escape"] {
+    guest.choose(show)
+    expect_all_in_view(guest, 11, 390, 844)
+    expect tab.has_text(css(".request"), "the cotton candy spinner and the lemon squeezer")
+    expect tab.texts(css("dialog .called text")).sorted() == ["Cotton candy", "Lemonade"]
+    if way_out == "Close" { guest.choose(way_out) } else { tab.press(way_out) }
+    expect not is_shown(guest) and tab.is_focused(show)
+    expect guest.saved() == saved and tab.texts(css(".tally li")) == tally
+  }
+
+  guest.choose(show)
+  guest.choose(plug("Unplug strip E"))
+  expect tab.count(css(".jobs .done", showing: "Repair")) == 3
+  expect not is_shown(guest) and not is_offered(guest) and tab.bounding_box("The street") == street
+  expect tab.texts(css(".tally li")) == tally
+}
+
+test "it's offered just while some of the diagram is out of view, whatever has moved it" {
+  set_time_limit(180s)
+  guest = having_traced(seven + three)
+  tab = guest.tab
+  expect tab.has_text(css(".call"), "Now choose a plug to pull.") and not is_offered(guest)
+  for (height, is_cut_off) in [(450, true), (800, false), (450, true)] {
+    resize(guest, 1280, height)
+    expect is_offered(guest) == is_cut_off
+  }
+
+  tab.scroll_by(css(".notebook"), 0.0, 150.0)
+  wait(1s)
+  expect not is_offered(guest)
+
+  // On a phone she can scroll past its top, or drag the divider to make room.
+  resize(guest, 390, 844)
+  tab.scroll_by(css(".notebook"), 0.0, 1000.0)
+  wait(1s)
+  expect is_offered(guest)
+  tab.press_in(css("[role=separator]"), "home")
+  tab.scroll_by(css(".notebook"), 0.0, -1000.0)
+  wait(1s)
+  expect not is_offered(guest)
+}
+
+test "it's offered when the notebook holds the diagram, but runs off a tiny window" {
+  set_time_limit(120s)
+  guest = having_traced(seven + three)
+  resize(guest, 300, 290)
+  guest.tab.scroll_by(css(".talk"), 0.0, 1000.0)
+  wait(1s)
+  (diagram, notebook) = (css(".notebook .schematic"), css(".notebook"))
+  distance = guest.tab.bounding_box(diagram).y - guest.tab.bounding_box(notebook).y
+  guest.tab.scroll_by(notebook, 0.0, distance - 2.0)
+  wait(1s)
+  expect is_within(guest.tab.bounding_box(diagram), guest.tab.bounding_box(notebook))
+  expect not is_offered(guest)
+  guest.tab.scroll_by(css(".talk"), 0.0, -1000.0)
+  wait(1s)
+  expect is_offered(guest)
+}
+
+test "the largest diagram is all in view with the call's names, in any window" {
+  set_time_limit(180s)
+  guest = with_every_cord_traced(:sunday, 871)
+  guest.choose(show)
+  for (width, height) in [
+    (1280, 800), (1024, 720), (390, 844), (844, 390), (320, 568), (568, 320),
+  ] {
+    resize(guest, width, height)
+    expect_all_in_view(guest, 18, width, height)
+  }
+
+  // It stays, even where the notebook would now do.
+  resize(guest, 1280, 1400)
+  expect is_shown(guest) and not is_offered(guest)
+}
+
+test "a wrong pull closes it and is counted, and putting a plug back leaves it open" {
+  set_time_limit(180s)
+  guest = having_traced(seven + three)
+  tab = guest.tab
+  resize(guest, 390, 844)
+  for strip in ["D", "E", "C"] {
+    guest.choose(show)
+    guest.choose(plug("Unplug strip {strip}"))
+    expect not is_shown(guest)
+  }
+
+  expect wrong_plugs(guest) == "2 wrong plugs"
+  guest.choose(show)
+  expect tab.has_text(css(".request"), "Choose just one plug to leave out.")
+  before = guest.saved()
+  tab.click(css("dialog text", text: "Fortunes"))
+  expect guest.saved() == before
+  guest.choose(plug("Plug in strip D"))
+  expect is_shown(guest)
+  guest.choose(plug("Plug in strip E"))
+  expect not is_shown(guest) and guest.hears().contains("Thank you")
+}
+
+test "it closes when another tab does the call, and doesn't come back with the next" {
+  set_time_limit(120s)
+  guest = with_every_cord_traced(:saturday, 253)
+  resize(guest, 390, 844)
+  guest.choose(show)
+  answer: List<Move> = [:touch_plug(guest.fair.calls[0].right_plug), :push_all_back]
+  moves = tracing(guest.fair.nodes().reversed()) + answer
+  save(guest.tab, :saturday, 253, json.encode(moves), has_calls: true)
+  wait(1s)
+  expect not is_shown(guest) and is_offered(guest)
+}
+
+test "the button fits beside all the others, with the call's names still in view" {
+  set_time_limit(180s)
+  moves = tracing(List.filled_by(26, i => 26 - i)) + [Move.pick_up(27), :touch_plug(1)]
+  guest = resume(:sunday, 253, moves: json.encode(moves), has_calls: true)
+  for (width, height) in [(1280, 800), (390, 844), (844, 390), (320, 568), (568, 320)] {
+    resize(guest, width, height)
+    expect guest.tab.count(css(".choices button")) == 4
+    stage = guest.tab.bounding_box(css(".stage"))
+    expect stage.y + stage.height <= F64(height)
+    for box in guest.tab.bounding_boxes(css(".call, .choices button")) {
+      expect is_within(box, stage)
+    }
+  }
+}
