@@ -4,6 +4,7 @@ import ../calling { having_traced, seven, three, with_every_cord_traced, wrong_p
 import ../planner/planner { plan_fair }
 import ../playing { Guest, resume, save }
 import ../rules/game { Game, Move, tracing }
+import ../shapes/point { center_of }
 
 with test_tabs
 
@@ -192,4 +193,30 @@ test "the button fits beside all the others, with the call's names still in view
       expect is_within(box, stage)
     }
   }
+}
+
+test "the rest of a double press that opens or closes it makes no move" {
+  set_time_limit(180s)
+  guest = with_every_cord_traced(:sunday, 253)
+  tab = guest.tab
+  resize(guest, 390, 844)
+  before = guest.saved()
+  tab.double_click(show)
+  wait(1s)
+  expect is_shown(guest) and guest.saved() == before
+  target = plug("Unplug the popcorn machine")
+  pixel = guest.middle_pixel(target)
+  guest.choose("Close")
+  for _ in 0..2 { tab.press("enter") }
+  expect not is_shown(guest) and guest.saved() == before
+
+  // A plug in the street is now just behind that one in the diagram.
+  expect guest.scroll(center_of(guest.fair.plug_cell(2)), pixel).distance(pixel) < 2.0
+  wait(1s)
+  guest.choose(show)
+  tab.double_click(target)
+  wait(1s)
+  expect not is_shown(guest) and tab.count(css(".plug.out")) == 1
+  guest.click_pixel(pixel)
+  expect tab.count(css(".plug.out")) == 2
 }
