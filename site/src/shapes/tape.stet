@@ -2,6 +2,7 @@
 // no piece shifts as more are traced.
 import ../rules/fair { Fair }
 import ../rules/grid { Cell, Plot }
+import ../rules/tangle { lie }
 import ./curves { Curve, anchor_aloft }
 import ./point { Point }
 
@@ -21,6 +22,11 @@ pub data Piece { key step: Int, middle: Point, forward: Point }
 
 // The result is indexed by node, as the curves are.
 pub fn tape_of(fair: Fair, curves: [Curve]) -> List<List<Piece>> {
+  claim result.size == fair.fixtures.size
+  claim every node in 1..result.size {
+    every piece in result[node] { is_in_the_open(fair, node, piece.step) }
+  }
+
   var clutter = clutter_of(fair, curves)
   var tape: List<List<Piece>> = [[]]
   for node in 1..fair.fixtures.size { tape.push(tape_down(edit clutter, fair, node, curves[node])) }
@@ -28,8 +34,22 @@ pub fn tape_of(fair: Fair, curves: [Curve]) -> List<List<Piece>> {
   tape
 }
 
+// At this step the cord isn't under a cover, up a pole or overhead.
+spec fn is_in_the_open(fair: Fair, node: Int, step: Int) -> Bool {
+  require fair.wiring.has_cord(node)
+
+  cells = fair.cord(node).cells
+  cell = cells.get(step) else return false
+  if any cover in fair.tangle.covers { cover.has(cell) } { return false }
+  span = fair.spans.first_where(it => it.has(cell)) else return true
+  span.x < cell.x < span.x + span.width - 1 and (cell.y > span.y or lie(cells, step) == :vertical)
+}
+
 // The steps at which a cord lies on the ground, and under no cover.
 fn open_steps(fair: Fair, node: Int) -> List<Int> {
+  proved require fair.wiring.has_cord(node)
+  claim every step in result { is_in_the_open(fair, node, step) }
+
   cells = fair.cord(node).cells
   List.filled_by(cells.size, step => step).filter(step => {
     anchor_aloft(cells, step, fair.spans) is none
@@ -39,6 +59,9 @@ fn open_steps(fair: Fair, node: Int) -> List<Int> {
 
 // Tapes each stretch of about five open steps, as near to its middle as there's room.
 fn tape_down(edit clutter: Clutter, fair: Fair, node: Int, curve: Curve) -> List<Piece> {
+  proved require fair.wiring.has_cord(node)
+  claim every piece in result { is_in_the_open(fair, node, piece.step) }
+
   (cells, steps) = (fair.cord(node).cells, open_steps(fair, node))
   count = steps.size.ceil_div(cells_per_piece)
   var pieces = List<Piece>()
@@ -59,6 +82,8 @@ fn tape_down(edit clutter: Clutter, fair: Fair, node: Int, curve: Curve) -> List
 }
 
 fn first_that_fits(clutter: Clutter, node: Int, curve: Curve, steps: [Int]) -> Piece? {
+  claim if result is some(piece) { steps.has(piece.step) }
+
   for shift in shifts {
     for step in steps {
       chord = curve.arc(step).to - curve.arc(step).from
