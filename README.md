@@ -32,7 +32,7 @@ The browser saves the one game that you're playing. Opening the same fair keeps 
 
 Each cord is taped down at the move that traces it, so the taped cords are exactly the traced ones, in earlier saves too. Tape stays when you pull the plug. It changes no light, tally or saved game, and a click on it does what a click on that spot would do without it.
 
-- **A piece** is a silver rectangle, a cell long and half a cell wide, that lies across the cord.
+- **A piece** is a silver rectangle, about a cell long and half a cell wide, that lies across the cord.
 - **Where.** There's about one to every five cells that lie in the open, from end to end, and every cord gets at least one. There's none on a cover, up a pole or overhead. The ground between two poles gets a piece only where the cord has no better place nearby. The places depend only on the fair, so they never shift.
 - **One cord each.** A piece touches no other cord, which would then look traced. A stretch that's too crowded for that goes without.
 
@@ -68,6 +68,7 @@ These are proved for every fair and every position in a game:
 - **Tallies.** Until you win, a hint is counted for each tug short of the plug, and for each try of another untraced cord of your color. A wrong plug is counted for each untraced one that you pull while holding another cord, and for each pull of any but the right one while a call is open. A pull that's both counts once. Nothing else is counted, so marking your place is free. One try of a wrong cord loses the third star, and the rest of the scale of stars is only tested.
 - **News.** After a plug is touched or pushed back, the stallholders are told just which appliances changed. Their words are only tested, and during a call Hattie answers a pull in their place.
 - **The diagram's layout** has one symbol for each stall that asks or is in the open call, for the cord that you hold, and for each end of a traced cord, and no others. A traced cord's true feeder is always to its left. That the lines meet their strips, and that nothing overlaps, are only tested.
+- **Tape** is placed only at steps where its cord is under no cover, up no pole and not overhead. That every cord gets some, how much, what a piece's edges touch, and that just the traced cords show theirs, are only tested.
 - **A click** in a cell of the cord that you hold is never taken for another cord's plug, or for a try of another cord of its color. Finding a click's cell is only tested, and so is a click where your cord hangs outside its cells, and that a click reaches the plug or the stall that it's on.
 
 The proofs stop at the grid, the game and the layout. None says what's drawn, or that a button makes the right move.
@@ -82,6 +83,9 @@ The planner isn't proved. It proposes cords, and the table's last two rules are 
 |-|-|
 | The planner finishes, passes those checks, and makes the same puzzle and calls that saved games were played in. | All 2,997 fairs, by test/same_fairs.stet |
 | Nothing is plugged into a stall. Each plug is in an outlet, clear of covers and other cords, and a click on it reaches it. A click on either edge of the cord that you hold costs nothing. An answer says when it has cost a hint. Covers stand apart. The curves keep to the table, and the piece on top at a crossing spans the other cord. The diagram stays tidy through random games. The calls are the pairs that a slow model chooses. | Five streets by `stet test`, and all 999 by slow/every_fair.sh |
+| Every cord has tape from end to end, about one piece to five open cells. A piece lies square across its cord, and touches no other cord, piece, cover, pole or plug. | Five streets by `stet test`, and all 999 by slow/every_fair.sh |
+| Just the traced cords are drawn with tape, each piece where it belongs. It stays put through pulls and reloads, shows in an earlier save, and changes no save or tally. A click on it goes to its cord. | Friday 253 and Sunday 871 |
+| "Show the diagram" is offered only when it's needed, shows all of it with the call's names, makes no move, and closes when it should. | Street 253, and Sunday 871 in six windows from 320 px wide |
 | The page draws every cord, plug and piece on top where it belongs, in its color. | Three fairs |
 | The street shows what each plug darkens, and the diagram is drawn as it's laid out. | One Sunday each |
 | A call's names, sparks, marks, help and answers, and the notice that a plug holds it up. Sparks stay inside their stalls, below the cords, and stand still with reduced motion. | Street 253 and Sunday 262. The names in five windows, from 320 px wide |
@@ -92,7 +96,7 @@ The planner isn't proved. It proposes cords, and the table's last two rules are 
 | The street, the buttons and the notebook fit across any window from 320 px wide. | Eleven widths, either way up, on one Sunday |
 | The order of the layers, the camera, gestures, keys and saving. | Examples, mostly on the first fair |
 
-The first two rows run as native code, and only the page tests run the JavaScript that's shipped. Those read paths, classes and boxes, so none looks at the painted pixels, or listens to the sounds.
+The first three rows run as native code, and only the page tests run the JavaScript that's shipped. Those read paths, classes and boxes, so none looks at the painted pixels, or listens to the sounds.
 
 A saved game is a list of moves, which are judged by today's rules whenever it's opened. If you mean to change what the planner makes, save under a new key, record the new fingerprints in test/same_fairs.stet, and run slow/every_fair.sh.
 
@@ -104,7 +108,7 @@ All of it is in site/src.
 |-|-|
 | rules | The wiring, the power, the tangle and the game, with most of the claims. Those about several moves are in promises.stet |
 | planner | Makes a fair from its number: places things, routes cords, gathers a crowd and chooses the errands and calls |
-| shapes | Geometry: curves, the camera, the diagram's layout, and what a click is aimed at |
+| shapes | Geometry: curves, the camera, the diagram's layout, where tape goes, and what a click is aimed at |
 | story | What people say |
 | state | The saved game, the viewport, double presses and the sound |
 | art | The drawings |
