@@ -15,7 +15,7 @@ const narrowest_column = 42
 const widest_column = 64
 
 // Where the street is hidden, there's nowhere for a symbol to take her.
-pub view Schematic(is_street_hidden: Bool = false, on.pull, ...svg) {
+pub view Schematic(is_street_hidden: Bool = false, on.pull) {
   live symbols = lay_out(session.game)
   live columns = (@symbols.map(symbol => symbol.column).max() else 0) + 1
   live column_width =
@@ -28,7 +28,6 @@ pub view Schematic(is_street_hidden: Bool = false, on.pull, ...svg) {
     role="group"
     aria-label="Diagram"
     viewBox="{-@left} -19 {max(@left + label_width, least_width)} {@height + 7.0}"
-    ...
   >
     for symbol in @symbols {
       node = symbol.node
