@@ -1,6 +1,6 @@
 #!/bin/sh
 # The tests whose titles begin "in every fair" try a few streets. This runs them on all 999, for
-# each evening, in a copy of the project. It takes about seven minutes.
+# each evening, in a copy of the project. It takes about nine minutes.
 set -eu
 
 copy=$(mktemp -d)
