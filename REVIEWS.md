@@ -7,7 +7,7 @@ The built site was played in headless Chromium, by mouse, emulated touch and key
 ### Bug: a press meant for "See it all" can erase the won game
 
 - **Input.** Win Friday 253 and reload, so that the bar offers "See it all". On a touch screen at 1024 by 768, double tap the lower half of that button, with the taps 250 ms apart.
-- **Right answer.** She stands back and sees her won Friday, as after one tap. README.md says that a double press makes one move, and that only "Start over" or opening another fair clears the game. She chose neither.
+- **Right answer.** She stands back and sees her won Friday, as after one tap. README.md has the game cleared only by "Start over" or by opening another fair, and she chose neither.
 - **What it did.** The second tap pressed "On to Saturday". The save became a Saturday with no moves, so the win, its stars, the diagram and the tape were gone, with no warning and no undo.
 - **How often.** At that size, every time with the taps 250 to 450 ms apart, and never at 200 ms or less. At 390 by 844, on the button's middle, every time at 450 ms, two times in three at 400 ms, and never at 350 ms or less. A mouse's double click didn't do it.
 - **One click can do it too.** At 1280 by 800, make the winning move, and point at the lower half of "See it all". About 1.6 s after the win, "On to Saturday" takes that spot by itself. A click at 1.3 s kept the game, and one at 1.8 s erased it.
