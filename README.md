@@ -15,7 +15,7 @@ It's a page of HTML and SVG, written in Stet. Stet's pages are experimental, and
 - Click the plug at the far end. The right one is pressed home. A wrong one comes out, and you'll hear about it.
 - A plug's reach is wider than it looks, since fingers need that. It takes in part of a strip's lamp and, rarely, the edge of a passing cord that you don't hold, so a click there can count as a wrong plug.
 - Click the cord to mark your place, which is free. A tug shows the next stretch, and counts as a hint.
-- Each click on another cord of your color counts as a hint too, even under a cover, unless you've traced that cord or the click picks it up. Other colors are free. Where two cords of your color cross, a click on the crossing is taken for yours.
+- Each click on another cord of your color counts as a hint too, even under a cover, unless you've traced that cord or you click right by its start, where cords are picked up. Other colors are free. Where two cords of your color cross, a click on the crossing is taken for yours.
 - If the strip that you reach is dead too, follow its own cord. A loose plug looks like any other, and only tracing its cord mends it.
 - With a keyboard, the arrows move a crosshair (faster with Shift), Enter touches what's under it, and + and - zoom.
 - A double click, tap or Enter on the street counts once. To press the same spot again, wait half a second.
@@ -59,19 +59,24 @@ Two machines are sparking, and Hattie wants the one plug that cuts off both, and
 
 These are proved for every fair and every position in a game:
 
-- **Lights.** Something is lit exactly if each plug on its path is in, and each of those that was loose has had its cord traced. So only tracing mends a loose plug.
-- **Moves.** Picking up, marking and tugging change no plug and no light. Where they leave your place on the cord is only tested. A plug moves only when you touch it or push them all back, and plugging back in undoes a pull. A cord is traced only by touching its plug while holding it, and then stays traced. No move makes the rules hang or panic, short of 2^63 hints or wrong plugs.
+- **Lights.** Something is lit exactly if every plug on its path is in, and none of them is loose. Only tracing its cord mends a loose plug.
+- **Moves.** A plug moves only when you touch it or push them all back. Putting a pulled plug back restores the lights, though a wrong plug stays counted. A cord is traced only by touching its plug while holding it, and then stays traced. Picking up, marking and tugging change no plug and no light, but where they leave your place on the cord is only tested. No move makes the rules hang or crash, short of 2^63 hints or wrong plugs.
 - **Jobs.** An errand is done exactly when the cords from its stall to its loose plug are traced, even if a plug that you pulled keeps the stall dark. The socket is found by tracing a cord into it. No move undoes an errand.
-- **Calls** open and are done just when "Repair calls" says, in the fair's order. None is done by luck: at that move both machines are dark, both are traced to the socket, and only the right plug is out. No move undoes one. Pulling another plug during a call loses the third star. The cord that's offered for a call is one that it needs, and that you can pick up.
+- **Calls** open in order, and are done, just when "Repair calls" says. At the move that does one, both machines are dark, both are traced to the socket, and only the right plug is out. No move undoes one. The cord that's offered for a call is one that it needs, and that you can pick up. Which stalls are chosen for the calls is only tested.
 - **The win** comes at the first move after which every job is done and no plug is out, and everything is lit at that moment. No later move takes away the win or a star.
-- **You can always win.** From any position, tracing the cords that the next job offers, pulling each call's right plug and pushing the plugs back wins, lights everything, and adds no hint or wrong plug. A game starts with neither, so every fair can be won with three stars.
-- **Tallies.** Until you win, a hint is counted for each tug short of the plug, and for each try of another untraced cord of your color. A wrong plug is counted for each untraced one that you pull while holding another cord, and for each pull of any but the right one while a call is open. A pull that's both counts once. Nothing else is counted, so marking your place is free. One try of a wrong cord loses the third star, and the rest of the scale of stars is only tested.
-- **News.** After a plug is touched or pushed back, the stallholders are told just which appliances changed. Their words are only tested, and during a call Hattie answers a pull in their place.
-- **The diagram's layout** has one symbol for each stall that asks or is in the open call, for the cord that you hold, and for each end of a traced cord, and no others. A traced cord's true feeder is always to its left. That the lines meet their strips, and that nothing overlaps, are only tested.
-- **Tape** is placed only at steps where its cord is under no cover, up no pole and not overhead. That every cord gets some, how much, what a piece's edges touch, and that just the traced cords show theirs, are only tested.
-- **A click** in a cell of the cord that you hold is never taken for another cord's plug, or for a try of another cord of its color. Finding a click's cell is only tested, and so is a click where your cord hangs outside its cells, and that a click reaches the plug or the stall that it's on.
+- **You can always win,** from any position, with no further hint or wrong plug. Trace the cords that the next job offers, push the plugs back, and pull each call's right plug. A game starts with no hints or wrong plugs, so every fair has a clean run.
+- **Tallies.** Until you win, each of these is counted once, and nothing else is:
+  - A hint, for a tug short of the plug, or for trying another untraced cord of your color.
+  - A wrong plug, for pulling an untraced plug while you hold another cord, or for pulling any but the right one during a call.
 
-The proofs stop at the grid, the game and the layout. None says what's drawn, or that a button makes the right move.
+  So marking your place is free. So are pulling plugs while you hold nothing and no call is open, and trying a plug that's already out, which means that a clean run needn't have followed every cord.
+- **Stars.** You start with three. Trying another untraced cord of your color loses the third, and so does a wrong plug during a call. The rest of the scale is only tested, including that a clean run ends with three.
+- **News.** After you touch a plug or push them all back, the game's list of the stalls that lit up or went dark is exact.
+- **The diagram** has one symbol for each stall with an errand or in the open call, for the cord that you hold, and for each end of a traced cord, and no others. Whatever a traced cord is plugged into is to its left. That the lines meet their strips, and that nothing overlaps, are only tested.
+- **Tape** is never given to a part of a cord that's under a cover, up a pole or overhead. The rest is only tested: that every cord gets some, how much, just where each piece lies, and that only traced cords show theirs.
+- **A click** in a grid cell that your cord runs through is never taken for another cord's plug, or for a try of another cord of its color. The rest is only tested: finding a click's cell, a click where your cord is drawn outside its cells, and that a click reaches the cord, plug or stall that it's on.
+
+The proofs stop at the grid, the game's rules and the diagram's layout. None says what's drawn or said, that a button makes the right move, or that a game is saved and reopened as it was.
 
 ### Checked as a fair is made
 
@@ -91,7 +96,7 @@ The planner isn't proved. It proposes cords, and the table's last two rules are 
 | A call's names, sparks, marks, help and answers, and the notice that a plug holds it up. Sparks stay inside their stalls, below the cords, and stand still with reduced motion. | Street 253 and Sunday 262. The names in five windows, from 320 px wide |
 | A game from before there were calls goes on without them. | Saves of the first fair |
 | Each kind of saved move means what it did. | One saved game |
-| No click passes through the thumbnail or the finale's banner. A double press makes one move. Zoom keys leave the crosshair still. Only a patch shows until you've won, and the whole street then stays in view as the window changes. | The first fair |
+| No click passes through the thumbnail or the finale's banner. A double press on the street makes one move. Zoom keys leave the crosshair still. Only a patch shows until you've won, and the whole street then stays in view as the window changes. | The first fair |
 | With your own fair chosen, only "Start over" clears the game. | Five ways out of the dialog, in two fairs |
 | The street, the buttons and the notebook fit across any window from 320 px wide. | Eleven widths, either way up, on one Sunday |
 | The order of the layers, the camera, gestures, keys and saving. | Examples, mostly on the first fair |
