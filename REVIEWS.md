@@ -16,7 +16,8 @@ The built site was played in headless Chromium, by mouse, emulated touch and key
 
 1. **Plugs can be tried for free, once they're out.** The tallies' claim charges only for pulling a plug while she holds another cord. On a new Friday 253, holding nothing, pull all 15 plugs. Press "Help Mabel", and click each green plug. The carousel's goes back in, and the popcorn machine's traces her cord, with 0 wrong plugs and 0 hints. So she can keep three stars without following the cord, which a hint for trying cords was meant to stop. Should trying a pulled plug cost something?
 2. **A slow double tap in the notebook's diagram can cost a wrong plug.** At 390 by 844, during Friday 253's call, pull the bouncy castle's plug, and double tap it to put it back. With the taps 250 ms apart it goes back. At 450 ms it comes out again, and counts as a second wrong plug. The browser calls those two single taps, but the street waits half a second. Should the diagram too?
-3. **A save that can't be read opens as a new Friday 253, without a word.** This was seen only with a save that was cut short by hand.
+3. **On a small phone, "Start over" opens under her finger.** At 375 by 667, tap the middle of "Friday on street 253", and tap there again 0.6 s later. The second tap presses "Start over", and the game is gone. A quicker double tap is ignored. The two buttons overlap at 360 by 640 and 390 by 664 too. Should "Start over" move, or ask first?
+4. **A save that can't be read opens as a new Friday 253, without a word.** This was seen only with a save that was cut short by hand.
 
 ### Tried, and found sound
 
