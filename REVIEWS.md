@@ -28,3 +28,32 @@ The built site was played in headless Chromium, by mouse, emulated touch and key
 - **Odd input.** 14 odd street numbers, saved moves that name no cord, and a save of 20,000 moves. Full storage warns, and saves everything once there's room.
 
 Not tried: a real phone, Safari, Firefox, or the sounds.
+
+## 2027-01-08, second review, at 52b1942
+
+This looked where the first review didn't, again in headless Chromium. One more bug was found. No code has changed, so the first review's bug and questions still stand.
+
+### Bug: in the whole diagram, a tap on the right strip pulls another plug
+
+- **Input.** The ticket's case 6, on a touch screen: on Sunday 253 at 390 by 844, reach the third call, trace what it needs, and press "Show the diagram". The answer is strip E. Tap the middle of the letter E.
+- **Right answer.** No move and no cost, since README.md says of the whole diagram that "Only its plugs can be pressed". A mouse's click on that spot does nothing, and a tap on the same letter in the notebook only goes to the strip.
+- **What it did.** It pulled strip B's plug, closed the diagram, and counted a wrong plug. Hattie said, "Wrong plug! It doesn't feed the cotton candy spinner or the lemon squeezer." That reads as a verdict on strip E, which feeds both. The otherwise clean game then ended with two stars.
+- **How often.** The right strip's letter was tapped once in each of the 60 calls of streets 251 to 260. That pulled a wrong plug in 29, pulled the right one in 15, and did nothing in 16. Those taps had a radius of 1 px. With a radius of 15 px, a tap on the middle of the cotton candy's symbol cost a wrong plug too.
+
+### For the owner to decide
+
+1. **A press on a moving street counts where it's lifted.** A finger that's put down to stop a flick doesn't stop it. The street slid about 45 to 85 px under a touch of 120 ms, which then counted as a tap. On Sunday 253 at 390 by 844, two runs of 40 such touches cost 5 hints and 2, and several swapped the cord in her hand. The glide after marking a place does the same. On Friday 253 at 1280 by 800, mark the popcorn machine's cord ten cells from its end, and 0.3 s later press the middle of its plug for 0.1 s. That pulls the Ferris wheel's, as a wrong plug. At 0.4 s it traces the cord. Should a press stop the street, and should that press be free?
+2. **In the diagram, a cord's whole length pulls its plug.** In case 6's diagram, a click on the cotton candy's cord, at the end away from its plug, costs a wrong plug. The caption and README.md speak only of plugs. Should pointing along a cord cost a star?
+3. **With large text, the bar can squeeze out the street.** Take Sunday 253's third call, with the cotton candy's cord in hand and strip F's plug out. At 390 by 664 the street is 269 px high with the browser's usual 16 px font, 126 px with 20, and 7 px with 24. At 375 by 553 it's gone with 20. Should the street keep a least height?
+4. **In a dark high-contrast theme, the diagram's names can hardly be read.** With forced colors they're dark blue on black, apart from the call's two. Should such themes be supported?
+
+### Tried, and found sound
+
+- **All 2,997 fairs, in the JavaScript that's shipped.** Each was opened with a saved clean run, and was won with no hint or wrong plug. Its cords, colors and tape matched native code's, and just the traced cords were taped. The slowest took 0.6 s to open.
+- **A whole game by keyboard.** Friday 253 was won with three stars. A second Enter after "See it all" doesn't erase the game.
+- **"Show the diagram"** was offered exactly when the diagram was cut off, at 168 positions of scrolling and resizing. It stays open when the phone is turned, a tap outside it makes no move, and taps on seven of its plugs reached them in three windows, down to 568 by 320.
+- **Gestures over a wrong plug.** A two-finger tap, a canceled touch, and a drag away and back cost nothing.
+- **Saving.** With storage blocked, the game plays on and warns. After Back, a cached page shows the game that another tab saved meanwhile.
+- **Sound and dark mode.** Moves start their notes, muting outlasts a reload, and the whole diagram is readable in dark mode.
+
+Not tried: a real phone, Safari, Firefox, a screen reader, or listening to the sounds. All touches were emulated.
