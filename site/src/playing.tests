@@ -78,6 +78,13 @@ pub fn Guest.click_pixel(self, pixel: Point, times: Int = 1) {
   wait(2s)
 }
 
+// Touches whatever is uppermost at this pixel of the window, and doesn't wait afterward.
+pub fn Guest.tap_pixel(self, pixel: Point, lasting: Duration = 0s) {
+  @tab.finger_down(css("main"), pixel.x, pixel.y)
+  wait(lasting)
+  @tab.finger_up()
+}
+
 pub fn Guest.click_at(self, point: Point, times: Int = 1) {
   @click_pixel(@scroll(point, Point { x: 200.0, y: 200.0 }), times: times)
 }
