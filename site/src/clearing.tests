@@ -2,7 +2,9 @@
 import json
 import test_tabs { css, wait }
 import ./calling { seven, three }
-import ./playing { Guest, resume, strip_c }
+import ./planner/planner { plan_fair }
+import ./playing { Guest, resume, save, strip_c }
+import ./rules/cast { Evening }
 import ./rules/game { Move, tracing }
 import ./shapes/point { Point }
 
@@ -51,4 +53,55 @@ test "a click meant for See it all keeps her won game, after the view has drawn 
   wait(each(1800ms, 3s))
   guest.click_pixel(pixel)
   expect guest.saved() == won and guest.tab.is_visible("Friday is saved!")
+}
+
+// A finger stays where it is, whatever comes and goes beneath it, and is too slow to be taken for a
+// double tap. It may make moves, but the cords that she has traced have to stay.
+fn expect_game_to_outlast_taps(guest: Guest, pixel: Point) {
+  cords = guest.tab.texts(css(".tally li"))[0]
+  for pause in [600ms, 2500ms, 600ms, 600ms] {
+    guest.tap_pixel(pixel)
+    wait(pause)
+    expect guest.tab.texts(css(".tally li"))[0] == cords
+  }
+}
+
+type Ending = about_to_win | won | holding_a_cord | standing_back
+
+// She traces every cord but one that no job needs, and answers the calls.
+fn moves_to(ending: Ending, evening: Evening) -> List<Move> {
+  fair = plan_fair(evening, 253)
+  spare = fair.appliances().last_where(node => {
+    not fair.errands.any(it => it.asker == node) and not fair.calls.any(it => it.names(node))
+  }) else panic("some stall has no job")
+
+  moves = tracing(fair.nodes().reversed().filter(node => node != spare))
+    + fair.calls.flat_map(call => [Move.touch_plug(call.right_plug), :push_all_back])
+  match ending {
+    :about_to_win => moves[..moves.size - 1]
+    :won | :standing_back => moves
+    :holding_a_cord => moves + [:pick_up(spare)]
+  }
+}
+
+test "no number of taps on one spot of the bar clears a won game, on any evening" {
+  set_time_limit(300s)
+  (evening, width, height) =
+    each((Evening.friday, 1280, 800), (:saturday, 375, 667), (:sunday, 568, 320))
+  guest = resume(evening, 253)
+  tab = guest.tab
+  tab.resize(width, height)
+  for ending in Ending.all {
+    moves = json.encode(moves_to(ending, evening))
+    var button = 0
+    loop {
+      save(tab, evening, 253, moves, has_calls: true)
+      tab.reload()
+      if ending == :standing_back { guest.choose("See it all") }
+      box = tab.bounding_boxes(css(".choices button")).get(button) else break
+      pixel = Point { x: box.x + 0.5 * box.width, y: box.y + 0.75 * box.height }
+      expect_game_to_outlast_taps(guest, pixel)
+      button += 1
+    }
+  }
 }
