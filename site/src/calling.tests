@@ -283,6 +283,7 @@ test "opening another fair from an earlier game has calls" {
   guest = resume(:friday, 253, moves: json.encode(tracing(seven)))
   guest.choose("See it all")
   guest.choose("On to Saturday")
+  guest.choose("Go on")
   expect guest.tab.texts(css(".to-come")) == [to_come, to_come]
 }
 

@@ -53,6 +53,8 @@ test "a click meant for See it all keeps her won game, after the view has drawn 
   wait(each(1800ms, 3s))
   guest.click_pixel(pixel)
   expect guest.saved() == won and guest.tab.is_visible("Friday is saved!")
+  for button in ["On to Saturday", "Go on"] { guest.choose(button) }
+  expect guest.saved() == `{"evening":"saturday","number":253,"moves":[],"has_calls":true}`
 }
 
 // A finger stays where it is, whatever comes and goes beneath it, and is too slow to be taken for a
@@ -90,13 +92,17 @@ test "no number of taps on one spot of the bar clears a won game, on any evening
     each((Evening.friday, 1280, 800), (:saturday, 375, 667), (:sunday, 568, 320))
   guest = resume(evening, 253)
   tab = guest.tab
+  tab.set_frame_rate(2)
   tab.resize(width, height)
   for ending in Ending.all {
     moves = json.encode(moves_to(ending, evening))
     var button = 0
     loop {
+      // This closes any dialog and brings the view back down, more quickly than a reload.
+      tab.press("escape")
+      tab.press_in(css(".jobs li:first-child button"), "enter")
       save(tab, evening, 253, moves, has_calls: true)
-      tab.reload()
+      expect tab.count(css("dialog, .finale")) == 0
       if ending == :standing_back { guest.choose("See it all") }
       box = tab.bounding_boxes(css(".choices button")).get(button) else break
       pixel = Point { x: box.x + 0.5 * box.width, y: box.y + 0.75 * box.height }
@@ -104,4 +110,38 @@ test "no number of taps on one spot of the bar clears a won game, on any evening
       button += 1
     }
   }
+}
+
+test "going on takes two presses from any won game, and only the second clears it" {
+  set_time_limit(180s)
+  (evening, onward, next) = each(
+    (Evening.friday, "On to Saturday", "Saturday on street 253"),
+    (:saturday, "On to Sunday", "Sunday on street 253"),
+    (:sunday, "On to street 254", "Sunday on street 254"),
+  )
+  guest = resume(evening, 253)
+  holding = moves_to(:holding_a_cord, evening)
+  for moves in [moves_to(:won, evening), holding, holding + [:touch_plug(1)]] {
+    save(guest.tab, evening, 253, json.encode(moves), has_calls: true)
+    won = guest.saved()
+    guest.choose(onward)
+    expect guest.saved() == won and guest.tab.has_text(css("dialog"), "clears your notebook")
+    guest.choose("Go on")
+    expect guest.tab.is_visible(next) and guest.tab.count(css("dialog, .done")) == 0
+  }
+}
+
+test "the question about going on is dropped by Enter, by Escape, and when another tab moves on" {
+  guest = with_motion(all_but_won + [:push_all_back], (1280, 800))
+  (tab, won) = (guest.tab, guest.saved())
+  for key in ["enter", "escape"] {
+    tab.press_in("On to Saturday", "enter")
+    expect tab.is_visible("On to Saturday?")
+    tab.press(key)
+    expect guest.saved() == won and tab.count(css("dialog")) == 0
+  }
+
+  guest.choose("On to Saturday")
+  save(tab, :saturday, 253, json.encode(moves_to(:won, :saturday)), has_calls: true)
+  expect tab.count(css("dialog")) == 0 and tab.is_visible("On to Sunday")
 }

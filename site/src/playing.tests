@@ -80,7 +80,9 @@ pub fn Guest.click_pixel(self, pixel: Point, times: Int = 1) {
 
 // Touches whatever is uppermost at this pixel of the window, and doesn't wait afterward.
 pub fn Guest.tap_pixel(self, pixel: Point, lasting: Duration = 0s) {
-  @tab.finger_down(css("main"), pixel.x, pixel.y)
+  front = css(if @tab.count(css("dialog")) == 0 { "main" } else { "dialog" })
+  box = @tab.bounding_box(front)
+  @tab.finger_down(front, pixel.x - box.x, pixel.y - box.y)
   wait(lasting)
   @tab.finger_up()
 }

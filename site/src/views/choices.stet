@@ -7,6 +7,7 @@ import ../state/player
 import ../state/session
 import ../state/viewport
 import ../story/speech { next_job }
+import ./going_on { GoingOn }
 import ./whole_diagram { WholeDiagram }
 
 pub view Choices() {
@@ -19,11 +20,24 @@ pub view Choices() {
       is_primary
       on.choose={player.play(:push_all_back)}
     />
-  } else if viewport.is_standing_back {
-    <Choice label="Pull the big plug" icon={icons.unplug} on.choose={player.pull_the_big_plug()}/>
-    <Onward/>
   } else if session.game.is_won {
-    <Choice label="See it all" icon={icons.telescope} is_primary on.choose={viewport.stand_back()}/>
+    // Unless she holds a cord, the buttons stay put as the view draws back, which it may do by itself.
+    if viewport.is_standing_back or session.game.held is none {
+      <Choice label="Pull the big plug" icon={icons.unplug} on.choose={player.pull_the_big_plug()}/>
+    }
+    <Choice
+      label="See it all"
+      icon={icons.telescope}
+      is_primary={not viewport.is_standing_back}
+      on.choose={viewport.stand_back()}
+    />
+  }
+
+  if session.game.is_won {
+    <Onward
+      key={(session.evening, session.number)}
+      is_primary={viewport.is_standing_back and not @has_pulled}
+    />
   }
 
   if viewport.is_standing_back { return }
@@ -85,22 +99,25 @@ fn is_cut_off(box: page.Rect, frame: page.Rect, window_height: Int) -> Bool {
   box.y < top - 1.0 or box.y + box.height > bottom + 1.0
 }
 
-// After Sunday, the fair moves to the next street.
-view Onward() {
-  if Evening.all.get(Int(session.evening) + 1) is some(tomorrow) {
-    <Choice
-      label="On to {tomorrow.title}"
-      icon={icons.footprints}
-      is_primary
-      on.choose={player.start(tomorrow, session.number)}
-    />
-  } else {
-    next = session.number % fair_count + 1
-    <Choice
-      label="On to street {next}"
-      icon={icons.footprints}
-      is_primary
-      on.choose={player.start(session.evening, next)}
+// Going on clears her won game, so it asks first. After Sunday, the fair moves to the next street.
+view Onward(is_primary: Bool) {
+  var is_asking = false
+  live tomorrow = Evening.all.get(Int(session.evening) + 1)
+  live evening = @tomorrow else session.evening
+  live number = if @tomorrow is none { session.number % fair_count + 1 } else { session.number }
+  live name = if @tomorrow is none { "street {@number}" } else { "{@evening.title}" }
+
+  <Choice
+    label="On to {@name}"
+    icon={icons.footprints}
+    is_primary={is_primary}
+    on.choose={@is_asking = true}
+  />
+  if @is_asking {
+    <GoingOn
+      question="On to {@name}?"
+      on.accept={player.start(@evening, @number)}
+      on.close={@is_asking = false}
     />
   }
 }

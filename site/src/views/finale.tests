@@ -46,6 +46,7 @@ test "a whole evening: three errands, the socket, a call, the view of it all, an
   expect tab.count(css(".finale")) == 0 and guest.sees(".place")
   guest.choose("See it all")
   guest.choose("On to Saturday")
+  guest.choose("Go on")
   expect tab.is_visible("Saturday on street 253") and tab.count(css(".stall")) == 14
 }
 
