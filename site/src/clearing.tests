@@ -145,3 +145,23 @@ test "the question about going on is dropped by Enter, by Escape, and when anoth
   save(tab, :saturday, 253, json.encode(moves_to(:won, :saturday)), has_calls: true)
   expect tab.count(css("dialog")) == 0 and tab.is_visible("On to Sunday")
 }
+
+const chooser = "Friday on street 253"
+
+test "on a small phone, a second tap where she opened the dialog keeps her game" {
+  set_time_limit(180s)
+  guest = with_motion(tracing(seven + three), each((375, 667), (360, 640), (390, 664)))
+  for pause in [600ms, 1200ms] {
+    pixel = guest.middle_pixel(chooser)
+    for _ in 0..2 {
+      guest.tap_pixel(pixel)
+      wait(pause)
+    }
+
+    guest.tab.reload()
+    expect guest.tab.is_visible("10 of 15 cords")
+  }
+
+  for button in [chooser, "Start over"] { guest.tab.tap(button) }
+  expect guest.saved() == `{"evening":"friday","number":253,"moves":[],"has_calls":true}`
+}
