@@ -1,7 +1,7 @@
 // Her game is cleared only when she has chosen to clear it.
 import json
-import test_tabs { css, wait }
-import ./calling { seven, three }
+import test_tabs { BoundingBox, css, wait }
+import ./calling { having_traced, seven, three }
 import ./planner/planner { plan_fair }
 import ./playing { Guest, resume, save, strip_c }
 import ./rules/cast { Evening }
@@ -164,4 +164,44 @@ test "on a small phone, a second tap where she opened the dialog keeps her game"
 
   for button in [chooser, "Start over"] { guest.tab.tap(button) }
   expect guest.saved() == `{"evening":"friday","number":253,"moves":[],"has_calls":true}`
+}
+
+test "no number of taps on the button that opens the dialog clears her game, wherever that is" {
+  set_time_limit(300s)
+  guest = having_traced(seven + three)
+  tab = guest.tab
+  tab.set_frame_rate(2)
+
+  // The button moves with the window's height and with the divider.
+  (width, heights, divider_steps) = each(
+    (375, [480, 560, 620, 660, 700], 0),
+    (390, [700, 740, 780, 844, 932], 2),
+    (720, [320, 400, 480, 560, 800], 0),
+  )
+  for height in heights {
+    tab.resize(width, height)
+    wait(1s)
+    for _ in 0..divider_steps { tab.press_in(css("[role=separator]"), "up") }
+    box = tab.bounding_box(chooser)
+    for share in [0.2, 0.8] {
+      pixel = Point { x: box.x + share * box.width, y: box.y + share * box.height }
+      expect_game_to_outlast_taps(guest, pixel)
+      tab.press("escape")
+    }
+
+    // No finger is broad enough to reach the dialog from there.
+    guest.choose(chooser)
+    dialog = tab.bounding_box(css("dialog"))
+    reach = BoundingBox {
+      x: box.x - 15.0,
+      y: box.y - 15.0,
+      width: box.width + 30.0,
+      height: box.height + 30.0,
+    }
+
+    expect not dialog.overlaps(reach)
+      and 0.0 <= dialog.y
+      and dialog.y + dialog.height <= F64(height)
+    guest.choose("Stay here")
+  }
 }
