@@ -1,8 +1,8 @@
 // Asks before a won game is cleared for the next fair.
 import ./dialog_beside { DialogBeside }
 
-pub view GoingOn(question: Str, on.accept, on.close) {
-  <DialogBeside opener=".choices" aria-label={question} on.close={on.close()}>
+pub view GoingOn(question: Str, opener: Str, on.accept, on.close) {
+  <DialogBeside opener={opener} aria-label={question} on.close={on.close()}>
     <form on.submit={on.accept()}>
       <h2>{question}</h2>
       <p>"That clears your notebook, and there's no undo."</p>

@@ -14,7 +14,7 @@ pub view Notebook() {
   <aside class="notebook light" aria-label="Notebook">
     <header>
       <h1>"Follow That " <span>"Extension Cord"</span></h1>
-      <button class="small" on.click={@is_choosing = true}>
+      <button id="chooser" class="small" on.click={@is_choosing = true}>
         "{session.evening.title} on street {session.number}"<Icon name={icons.chevron_down}/>
       </button>
       <button
@@ -25,7 +25,7 @@ pub view Notebook() {
         <Icon name={if sound.is_muted { icons.volume_x } else { icons.volume_2 }}/>
       </button>
     </header>
-    if @is_choosing { <Program on.close={@is_choosing = false}/> }
+    if @is_choosing { <Program opener="#chooser" on.close={@is_choosing = false}/> }
     <section><h2>"Jobs"</h2><Jobs/></section>
     <section>
       <h2>"What feeds what"</h2>

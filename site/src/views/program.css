@@ -1,7 +1,3 @@
-.program { background: var(--paper); color: var(--ink); }
-h2 { font: 700 1.5rem var(--font-heading); }
-p { margin: 0; }
-
 .evenings { display: grid; grid-template-columns: repeat(3, 1fr); gap: 0.5rem; }
 .evenings button { flex-direction: column; gap: 0.1rem; height: auto; padding: 0.8rem 0.2rem; }
 .evenings [aria-pressed="true"] { background: #ffd966; box-shadow: inset 0 0 0 2px var(--ink); }

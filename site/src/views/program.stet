@@ -1,12 +1,11 @@
 // The dialog for choosing another evening or another street.
 import icons { Icon }
-import widgets/dialog { Dialog }
 import ../rules/cast { Evening, fair_count }
 import ../state/player
-import ../state/presses
 import ../state/session { FairNumber }
+import ./dialog_beside { DialogBeside }
 
-pub view Program(on.close) {
+pub view Program(opener: Str, on.close) {
   var evening = session.evening
   var number: FairNumber? = session.number
   live is_her_fair = @evening == session.evening and @number == session.number
@@ -23,12 +22,7 @@ pub view Program(on.close) {
     on.close()
   }
 
-  <Dialog
-    class="program"
-    aria-label="Choose a fair"
-    on.close={on.close()}
-    on.pointerdown={presses.note_pointer(event)}
-  >
+  <DialogBeside opener={opener} aria-label="Choose a fair" on.close={on.close()}>
     <form on.submit={if @is_her_fair { on.close() } else { start_afresh() }}>
       <h2>"Choose a fair"</h2>
       <div class="evenings">
@@ -71,5 +65,5 @@ pub view Program(on.close) {
         <button class="primary" disabled={@number is none}>"Open the fair"</button>
       </footer>
     </form>
-  </Dialog>
+  </DialogBeside>
 }
