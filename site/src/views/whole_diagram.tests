@@ -220,3 +220,24 @@ test "the rest of a double press that opens or closes it makes no move" {
   guest.click_pixel(pixel)
   expect tab.count(css(".plug.out")) == 2
 }
+
+test "a tap on a strip's letter or a stall's symbol pulls no plug beside it" {
+  set_time_limit(180s)
+  moves = moves_to_last_cord() + [Move.touch_plug(27)]
+  guest = resume(:sunday, 253, moves: json.encode(moves), has_calls: true)
+  tab = guest.tab
+  resize(guest, 390, 844)
+  guest.choose(show)
+  before = guest.saved()
+  for target in [css("dialog text", text: "E"), css("dialog [data-branch='22'] circle.body")] {
+    guest.tap_pixel(guest.middle_pixel(target))
+    wait(1s)
+    expect is_shown(guest) and guest.saved() == before
+  }
+
+  guest.tap_pixel(guest.middle_pixel(css("dialog [aria-label='Unplug strip E'] .plug-symbol")))
+  expect tab.count(css(".jobs .done", showing: "Repair")) == 3
+  wait(1s)
+  guest.choose("Plug back in")
+  expect tab.texts(css(".stars")) == ["★★★"]
+}
