@@ -21,7 +21,8 @@ pub view Choices() {
       on.choose={player.play(:push_all_back)}
     />
   } else if session.game.is_won {
-    // Unless she holds a cord, the buttons stay put as the view draws back, which it may do by itself.
+    // Unless she holds a cord, the buttons stay put as the view draws back, which it may do by
+    // itself.
     if viewport.is_standing_back or session.game.held is none {
       <Choice label="Pull the big plug" icon={icons.unplug} on.choose={player.pull_the_big_plug()}/>
     }

@@ -25,7 +25,9 @@ pub view Notebook() {
         <Icon name={if sound.is_muted { icons.volume_x } else { icons.volume_2 }}/>
       </button>
     </header>
-    if @is_choosing { <Program opener="#chooser" on.close={@is_choosing = false}/> }
+    if @is_choosing {
+      <Program opener="#chooser" on.close={@is_choosing = false}/>
+    }
     <section><h2>"Jobs"</h2><Jobs/></section>
     <section>
       <h2>"What feeds what"</h2>

@@ -1,4 +1,5 @@
 // Draws the diagram. Its symbols take the player to their places, and its plugs work.
+import browser
 import icons { Icon }
 import ../art/cords { Length }
 import ../rules/cast { Appliance }
@@ -6,6 +7,7 @@ import ../rules/wiring { socket }
 import ../shapes/diagram { Symbol, lay_out }
 import ../state/player
 import ../state/session
+import ../state/taps
 import ../story/speech { name_of }
 
 const row_height = 33.0
@@ -121,10 +123,18 @@ view Figure(symbol: Symbol) {
 
 // SVG has no button of its own. A press says whether it's the rest of a double click or a held key.
 view Button(label: Str, children: view(), on.press: Bool) {
+  fn take_back_taps(button: Element) {
+    document.on_click(
+      click => if taps.has_strayed_from(button) { on.press(click.detail > 1) },
+      capture: true,
+    )
+  }
+
   <g
     role="button"
     tabindex="0"
     aria-label={label}
+    on.mount={take_back_taps(element)}
     on.click={on.press(event.click_count > 1)}
     on.keydown.enter={on.press(event.repeat)}
     on.keydown.space.prevent={on.press(event.repeat)}
