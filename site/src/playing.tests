@@ -54,7 +54,7 @@ pub fn resume(evening: Evening, number: Int, moves: Str = "[]", has_calls: Bool 
   Guest { tab, fair: plan_fair(evening, number) }
 }
 
-fn Guest.pixel_of(self, point: Point) -> Point {
+pub fn Guest.pixel_of(self, point: Point) -> Point {
   (world, frame) = (@tab.bounding_box(css(".world")), @tab.bounding_box("The street"))
   scale = world.width / street_size(@fair.ground).x
   Point { x: world.x - frame.x, y: world.y - frame.y } + point * scale
