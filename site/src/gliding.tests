@@ -1,12 +1,13 @@
 // The street moves by itself after some moves, and after a flick. A press mustn't suffer for it.
-import json
+import json { Json }
 import random
 import test_tabs { BoundingBox, css, wait }
-import ./playing { Guest, popcorn, resume }
+import ./playing { Guest, popcorn, resume, save }
 import ./rules/cast { Evening }
-import ./rules/game { Move }
+import ./rules/game { Game, Move }
+import ./shapes/aim { move_at }
 import ./shapes/curves { curves_of }
-import ./shapes/point { Point, center_of, middle_of }
+import ./shapes/point { Point, center_of, middle_of, street_size }
 
 with test_tabs
 
@@ -73,4 +74,79 @@ test "a finger that's put down after a flick stops the street, and makes no move
   wait(1s)
   guest.tap_pixel(guest.pixel_of(middle_of(guest.fair.fixtures[27].plot)))
   expect guest.saved()?.contains(`[{"pick_up":22},{"pick_up":27}]`) == true
+}
+
+test "she can drag on from the touch that stopped a flick" {
+  guest = holding(popcorn, :friday, 390, 844)
+  before = guest.saved()
+  flick(guest, Point { x: 90.0 })
+  touched_at = world(guest)
+  guest.tab.finger_down("The street", 200.0, 200.0)
+  wait(120ms)
+  guest.tab.finger_move("The street", 140.0, 200.0)
+  wait(1s)
+  guest.tab.finger_up()
+  wait(1s)
+  expect world(guest).x == touched_at.x - 60.0 and guest.saved() == before
+}
+
+data Log { moves: List<Move> }
+
+Log is Json
+
+fn moves_made(guest: Guest) -> List<Move> { json.decode<Log>(guest.saved() else "").moves }
+
+fn point_under(guest: Guest, picture: BoundingBox, pixel: Point) -> Point {
+  (pixel - Point { x: picture.x, y: picture.y })
+    * (street_size(guest.fair.ground).x / picture.width)
+}
+
+// Each sets the street gliding. After a job is done, it waits a little first.
+type Cause = tug | other_job | my_place | done_job
+
+fn set_gliding(guest: Guest, cause: Cause) {
+  tab = guest.tab
+  moves: List<Move> = [:pick_up(popcorn), :feel(popcorn, if cause == :done_job { 999 } else { 20 })]
+  save(tab, :friday, 253, json.encode(moves), has_calls: true)
+  tab.scroll_by("The street", 300.0, 100.0)
+  tab.click(match cause {
+    :tug => "Tug for a hint"
+    :other_job => "Otto's carousel"
+    :my_place => "My place"
+    :done_job => "Try this plug"
+  })
+
+  if cause == :done_job { wait(600ms) }
+}
+
+test "whatever sets the street gliding, a press makes the move that was under it as it went down" {
+  set_time_limit(300s)
+  (guest, cause) = (holding(popcorn, :friday, 1280, 800), each(Cause.all))
+  (curves, frame) = (curves_of(guest.fair), guest.tab.bounding_box("The street"))
+  var rng = random.new(Int(cause)), presses_on_the_move = 0
+  for i in 0..6 {
+    set_gliding(guest, cause)
+    wait(Duration.from_ms(40 * rng.below(8)))
+    (before, picture) = (moves_made(guest), world(guest))
+    game = Game.replay(Frozen.of(guest.fair), before)
+
+    // The picture is drawn on whole pixels, so she aims where one either way makes no difference.
+    var pixel = Point {}, aimed: Move? = none
+    while aimed is none {
+      pixel = Point { x: frame.width * rng.float(), y: 90.0 + (frame.height - 100.0) * rng.float() }
+      near = [(-1.0, -1.0), (-1.0, 1.0), (1.0, -1.0), (1.0, 1.0)].map(((x, y)) => {
+        move_at(game, curves, point_under(guest, picture, pixel + Point { x, y }))
+      })
+
+      if near.all(it => it == near[0]) { aimed = near[0] }
+    }
+
+    time = Duration.from_ms(80 + rng.below(200))
+    if i % 2 == 0 { hold_mouse(guest, pixel, time) } else { guest.tap_pixel(pixel, lasting: time) }
+    expect moves_made(guest).size == before.size + 1 and moves_made(guest).last() == aimed
+    if world(guest) != picture { presses_on_the_move += 1 }
+    wait(600ms)
+  }
+
+  expect presses_on_the_move >= 4
 }

@@ -173,7 +173,7 @@ test "the finale keeps the whole street in view as the window changes size" {
 }
 
 // Each of these ends with the whole street in view, or on its way there.
-type Pastime = pausing | drawing_back | resting | flicking | stepping | zooming_out | in_and_out
+type Pastime = pausing | drawing_back | resting | flicking | catching | stepping | zooming_out | in_and_out
 
 fn pass_time(guest: Guest, pastime: Pastime) {
   tab = guest.tab
@@ -185,10 +185,13 @@ fn pass_time(guest: Guest, pastime: Pastime) {
 
   match pastime {
     :pausing | :drawing_back | :resting => return
-    :flicking => {
+    :flicking | :catching => {
       tab.finger_down("The street", 400.0, 400.0)
       tab.finger_move("The street", 200.0, 400.0)
       tab.finger_up()
+      if pastime == :flicking { return }
+      wait(510ms)
+      tab.tap("The street")
     }
     :stepping => tab.press_in("The street", "shift+left")
     :zooming_out => {
