@@ -15,6 +15,9 @@ var frame = Point { x: 900.0, y: 600.0 }
 var focus: Point? = none
 var wanted_zoom = Zoom.level(1.0)
 
+// Whether the latest glide came of a flick.
+var was_flicked = false
+
 live street = street_size(session.fair.ground)
 live zoom_to_see_all = Camera { frame: @frame, street: @street }.zoom_to_see_all()
 
@@ -101,14 +104,23 @@ pub fn go_to(target: Point, delay: Duration = 0s) {
 
 pub fn coast(pixels: Point) {
   target = @camera.middle() - pixels / @camera.scale()
-  glide(target.clamped(Point {}, @street), @wanted_zoom, 0s)
+  glide(target.clamped(Point {}, @street), @wanted_zoom, 0s, is_flick: true)
+}
+
+// Stops the street if it's still sliding after a flick, and returns whether it was.
+pub fn stop_coasting() -> Bool {
+  if not (glide.running and @was_flicked) { return false }
+  glide.stop()
+  @wanted_zoom = zoom_at(@zoom)
+  true
 }
 
 pub fn stand_back(delay: Duration = 0s) { glide(@street / 2.0, :whole_street, delay) }
 
-action glide(target: Point, target_zoom: Zoom, delay: Duration) {
+action glide(target: Point, target_zoom: Zoom, delay: Duration, is_flick: Bool = false) {
   restart if running
 
+  @was_flicked = is_flick
   await sleep(delay)
   (from, from_zoom) = (@camera.middle(), @zoom)
   if not Window.matches_media("(prefers-reduced-motion: reduce)") {

@@ -173,7 +173,15 @@ test "the finale keeps the whole street in view as the window changes size" {
 }
 
 // Each of these ends with the whole street in view, or on its way there.
-type Pastime = pausing | drawing_back | resting | flicking | catching | stepping | zooming_out | in_and_out
+type Pastime =
+  | pausing
+  | drawing_back
+  | resting
+  | flicking
+  | catching
+  | stepping
+  | zooming_out
+  | in_and_out
 
 fn pass_time(guest: Guest, pastime: Pastime) {
   tab = guest.tab

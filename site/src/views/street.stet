@@ -56,6 +56,9 @@ pub view Street() {
   var pointers = gestures.Pointers()
   var flick = gestures.Flick()
   var is_over_target = false
+
+  // What was under the latest press as it went down. One that stopped a flick is aimed at nothing.
+  var pressed: Point? = none
   live scale = viewport.camera.scale()
   live shift = viewport.camera.corner() * -@scale
 
@@ -68,6 +71,7 @@ pub view Street() {
   fn press(event: PointerEvent) {
     if event.button != 0 { return }
     presses.note_pointer(event)
+    @pressed = if viewport.stop_coasting() { none } else { point_of(event) }
     @is_using_keys = false
     @flick = gestures.Flick()
     @pointers.press(event)
@@ -82,7 +86,7 @@ pub view Street() {
   }
 
   fn lift(event: PointerEvent) {
-    if @pointers.lift(event) { return touch(point_of(event)) }
+    if @pointers.lift(event) { return touch(@pressed else return) }
     (x, y) = @flick.speed(event.time_stamp) else return
     viewport.coast(Point { x, y } * coasting_ms)
   }
