@@ -1,0 +1,70 @@
+#!/usr/bin/env node
+// With fonts up to 24 px, the street keeps its room, and all of the bar can be reached.
+import assert from "node:assert/strict";
+import { withPhone } from "./support/chromium.mjs";
+import { sunday, toThirdCall } from "./support/games.mjs";
+
+const leastStreet = 120;
+
+// Strip F's plug is out, and she holds the cotton candy's cord.
+const inTheDark = [...toThirdCall, { touch_plug: 1 }, { pick_up: 22 }];
+
+// These two run in the page. This gives the height of the part of the street that's in the window.
+function streetHeight() {
+  const box = document.querySelector("#street").getBoundingClientRect();
+  return Math.min(box.bottom, innerHeight) - Math.max(box.top, 0);
+}
+
+// Tries each button of the bar, and each line of its words, and lists those that can't be brought
+// into view. It scrolls only what a person could, and only up and down.
+function outOfReach() {
+  const linesOf = element => {
+    if (element.matches("button")) return [element.getBoundingClientRect()];
+    const range = document.createRange();
+    range.selectNodeContents(element);
+    return [...range.getClientRects()];
+  };
+
+  const isReached = (element, i) => {
+    for (let frame = element; frame.closest(".stage"); frame = frame.parentElement) {
+      if (!["auto", "scroll"].includes(getComputedStyle(frame).overflowY)) continue;
+      const [line, box] = [linesOf(element)[i], frame.getBoundingClientRect()];
+      frame.scrollTop += line.y + line.height / 2 - box.y - box.height / 2;
+    }
+
+    const { left, right, top, height } = linesOf(element)[i];
+    const [x, y] = [(left + right) / 2, top + height / 2];
+    return [[left + 2, y], [right - 2, y], [x, y - height / 4], [x, y + height / 4]]
+      .every(point => element.contains(document.elementFromPoint(...point)));
+  };
+
+  return [...document.querySelectorAll(".talk :is(h2, p, button)")]
+    .filter(element => !linesOf(element).every((_, i) => isReached(element, i)))
+    .map(element => element.textContent);
+}
+
+async function expectRoom(phone, place) {
+  const height = await phone.run(streetHeight);
+  assert(height >= leastStreet, `${place}, the street is ${height} px high`);
+  assert.deepEqual(await phone.run(outOfReach), [], `${place}, some of the bar is out of reach`);
+}
+
+async function press(phone, label) {
+  await phone.run(label => {
+    [...document.querySelectorAll("button")].find(it => it.textContent === label).focus();
+  }, label);
+  await phone.tap(await phone.middle("button", label));
+}
+
+await withPhone(async phone => {
+  for (const [width, height] of [[375, 553], [390, 664], [568, 320]]) {
+    for (const font of [16, 20, 24]) {
+      await phone.resize(width, height, font);
+      await phone.save(sunday(inTheDark));
+      await expectRoom(phone, `at ${width} by ${height} with a font of ${font} px`);
+      assert.equal((await phone.boxes(".talk .call")).length, 1);
+      for (const label of ["My place", "Tug for a hint", "Plug back in"]) await press(phone, label);
+      assert.deepEqual((await phone.saved()).moves, [...inTheDark, "tug", "push_all_back"]);
+    }
+  }
+});
