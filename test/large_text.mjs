@@ -2,17 +2,28 @@
 // With fonts up to 24 px, the street keeps its room, and all of the bar can be reached.
 import assert from "node:assert/strict";
 import { withPhone } from "./support/chromium.mjs";
-import { sunday, toThirdCall } from "./support/games.mjs";
+import { sunday, toLastPlug, toThirdCall, toWin } from "./support/games.mjs";
 
 const leastStreet = 120;
 
 // Strip F's plug is out, and she holds the cotton candy's cord.
 const inTheDark = [...toThirdCall, { touch_plug: 1 }, { pick_up: 22 }];
 
-// These two run in the page. This gives the height of the part of the street that's in the window.
+// These three run in the page. This gives the height of the part of the street that's in the window.
 function streetHeight() {
   const box = document.querySelector("#street").getBoundingClientRect();
   return Math.min(box.bottom, innerHeight) - Math.max(box.top, 0);
+}
+
+// How much of the street's picture in the frame has nothing in front of it, from 0 to 1.
+function shareUncovered() {
+  const street = document.querySelector("#street");
+  const [frame, picture] = [street, street.querySelector(".world")].map(it => it.getBoundingClientRect());
+  const [left, right] = [Math.max(frame.left, picture.left), Math.min(frame.right, picture.right)];
+  const [top, bottom] = [Math.max(frame.top, picture.top), Math.min(frame.bottom, picture.bottom)];
+  const shares = [0.1, 0.3, 0.5, 0.7, 0.9];
+  const points = shares.flatMap(x => shares.map(y => [left + x * (right - left), top + y * (bottom - top)]));
+  return points.filter(point => street.contains(document.elementFromPoint(...point))).length / points.length;
 }
 
 // Tries each button of the bar, and each line of its words, and lists those that can't be brought
@@ -47,6 +58,7 @@ async function expectRoom(phone, place) {
   const height = await phone.run(streetHeight);
   assert(height >= leastStreet, `${place}, the street is ${height} px high`);
   assert.deepEqual(await phone.run(outOfReach), [], `${place}, some of the bar is out of reach`);
+  assert(await phone.run(shareUncovered) >= 0.5, `${place}, most of the street is covered`);
 }
 
 async function press(phone, label) {
@@ -66,5 +78,36 @@ await withPhone(async phone => {
       for (const label of ["My place", "Tug for a hint", "Plug back in"]) await press(phone, label);
       assert.deepEqual((await phone.saved()).moves, [...inTheDark, "tug", "push_all_back"]);
     }
+  }
+
+  // The scenes with the most words or buttons, and the one with a banner in front of the street.
+  const scenes = {
+    "on arriving": [],
+    "after a wrong plug": [...toLastPlug, { pick_up: 11 }, { touch_plug: 17 }],
+    "between calls": toThirdCall.slice(0, -1),
+    "with a cord after the win": [...toWin, { pick_up: 11 }],
+    "in the finale": [{ pick_up: 21 }, "tug", ...toWin],
+  };
+  const windows = [[320, 480], [480, 320], [640, 320], [719, 720], [1280, 320], [1280, 800]];
+  for (const [scene, moves] of Object.entries(scenes)) {
+    await phone.save(sunday(moves));
+    if (scene === "in the finale") await press(phone, "See it all");
+    for (const [width, height] of windows) {
+      for (const font of [16, 24]) {
+        await phone.resize(width, height, font);
+        await expectRoom(phone, `${scene}, at ${width} by ${height} with a font of ${font} px`);
+      }
+    }
+
+    // The divider squeezes the fair as far as it will go.
+    await phone.run(() => document.querySelector("[role=separator]").focus());
+    for (const [width, height] of [[375, 667], [568, 320]]) {
+      await phone.resize(width, height, 24);
+      await phone.send("Input.dispatchKeyEvent", { type: "keyDown", key: "Home" });
+      await phone.settle();
+      await expectRoom(phone, `${scene}, squeezed at ${width} by ${height}`);
+    }
+
+    await phone.open();
   }
 });

@@ -63,8 +63,8 @@ class Phone {
     await this.settle();
   }
 
-  // Opens the page. Its motion is reduced, so that nothing depends on how fast this machine is.
-  async open() {
+  // Motion is reduced, so that nothing depends on how fast this machine is.
+  async setUp() {
     const features = [{ name: "prefers-reduced-motion", value: "reduce" }];
     await this.send("Emulation.setEmulatedMedia", { features });
     await this.send("Emulation.setTouchEmulationEnabled", { enabled: true });
@@ -73,6 +73,9 @@ class Phone {
     // This listener comes before the page's own, so it hears even the clicks that they stop.
     const source = `addEventListener("click", () => window.hasClicked = true, true)`;
     await this.send("Page.addScriptToEvaluateOnNewDocument", { source });
+  }
+
+  async open() {
     await this.send("Page.navigate", { url: this.address });
     while (!await this.run(() => document.querySelector("#street") !== null)) await this.settle();
   }
@@ -137,6 +140,7 @@ export async function withPhone(steps) {
     const { sessionId } = await send("Target.attachToTarget", { targetId, flatten: true });
     const address = `http://127.0.0.1:${server.address().port}/`;
     const phone = new Phone((method, params) => send(method, params, sessionId), address);
+    await phone.setUp();
     await phone.open();
     await steps(phone);
   } finally {
