@@ -11,8 +11,11 @@
 }
 
 main { height: 100dvh; }
-.stage { container-type: inline-size; display: grid; grid-template-rows: minmax(0, 1fr) auto; height: 100%; }
-.window { position: relative; }
+
+/* The street keeps its least height, and the bar scrolls if the rest isn't enough for it. */
+.stage { container-type: inline-size; display: grid; grid-template-rows: minmax(120px, 1fr) minmax(0, auto); height: 100%; }
+.window { container-type: size; position: relative; }
+.bar { overflow-y: auto; background: var(--night); scrollbar-width: thin; }
 
 svg { stroke-linecap: round; stroke-linejoin: round; }
 .lettering { font-family: var(--font-heading); font-weight: 700; text-anchor: middle; }

@@ -76,7 +76,7 @@ await withPhone(async phone => {
   await phone.run(() => document.querySelector(".notebook").scrollTo(0, 330));
   await phone.settle();
   const [notebook] = await phone.boxes(".notebook");
-  const edge = { left: 20, right: 370, top: notebook.top + 1, bottom: notebook.top + 4 };
+  const edge = { left: 20, right: 370, top: notebook.top + 1, bottom: notebook.top + 20 };
   await compare(phone, "the notebook", [
     await phone.middle(".notebook text", "E"),
     ...drawnIn(edge, drawnPoints / 2),

@@ -1,6 +1,7 @@
 #!/usr/bin/env node
 // With fonts up to 24 px, the street keeps its room, and all of the bar can be reached.
 import assert from "node:assert/strict";
+import { setTimeout as sleep } from "node:timers/promises";
 import { withPhone } from "./support/chromium.mjs";
 import { sunday, toLastPlug, toThirdCall, toWin } from "./support/games.mjs";
 
@@ -61,9 +62,12 @@ async function expectRoom(phone, place) {
   assert(await phone.run(shareUncovered) >= 0.5, `${place}, most of the street is covered`);
 }
 
+// The pause keeps this from being taken for the rest of a double tap.
 async function press(phone, label) {
+  await sleep(550);
   await phone.run(label => {
-    [...document.querySelectorAll("button")].find(it => it.textContent === label).focus();
+    const button = [...document.querySelectorAll("button")].find(it => it.textContent === label);
+    button.scrollIntoView({ block: "nearest" });
   }, label);
   await phone.tap(await phone.middle("button", label));
 }
@@ -109,5 +113,21 @@ await withPhone(async phone => {
     }
 
     await phone.open();
+  }
+
+  // Even with the most buttons in the least room, she can go on, or start over.
+  for (const [width, height] of [[320, 480], [480, 320]]) {
+    await phone.resize(width, height, 24);
+    await phone.save(sunday([...toWin, { pick_up: 11 }]));
+    await phone.run(() => document.querySelector(".bar").scrollTo(0, 9999));
+    await press(phone, "On to street 254");
+    const [[dialog], [button]] = [await phone.boxes("dialog"), await phone.boxes("button", "Go on")];
+    assert(dialog.height > button.height, "the question has no room");
+    await press(phone, "Go on");
+    assert.deepEqual(await phone.saved(), { ...sunday([]), number: 254 });
+
+    await phone.save(sunday(toWin));
+    for (const label of ["Sunday on street 253", "Start over"]) await press(phone, label);
+    assert.deepEqual(await phone.saved(), sunday([]));
   }
 });

@@ -54,6 +54,6 @@ view Stage() {
       <Street/>
       if viewport.is_standing_back { <Finale/> } else { <Locator/> }
     </div>
-    <Talk/>
+    <div class="bar"><Talk/></div>
   </div>
 }

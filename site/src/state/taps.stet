@@ -13,7 +13,10 @@ task follow_taps {
   window.on_pointerdown(note_press, capture: true)
   window.on_pointercancel(_ => @touched = none, capture: true)
   window.on_click(note_click, capture: true)
-  document.on_click(click => if @strayed_from is not none { click.stop_propagation() }, capture: true)
+  document.on_click(
+    click => if @strayed_from is not none { click.stop_propagation() },
+    capture: true,
+  )
 }
 
 // A click's position is moved too, but not that of the press that begins it.

@@ -117,7 +117,6 @@ view Onward(is_primary: Bool) {
   if @is_asking {
     <GoingOn
       question="On to {@name}?"
-      opener=".choices"
       on.accept={player.start(@evening, @number)}
       on.close={@is_asking = false}
     />

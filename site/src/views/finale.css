@@ -4,11 +4,12 @@
   display: grid;
   place-items: start center;
   min-height: 20%;
-  padding: 0.6rem;
+  padding: min(0.6rem, 3cqh) 0.6rem;
   overflow: clip visible;
   pointer-events: none;
 }
 
+/* It covers less than half of a low street, and scrolls if its words need more. */
 .verdict {
   position: relative;
   display: grid;
@@ -16,16 +17,19 @@
   align-items: baseline;
   justify-content: center;
   column-gap: 0.7rem;
-  padding: 0.4rem 1.1rem;
+  max-height: 44cqh;
+  padding: min(0.4rem, 3cqh) min(1.1rem, 5cqw);
+  overflow-y: auto;
+  scrollbar-width: thin;
   border-radius: 12px;
   background: #14112ad0;
   color: var(--paper);
   text-align: center;
   pointer-events: auto;
-  touch-action: none;
+  touch-action: pan-y;
 }
 
-h2, .stars { font: 700 clamp(1.1rem, 3.4cqw, 1.9rem) var(--font-heading); }
+h2, .stars { font: 700 min(clamp(1.1rem, 3.4cqw, 1.9rem), 15cqh) var(--font-heading); }
 h2, p { margin: 0; }
 .stars { color: #ffd966; }
 p:last-child { grid-column: 1 / -1; font-size: 0.85rem; }

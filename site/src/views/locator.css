@@ -1,8 +1,9 @@
+/* Over a low street it shrinks, to keep clear of her place in the middle. */
 .locator {
   position: absolute;
-  top: 0.6rem;
+  top: min(0.6rem, 6cqh);
   right: 0.6rem;
-  height: clamp(2.4rem, 7cqw, 4rem);
+  height: min(clamp(2.4rem, 7cqw, 4rem), 25cqh);
   border-radius: 6px;
   background: #14112a;
   box-shadow: 0 0 0 1px #fff3;

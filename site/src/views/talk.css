@@ -6,7 +6,6 @@
   gap: 0.25rem 1rem;
   min-height: 8.25rem;
   padding: 0.4rem 1.25rem;
-  background: var(--night);
 }
 
 /* A call's names take two more lines. */

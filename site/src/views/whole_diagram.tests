@@ -112,20 +112,26 @@ test "it's offered just while some of the diagram is out of view, whatever has m
   expect not is_offered(guest)
 }
 
+// The bar takes the wheel's first turn, if it has to scroll too.
+fn scroll_page(guest: Guest, distance: F64) {
+  for _ in 0..2 {
+    guest.tab.scroll_by(css(".bar"), 0.0, distance)
+    wait(1s)
+  }
+}
+
 test "it's offered when the notebook holds the diagram, but runs off a tiny window" {
   set_time_limit(120s)
   guest = having_traced(seven + three)
   resize(guest, 300, 290)
-  guest.tab.scroll_by(css(".talk"), 0.0, 1000.0)
-  wait(1s)
+  scroll_page(guest, 1000.0)
   (diagram, notebook) = (css(".notebook .schematic"), css(".notebook"))
   distance = guest.tab.bounding_box(diagram).y - guest.tab.bounding_box(notebook).y
   guest.tab.scroll_by(notebook, 0.0, distance - 2.0)
   wait(1s)
   expect is_within(guest.tab.bounding_box(diagram), guest.tab.bounding_box(notebook))
   expect not is_offered(guest)
-  guest.tab.scroll_by(css(".talk"), 0.0, -1000.0)
-  wait(1s)
+  scroll_page(guest, -1000.0)
   expect is_offered(guest)
 }
 
@@ -187,10 +193,13 @@ test "the button fits beside all the others, with the call's names still in view
   for (width, height) in [(1280, 800), (390, 844), (844, 390), (320, 568), (568, 320)] {
     resize(guest, width, height)
     expect guest.tab.count(css(".choices button")) == 4
-    stage = guest.tab.bounding_box(css(".stage"))
-    expect stage.y + stage.height <= F64(height)
+
+    // In the lowest window the street keeps its least height, so the bar has to scroll a little.
+    if height == 320 { guest.tab.scroll_by(css(".bar"), 0.0, 20.0) }
+    bar = guest.tab.bounding_box(css(".bar"))
+    expect bar.y + bar.height <= F64(height)
     for box in guest.tab.bounding_boxes(css(".call, .choices button")) {
-      expect is_within(box, stage)
+      expect is_within(box, bar)
     }
   }
 }
