@@ -17,6 +17,9 @@ task follow_taps {
     click => if @strayed_from is not none { click.stop_propagation() },
     capture: true,
   )
+
+  // What a tap has strayed to mustn't get the focus either.
+  window.on_mousedown(press => if has_strayed(press) { press.prevent_default() }, capture: true)
 }
 
 // A click's position is moved too, but not that of the press that begins it.
@@ -28,14 +31,16 @@ fn note_press(press: browser.PointerEvent) {
   }
 }
 
-// A click that a key makes has a count of 0.
 fn note_click(click: browser.PointerEvent) {
-  @strayed_from = none
-  meant = @touched.take() else return
-  reached = click.target?.as<Element>() else return
-  if click.detail > 0 and meant != reached and (is_in_diagram(meant) or is_in_diagram(reached)) {
-    @strayed_from = meant
-  }
+  @strayed_from = if has_strayed(click) { @touched } else { none }
+  @touched = none
+}
+
+// A click that a key makes has a count of 0.
+fn has_strayed(event: MouseEvent) -> Bool {
+  meant = @touched else return false
+  reached = event.target?.as<Element>() else return false
+  event.detail > 0 and meant != reached and (is_in_diagram(meant) or is_in_diagram(reached))
 }
 
 fn is_in_diagram(element: Element) -> Bool { element.closest(".schematic") is not none }

@@ -8,7 +8,11 @@
 .loose-end:not(.held) { opacity: 0.55; }
 [role="button"] { cursor: pointer; }
 [role="button"]:focus:not(:focus-visible) { outline: none; }
-[role="button"]:hover .inked { stroke-width: 2.6; }
+
+/* After a tap, the hover would stay on whichever plug the browser had moved it to. */
+@media (hover: hover) {
+  [role="button"]:hover .inked { stroke-width: 2.6; }
+}
 
 @media (prefers-reduced-motion: no-preference) {
   .branch { transition: translate 0.4s; }

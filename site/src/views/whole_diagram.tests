@@ -242,6 +242,9 @@ test "a tap on a strip's letter or a stall's symbol pulls no plug beside it" {
     guest.tap_pixel(guest.middle_pixel(target))
     wait(1s)
     expect is_shown(guest) and guest.saved() == before
+
+    // Nor does such a plug get the focus, where Enter would pull it.
+    expect tab.count(css("dialog .schematic :focus")) == 0
   }
 
   guest.tap_pixel(guest.middle_pixel(css("dialog [aria-label='Unplug strip E'] .plug-symbol")))
