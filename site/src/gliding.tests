@@ -57,8 +57,8 @@ test "a finger that's put down after a flick stops the street, and makes no move
   guest = holding(sundays_cotton_candy, :sunday, 390, 844)
   (tab, before) = (guest.tab, guest.saved())
   frame = tab.bounding_box("The street")
-  var rng = random.new(1)
-  for i in 0..40 {
+  var rng = random.new(each(0..4))
+  for i in 0..10 {
     flick(guest, Point { x: if i % 2 == 0 { 90.0 } else { -90.0 }, y: 40.0 * rng.float() - 20.0 })
     touched_at = world(guest)
     pixel = Point { x: frame.width * rng.float(), y: 60.0 + (frame.height - 80.0) * rng.float() }
@@ -121,7 +121,7 @@ fn set_gliding(guest: Guest, cause: Cause) {
 
 test "whatever sets the street gliding, a press makes the move that was under it as it went down" {
   set_time_limit(300s)
-  (guest, cause) = (holding(popcorn, :friday, 1280, 800), each(Cause.all))
+  (guest, cause) = (holding(popcorn, :friday, 1024, 600), each(Cause.all))
   (curves, frame) = (curves_of(guest.fair), guest.tab.bounding_box("The street"))
   var rng = random.new(Int(cause)), presses_on_the_move = 0
   for i in 0..6 {
@@ -133,7 +133,12 @@ test "whatever sets the street gliding, a press makes the move that was under it
     // The picture is drawn on whole pixels, so she aims where one either way makes no difference.
     var pixel = Point {}, aimed: Move? = none
     while aimed is none {
-      pixel = Point { x: frame.width * rng.float(), y: 90.0 + (frame.height - 100.0) * rng.float() }
+      // The thumbnail and the divider's grip lie over the street's top and its right edge.
+      pixel = Point {
+        x: (frame.width - 12.0) * rng.float(),
+        y: 90.0 + (frame.height - 100.0) * rng.float(),
+      }
+
       near = [(-1.0, -1.0), (-1.0, 1.0), (1.0, -1.0), (1.0, 1.0)].map(((x, y)) => {
         move_at(game, curves, point_under(guest, picture, pixel + Point { x, y }))
       })
