@@ -19,14 +19,26 @@ It's a page of HTML and SVG, written in Stet. Stet's pages are experimental, and
 - If the strip that you reach is dead too, follow its own cord. A loose plug looks like any other, and only tracing its cord mends it.
 - With a keyboard, the arrows move a crosshair (faster with Shift), Enter touches what's under it, and + and - zoom.
 - A double click, tap or Enter on the street counts once. To press the same spot again, wait half a second.
+- While the street glides by itself, a press counts for what was under it when it went down. A press while it's still sliding after a flick stops it, and makes no move. You can drag on from there.
+- Trying a plug that's already out is free.
 
 Help everyone who asks, find the socket, and answer the repair calls. You win only once every job is ticked and no plug is out, and the page says so if that's all that's left. Once you've won you can stand back to see the whole fair, and pull what you like. It stays in view as the window changes size, unless you've zoomed in.
 
 A clean run gets three stars, and up to six hints gets two, where a wrong plug counts as three hints.
 
-There are 999 streets, each with a Friday, a Saturday and a Sunday. Later evenings have more stalls and fewer colors of cord. Each color also has its own marking. A won Friday or Saturday leads to the next evening, and a won Sunday leads to the next street's Sunday.
+There are 999 streets, each with a Friday, a Saturday and a Sunday. Later evenings have more stalls and fewer colors of cord. Each color also has its own marking. A won Friday or Saturday leads to the next evening, and a won Sunday leads to the next street's Sunday. Going on is offered in any won game, and takes two presses, since it asks first.
 
-The browser saves the one game that you're playing. Opening the same fair keeps it. "Start over" clears it, and so does opening another fair. The dialog says which will happen, and there's no undo.
+The browser saves the one game that you're playing. Opening the same fair keeps it. "Start over" clears it, and so does opening another fair or going on. The dialog says which will happen, and there's no undo. Both dialogs open clear of the button that opened them, so another press on that spot only closes them. A save that can't be read opens a new game.
+
+### In a diagram
+
+- A tap does what a mouse's click at its middle does, however broad the finger.
+- A cord counts as part of its plug, since fingers need that.
+- Two taps that are too slow for the browser's double tap are two presses.
+
+### Small windows and large text
+
+The street stays at least 120 px high, with fonts up to 24 px, in any window from 320 by 480, either way up. The bar below it scrolls if its words and buttons need more room. Over a low street the thumbnail shrinks, and the finale's banner covers less than half, and scrolls too. Forced high-contrast colors aren't supported.
 
 ### Tape
 
@@ -49,6 +61,14 @@ Two machines are sparking, and Hattie wants the one plug that cuts off both, and
 - **Earlier games.** A game that was saved before there were calls goes on without them, even if it has no moves yet. Starting over, or opening another fair, has them.
 
 ## The rules that it keeps
+
+These three must always hold. They're about the page, so they're only tested:
+
+- Your game is cleared only when you've chosen to clear it.
+- A press costs you a hint or a wrong plug only for what was under it when you made it.
+- You can always see some of the street, unless you've opened something over it.
+
+These four come from the spec:
 
 | Rule | Proved | Only tested |
 |-|-|-|
@@ -98,10 +118,14 @@ The planner isn't proved. It proposes cords, and the table's last two rules are 
 | Each kind of saved move means what it did. | One saved game |
 | No click passes through the thumbnail or the finale's banner. A double press on the street makes one move. Zoom keys leave the crosshair still. Only a patch shows until you've won, and the whole street then stays in view as the window changes. | The first fair |
 | With your own fair chosen, only "Start over" clears the game. | Five ways out of the dialog, in two fairs |
+| No number of taps on one spot clears the game, whether on the bar or on the button that opens the dialog. Going on takes two presses. | Street 253. The bar on each evening, in one window each, and the dialog in 15 windows |
+| A press on a gliding street makes the move that was under it. One after a flick stops the street, and makes none. | Four causes of a glide on Friday 253, and 40 flicks on Sunday 253 |
+| In both diagrams, a tap does what a click does. | 44 points on Sunday 253, with fingers of radius 1 and 15 px, by test/fingers.mjs |
+| The street is 120 px high and at least half uncovered, and all of the bar is within reach. | Sunday 253 with fonts of 16 and 24 px, in five scenes and six windows, and its third call in three more, by test/large_text.mjs |
 | The street, the buttons and the notebook fit across any window from 320 px wide. | Eleven widths, either way up, on one Sunday |
 | The order of the layers, the camera, gestures, keys and saving. | Examples, mostly on the first fair |
 
-The first three rows run as native code, and only the page tests run the JavaScript that's shipped. Those read paths, classes and boxes, so none looks at the painted pixels, or listens to the sounds.
+The first three rows run as native code, and only the page tests and the two .mjs scripts run the JavaScript that's shipped. Those read paths, classes and boxes, so none looks at the painted pixels, or listens to the sounds. All their touches are emulated.
 
 A saved game is a list of moves, which are judged by today's rules whenever it's opened. If you mean to change what the planner makes, save under a new key, record the new fingerprints in test/same_fairs.stet, and run slow/every_fair.sh.
 
@@ -115,7 +139,7 @@ All of it is in site/src.
 | planner | Makes a fair from its number: places things, routes cords, gathers a crowd and chooses the errands and calls |
 | shapes | Geometry: curves, the camera, the diagram's layout, where tape goes, and what a click is aimed at |
 | story | What people say |
-| state | The saved game, the viewport, double presses and the sound |
+| state | The saved game, the viewport, double presses, taps that the browser has moved, and the sound |
 | art | The drawings |
 | views | The parts of the page |
 
@@ -123,6 +147,7 @@ It uses Stet's look, icons, dialog, extra/panes and extra/gestures. These parts 
 
 - **extra/zoomable** can always zoom out to the whole picture, and the player is meant to see only a patch.
 - **extra/gestures' Taps** hears only the street's pointer, so it misses a double Enter, and a double click that begins in the dialog.
+- **widgets/dialog's confirm** opens in the middle of the window, which may be under a finger.
 - **extra/tree_view** draws rows that fold. The diagram is a drawing, with colored cords, plugs and loose ends.
 - **widgets/toasts** would cover the street, and each move already gets an answer from someone at the fair.
 - **widgets/shortcuts** is for commands across a page. The few keys here only steer the street.
