@@ -1,5 +1,6 @@
 import test_tabs { css, open_tab }
-import ./playing { arrive, carousel, cotton_candy, popcorn, strip_b, strip_c, strip_e }
+import ./helpers/games { carousel, cotton_candy, popcorn, strip_b, strip_c, strip_e }
+import ./helpers/guest { arrive }
 
 with test_tabs
 

@@ -1,11 +1,10 @@
-// Repair calls, as they're played on the page. The first fair's is for the cotton candy spinner and
-// the crystal ball, which meet at strip C.
-import json
+// Repair calls, as they're played on the page.
 import test_tabs { css, wait }
-import ./playing {
-  Guest, arrive, carousel, castle, cotton_candy, fortunes, ice_cream, lemonade, popcorn, resume,
-  save, strip_a, strip_b, strip_c, strip_d, strip_e,
+import ./helpers/games {
+  cords_before_call, cords_for_call, cotton_candy, fortunes, ice_cream, lemonade, popcorn, strip_c,
+  strip_d, strip_e, to_open_call, to_traced_call, tracing_every_cord,
 }
+import ./helpers/guest { Guest, arrive, resume, save }
 import ./planner/planner { plan_fair }
 import ./rules/cast { Evening }
 import ./rules/game { Move, tracing }
@@ -14,19 +13,11 @@ import ./story/speech
 
 with test_tabs
 
-// The cords that the errands and the socket need, and the others that the call needs.
-pub const seven: List<Int> = [popcorn, strip_b, strip_e, carousel, strip_a, castle, strip_d]
-pub const three: List<Int> = [cotton_candy, strip_c, fortunes]
-
 const machines = "the cotton candy spinner and the crystal ball"
 const signs: List<Text> = ["Cotton candy", "Fortunes"]
 const job = "Repair {machines}"
 const to_come = "A repair call, still to come"
 const held_up = "A repair call is waiting, but a plug is still out. Plug back in to take it."
-
-pub fn having_traced(cords: [Int]) -> Guest {
-  resume(:friday, 253, moves: json.encode(tracing(cords)), has_calls: true)
-}
 
 fn trace_cords(guest: Guest, cords: [Int]) {
   for node in cords {
@@ -45,8 +36,6 @@ fn calls_listed(guest: Guest) -> List<Text> {
   guest.tab.texts(css(".jobs li"))[guest.fair.errands.size + 1..]
 }
 
-pub fn wrong_plugs(guest: Guest) -> Text { guest.tab.texts(css(".tally li"))[1] }
-
 fn holds(guest: Guest, node: Int) -> Bool {
   guest.tab.count(css("[data-branch='{node}'] .held")) == 1
 }
@@ -63,7 +52,7 @@ test "a call is listed without names, and opens in place of the win" {
   tab = guest.tab
   tab.set_reduced_motion(true)
   expect calls_listed(guest) == [to_come] and tab.count(css(".call, .called, .sparks")) == 0
-  trace_cords(guest, seven)
+  trace_cords(guest, cords_before_call)
   for _ in 0..6 { tab.press_in("The street", "-") }
   expect tab.count(css(".finale")) == 0
   expect tab.bounding_box(css(".world")).width > 2.0 * tab.bounding_box("The street").width
@@ -82,7 +71,7 @@ test "a call is listed without names, and opens in place of the win" {
 
 test "the button and the notebook's line each lead through a call's cords, and no further" {
   set_time_limit(120s)
-  (guest, lead) = (having_traced(seven), each("Trace the sparks", job))
+  (guest, lead) = (resume(:friday, 253, to_open_call), each("Trace the sparks", job))
   guest.choose(lead)
   expect holds(guest, cotton_candy)
   guest.click_plug(cotton_candy)
@@ -102,7 +91,7 @@ test "the button and the notebook's line each lead through a call's cords, and n
 
 test "the right plug does the call, and plugging back in wins" {
   set_time_limit(120s)
-  guest = having_traced(seven + three)
+  guest = resume(:friday, 253, to_traced_call)
   tab = guest.tab
   expect calls_listed(guest) == [job]
   guest.choose("Unplug strip C")
@@ -121,7 +110,7 @@ test "the right plug does the call, and plugging back in wins" {
 }
 
 test "a machine sparks only while it has power, but stays marked" {
-  guest = having_traced(seven + three)
+  guest = resume(:friday, 253, to_traced_call)
   guest.choose("Unplug strip D")
   expect sparking(guest) == ["Cotton candy"] and marked(guest) == signs
   guest.choose("Plug back in")
@@ -130,7 +119,7 @@ test "a machine sparks only while it has power, but stays marked" {
 
 test "sparks stay in their stalls and below the cords, and move unless motion is reduced" {
   set_time_limit(120s)
-  guest = with_every_cord_traced(:saturday, 253)
+  guest = resume(:saturday, 253, tracing_every_cord(:saturday, 253))
   tab = guest.tab
   expect tab.count(css(".sparks")) == 2 and tab.count(css("#tangle .sparks")) == 0
   street = tab.bounding_box(css(".world"))
@@ -155,16 +144,16 @@ test "sparks stay in their stalls and below the cords, and move unless motion is
 
 test "wrong plugs are counted and explained, and the right one has to be out alone" {
   set_time_limit(120s)
-  guest = having_traced(seven + three)
+  guest = resume(:friday, 253, to_traced_call)
   guest.choose("Unplug strip D")
-  expect wrong_plugs(guest) == "1 wrong plug"
+  expect guest.wrong_plugs() == "1 wrong plug"
   expect guest.hears() == "Wrong plug! It doesn't feed the cotton candy spinner."
   guest.choose("Plug in strip D")
   guest.choose("Unplug strip E")
-  expect wrong_plugs(guest) == "2 wrong plugs"
+  expect guest.wrong_plugs() == "2 wrong plugs"
   expect guest.hears().ends_with("feeds more stalls than it needs to.")
   guest.choose("Unplug strip C")
-  expect wrong_plugs(guest) == "2 wrong plugs" and calls_listed(guest) == [job]
+  expect guest.wrong_plugs() == "2 wrong plugs" and calls_listed(guest) == [job]
   expect guest.tab.has_text(css(".call"), "Choose just one plug to leave out.")
   guest.click_plug(strip_e)
   expect calls_listed(guest) == ["{job} (done)"]
@@ -174,48 +163,43 @@ test "wrong plugs are counted and explained, and the right one has to be out alo
 
 test "the right plug is free before the tracing, and the last cord then does the call" {
   set_time_limit(120s)
-  guest = having_traced(seven)
-  for cords in [three[..0], three[..2]] {
+  guest = resume(:friday, 253, to_open_call)
+  for cords in [cords_for_call[..0], cords_for_call[..2]] {
     trace_cords(guest, cords)
     guest.click_plug(strip_c)
-    expect wrong_plugs(guest) == "0 wrong plugs" and calls_listed(guest) == [job]
+    expect guest.wrong_plugs() == "0 wrong plugs" and calls_listed(guest) == [job]
     expect guest.tab.texts(css(".talk h2")) == ["Hattie"]
       and guest.hears().contains("finish tracing")
     if cords.is_empty() { guest.click_plug(strip_c) }
   }
 
   trace_cords(guest, [fortunes])
-  expect wrong_plugs(guest) == "0 wrong plugs" and calls_listed(guest) == ["{job} (done)"]
+  expect guest.wrong_plugs() == "0 wrong plugs" and calls_listed(guest) == ["{job} (done)"]
 }
 
 test "the right plug is still wrong if she takes it for the end of her cord" {
-  guest = having_traced(seven)
+  guest = resume(:friday, 253, to_open_call)
   guest.choose("Trace the sparks")
   guest.click_plug(strip_c)
-  expect wrong_plugs(guest) == "1 wrong plug"
+  expect guest.wrong_plugs() == "1 wrong plug"
   expect guest.hears()
     == "Wrong plug! It isn't your cord's. Please finish tracing both machines to the socket."
 }
 
 test "a plug that's out holds up the call, even the right one" {
   set_time_limit(120s)
-  guest = having_traced(three + seven[..6])
+  guest = resume(:friday, 253, tracing(cords_for_call + cords_before_call[..6]))
   guest.choose("Unplug strip C")
   expect not guest.tab.is_visible(held_up)
   trace_cords(guest, [strip_d])
   expect calls_listed(guest) == [to_come] and guest.tab.is_visible(held_up)
   guest.choose("Unplug strip B")
-  expect wrong_plugs(guest) == "0 wrong plugs"
+  expect guest.wrong_plugs() == "0 wrong plugs"
   guest.choose("Plug back in")
   expect calls_listed(guest) == [job] and not guest.tab.is_visible(held_up)
   guest.click_stall(lemonade)
   guest.click_plug(ice_cream)
-  expect wrong_plugs(guest) == "1 wrong plug"
-}
-
-pub fn with_every_cord_traced(evening: Evening, number: Int) -> Guest {
-  moves = tracing(plan_fair(evening, number).nodes().reversed())
-  resume(evening, number, moves: json.encode(moves), has_calls: true)
+  expect guest.wrong_plugs() == "1 wrong plug"
 }
 
 test "each call is named only once the last one's plug is back in" {
@@ -234,7 +218,7 @@ test "each call is named only once the last one's plug is back in" {
     ]
   }
 
-  guest = with_every_cord_traced(evening, 253)
+  guest = resume(evening, 253, tracing_every_cord(evening, 253))
   var lines: List<Text> = calls.map(_ => to_come)
   for i, (names, strip) in calls {
     lines[i] = "Repair {names}"
@@ -251,7 +235,7 @@ test "each call is named only once the last one's plug is back in" {
 
 test "a Sunday with only two calls lists two, and can be won" {
   set_time_limit(120s)
-  guest = with_every_cord_traced(:sunday, 262)
+  guest = resume(:sunday, 262, tracing_every_cord(:sunday, 262))
   expect calls_listed(guest).size == 2
   for call in guest.fair.calls {
     guest.click_plug(call.right_plug)
@@ -264,9 +248,9 @@ test "a Sunday with only two calls lists two, and can be won" {
 test "a game from before there were calls is won without them, until she starts over" {
   set_time_limit(180s)
   traced = each(7, 1)
-  guest = resume(:friday, 253, moves: json.encode(tracing(seven[..traced])))
+  guest = resume(:friday, 253, tracing(cords_before_call[..traced]), era: :before_calls)
   if traced == 7 { guest.choose("See it all") }
-  for node in seven[traced..] {
+  for node in cords_before_call[traced..] {
     guest.tab.reload()
     trace_cords(guest, [node])
   }
@@ -280,7 +264,7 @@ test "a game from before there were calls is won without them, until she starts 
 }
 
 test "opening another fair from an earlier game has calls" {
-  guest = resume(:friday, 253, moves: json.encode(tracing(seven)))
+  guest = resume(:friday, 253, to_open_call, era: :before_calls)
   guest.choose("See it all")
   guest.choose("On to Saturday")
   guest.choose("Go on")
@@ -296,21 +280,21 @@ test "both names stay in view on any phone, and on most the street doesn't shift
     (320, 568, false),
     (568, 320, false),
   )
-  guest = having_traced(seven)
+  guest = resume(:friday, 253, to_open_call)
   tab = guest.tab
   tab.resize(width, height)
   wait(1s)
   street = tab.bounding_box("The street")
-  var moves = tracing(seven)
+  var moves = to_open_call
   for move in [
     Move.pick_up(cotton_candy),
     :feel(cotton_candy, 9),
     :touch_plug(strip_c),
     :touch_plug(popcorn),
     :push_all_back,
-  ] + tracing(three) {
+  ] + tracing(cords_for_call) {
     moves.push(move)
-    save(tab, :friday, 253, json.encode(moves), has_calls: true)
+    save(tab, :friday, 253, moves)
     (names, bar) = (tab.bounding_box(css(".call")), tab.bounding_box(css(".talk")))
     expect tab.has_text(css(".call"), machines)
       and not tab.overflows_horizontally(css("html, .talk"))
@@ -320,11 +304,11 @@ test "both names stay in view on any phone, and on most the street doesn't shift
 }
 
 test "a double click that puts a plug back in the diagram doesn't pull it again during a call" {
-  guest = having_traced(seven + three)
+  guest = resume(:friday, 253, to_traced_call)
   guest.choose("Unplug strip D")
   guest.tab.double_click("Plug in strip D")
-  expect wrong_plugs(guest) == "1 wrong plug" and guest.dark_stalls() == ""
+  expect guest.wrong_plugs() == "1 wrong plug" and guest.dark_stalls() == ""
   wait(1s)
   guest.choose("Unplug strip D")
-  expect wrong_plugs(guest) == "2 wrong plugs"
+  expect guest.wrong_plugs() == "2 wrong plugs"
 }

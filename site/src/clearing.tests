@@ -1,20 +1,16 @@
 // Her game is cleared only when she has chosen to clear it.
-import json
 import test_tabs { BoundingBox, css, wait }
-import ./calling { having_traced, seven, three }
+import ./helpers/games { answering_every_call, to_done_call, to_traced_call, to_win }
+import ./helpers/guest { Guest, resume, save }
 import ./planner/planner { plan_fair }
-import ./playing { Guest, resume, save, strip_c }
 import ./rules/cast { Evening }
 import ./rules/game { Move, tracing }
 import ./shapes/point { Point }
 
 with test_tabs
 
-// A clean run of the first fair, which plugging back in will win.
-const all_but_won: List<Move> = tracing(seven + three) + [Move.touch_plug(strip_c)]
-
 fn with_motion(moves: [Move], window: (Int, Int)) -> Guest {
-  guest = resume(:friday, 253, moves: json.encode(moves), has_calls: true)
+  guest = resume(:friday, 253, moves)
   guest.tab.set_reduced_motion(false)
   guest.tab.set_frame_rate(10)
   guest.tab.resize(window.0, window.1)
@@ -28,7 +24,7 @@ fn lower_half(guest: Guest, button: Str) -> Point {
 
 test "two taps on See it all keep her won game, however far apart they are" {
   set_time_limit(180s)
-  guest = with_motion(all_but_won + [:push_all_back], each((1024, 768), (390, 844), (375, 667)))
+  guest = with_motion(to_win, each((1024, 768), (390, 844), (375, 667)))
   won = guest.saved()
   for pause in [250ms, 450ms, 700ms, 1500ms] {
     pixel = lower_half(guest, "See it all")
@@ -47,7 +43,7 @@ test "two taps on See it all keep her won game, however far apart they are" {
 
 test "a click meant for See it all keeps her won game, after the view has drawn back by itself" {
   set_time_limit(120s)
-  guest = with_motion(all_but_won, (1280, 800))
+  guest = with_motion(to_done_call, (1280, 800))
   guest.tab.click("Plug back in")
   (won, pixel) = (guest.saved(), lower_half(guest, "See it all"))
   wait(each(1800ms, 3s))
@@ -78,7 +74,7 @@ fn moves_to(ending: Ending, evening: Evening) -> List<Move> {
   }) else panic("some stall has no job")
 
   moves = tracing(fair.nodes().reversed().filter(node => node != spare))
-    + fair.calls.flat_map(call => [Move.touch_plug(call.right_plug), :push_all_back])
+    + answering_every_call(evening, 253)
   match ending {
     :about_to_win => moves[..moves.size - 1]
     :won | :standing_back => moves
@@ -90,18 +86,18 @@ test "no number of taps on one spot of the bar clears a won game, on any evening
   set_time_limit(300s)
   (evening, width, height) =
     each((Evening.friday, 1280, 800), (:saturday, 375, 667), (:sunday, 568, 320))
-  guest = resume(evening, 253)
+  guest = resume(evening, 253, [])
   tab = guest.tab
   tab.set_frame_rate(2)
   tab.resize(width, height)
   for ending in Ending.all {
-    moves = json.encode(moves_to(ending, evening))
+    moves = moves_to(ending, evening)
     var button = 0
     loop {
       // This closes any dialog and brings the view back down, more quickly than a reload.
       tab.press("escape")
       tab.press_in(css(".jobs li:first-child button"), "enter")
-      save(tab, evening, 253, moves, has_calls: true)
+      save(tab, evening, 253, moves)
       expect tab.count(css("dialog, .finale")) == 0
       if ending == :standing_back { guest.choose("See it all") }
       box = tab.bounding_boxes(css(".choices button")).get(button) else break
@@ -119,10 +115,10 @@ test "going on takes two presses from any won game, and only the second clears i
     (:saturday, "On to Sunday", "Sunday on street 253"),
     (:sunday, "On to street 254", "Sunday on street 254"),
   )
-  guest = resume(evening, 253)
+  guest = resume(evening, 253, [])
   holding = moves_to(:holding_a_cord, evening)
   for moves in [moves_to(:won, evening), holding, holding + [:touch_plug(1)]] {
-    save(guest.tab, evening, 253, json.encode(moves), has_calls: true)
+    save(guest.tab, evening, 253, moves)
     won = guest.saved()
     guest.choose(onward)
     expect guest.saved() == won and guest.tab.has_text(css("dialog"), "clears your notebook")
@@ -132,7 +128,7 @@ test "going on takes two presses from any won game, and only the second clears i
 }
 
 test "the question about going on is dropped by Enter, by Escape, and when another tab moves on" {
-  guest = with_motion(all_but_won + [:push_all_back], (1280, 800))
+  guest = with_motion(to_win, (1280, 800))
   (tab, won) = (guest.tab, guest.saved())
   for key in ["enter", "escape"] {
     tab.press_in("On to Saturday", "enter")
@@ -142,7 +138,7 @@ test "the question about going on is dropped by Enter, by Escape, and when anoth
   }
 
   guest.choose("On to Saturday")
-  save(tab, :saturday, 253, json.encode(moves_to(:won, :saturday)), has_calls: true)
+  save(tab, :saturday, 253, moves_to(:won, :saturday))
   expect tab.count(css("dialog")) == 0 and tab.is_visible("On to Sunday")
 }
 
@@ -150,7 +146,7 @@ const chooser = "Friday on street 253"
 
 test "on a small phone, a second tap where she opened the dialog keeps her game" {
   set_time_limit(180s)
-  guest = with_motion(tracing(seven + three), each((375, 667), (360, 640), (390, 664)))
+  guest = with_motion(to_traced_call, each((375, 667), (360, 640), (390, 664)))
   for pause in [600ms, 1200ms] {
     pixel = guest.middle_pixel(chooser)
     for _ in 0..2 {
@@ -168,7 +164,7 @@ test "on a small phone, a second tap where she opened the dialog keeps her game"
 
 test "no number of taps on the button that opens the dialog clears her game, wherever that is" {
   set_time_limit(300s)
-  guest = having_traced(seven + three)
+  guest = resume(:friday, 253, to_traced_call)
   tab = guest.tab
   tab.set_frame_rate(2)
 

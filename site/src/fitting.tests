@@ -1,7 +1,7 @@
 // Whatever the window's shape, nothing is cut off at its sides.
-import json
 import test_tabs { BrowserTab, css, wait }
-import ./playing { resume }
+import ./helpers/games { winning }
+import ./helpers/guest { resume }
 import ./rules/game { Move, tracing }
 
 with test_tabs
@@ -27,12 +27,12 @@ test "the street, the buttons and the notebook fit across any window from 320 px
   set_time_limit(180s)
   scene = each(Scene.all)
   moves: List<Move> = if scene == :finale {
-    tracing(List.filled_by(27, i => 27 - i))
+    winning(:sunday, 871)
   } else {
     [:pick_up(21), :tug, :touch_plug(1)]
   }
 
-  tab = resume(:sunday, 871, moves: json.encode(moves)).tab
+  tab = resume(:sunday, 871, moves).tab
   divider = css("[role=separator]")
   match scene {
     :three_buttons => expect tab.count(css(".choices button")) == 3

@@ -1,8 +1,8 @@
 // The street moves by itself after some moves, and after a flick. A press mustn't suffer for it.
-import json { Json }
 import random
 import test_tabs { BoundingBox, css, wait }
-import ./playing { Guest, popcorn, resume, save }
+import ./helpers/games { popcorn }
+import ./helpers/guest { Guest, resume, save }
 import ./rules/cast { Evening }
 import ./rules/game { Game, Move }
 import ./shapes/aim { move_at }
@@ -12,7 +12,7 @@ import ./shapes/point { Point, center_of, middle_of, street_size }
 with test_tabs
 
 fn holding(node: Int, evening: Evening, width: Int, height: Int) -> Guest {
-  guest = resume(evening, 253, moves: json.encode([Move.pick_up(node)]), has_calls: true)
+  guest = resume(evening, 253, [Move.pick_up(node)])
   guest.tab.resize(width, height)
   wait(100ms)
   guest.tab.set_reduced_motion(false)
@@ -90,12 +90,6 @@ test "she can drag on from the touch that stopped a flick" {
   expect world(guest).x == touched_at.x - 60.0 and guest.saved() == before
 }
 
-data Log { moves: List<Move> }
-
-Log is Json
-
-fn moves_made(guest: Guest) -> List<Move> { json.decode<Log>(guest.saved() else "").moves }
-
 fn point_under(guest: Guest, picture: BoundingBox, pixel: Point) -> Point {
   (pixel - Point { x: picture.x, y: picture.y })
     * (street_size(guest.fair.ground).x / picture.width)
@@ -107,7 +101,7 @@ type Cause = tug | other_job | my_place | done_job
 fn set_gliding(guest: Guest, cause: Cause) {
   tab = guest.tab
   moves: List<Move> = [:pick_up(popcorn), :feel(popcorn, if cause == :done_job { 999 } else { 20 })]
-  save(tab, :friday, 253, json.encode(moves), has_calls: true)
+  save(tab, :friday, 253, moves)
   tab.scroll_by("The street", 300.0, 100.0)
   tab.click(match cause {
     :tug => "Tug for a hint"
@@ -127,7 +121,7 @@ test "whatever sets the street gliding, a press makes the move that was under it
   for i in 0..6 {
     set_gliding(guest, cause)
     wait(Duration.from_ms(40 * rng.below(8)))
-    (before, picture) = (moves_made(guest), world(guest))
+    (before, picture) = (guest.moves(), world(guest))
     game = Game.replay(Frozen.of(guest.fair), before)
 
     // The picture is drawn on whole pixels, so she aims where one either way makes no difference.
@@ -148,7 +142,7 @@ test "whatever sets the street gliding, a press makes the move that was under it
 
     time = Duration.from_ms(80 + rng.below(200))
     if i % 2 == 0 { hold_mouse(guest, pixel, time) } else { guest.tap_pixel(pixel, lasting: time) }
-    expect moves_made(guest).size == before.size + 1 and moves_made(guest).last() == aimed
+    expect guest.moves().size == before.size + 1 and guest.moves().last() == aimed
     if world(guest) != picture { presses_on_the_move += 1 }
     wait(600ms)
   }

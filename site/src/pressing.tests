@@ -1,6 +1,7 @@
 // People press twice by habit, and the second press mustn't be taken for another move.
 import test_tabs { css, role, wait }
-import ./playing { Guest, arrive, carousel, cotton_candy, popcorn, resume, save, strip_c }
+import ./helpers/games { carousel, cotton_candy, popcorn, strip_c }
+import ./helpers/guest { Guest, arrive, resume, save }
 import ./shapes/point { Point, center_of, middle_of }
 
 with test_tabs
@@ -75,13 +76,13 @@ fn press(guest: Guest, way: Way, slip: F64 = 0.0) {
 }
 
 fn start_afresh(guest: Guest) {
-  save(guest.tab, :friday, 253, "[\{\"pick_up\":{popcorn}}]")
+  save(guest.tab, :friday, 253, [:pick_up(popcorn)])
   wait(1s)
 }
 
 test "quick presses on the street make just one move, however they're made and whatever is there" {
   set_time_limit(180s)
-  (guest, way) = (resume(:friday, 253), each(Way.all))
+  (guest, way) = (resume(:friday, 253, []), each(Way.all))
   targets = [
     center_of(guest.fair.plug_cell(popcorn)),
     center_of(guest.fair.plug_cell(strip_c)),
@@ -105,7 +106,7 @@ test "quick presses on the street make just one move, however they're made and w
 
 test "the rest of a double press that closes the dialog doesn't reach the street" {
   set_time_limit(180s)
-  guest = resume(:friday, 253)
+  guest = resume(:friday, 253, [])
   guest.choose("Friday on street 253")
   (button, backdrop) = (guest.middle_pixel("Stay here"), Point { x: 300.0, y: 400.0 })
   guest.choose("Stay here")
@@ -130,7 +131,7 @@ test "the rest of a double press that closes the dialog doesn't reach the street
 
 test "a press counts after a pause, and at once if she has aimed again" {
   set_time_limit(180s)
-  (guest, way) = (resume(:friday, 253), each(Way.all))
+  (guest, way) = (resume(:friday, 253, []), each(Way.all))
   aim(guest, way, center_of(guest.fair.plug_cell(strip_c)))
   press(guest, way)
   expect guest.tab.count(css(".plug.out")) == 1

@@ -1,9 +1,9 @@
 // Tape, as it's drawn on the page.
-import json
 import random
 import test_tabs { css }
+import ./helpers/games { carousel, popcorn, strip_a, strip_b }
+import ./helpers/guest { Guest, arrive, resume, resume_exactly, save }
 import ./planner/planner { plan_fair }
-import ./playing { Guest, arrive, carousel, popcorn, resume, save, strip_a, strip_b }
 import ./rules/game { Game, Move, careless_move }
 import ./shapes/curves { curves_of }
 import ./shapes/point { Point, street_size }
@@ -50,7 +50,7 @@ test "tape appears at the move that traces a cord, and on that cord alone" {
 
 test "tape stays where it is through a pull, a reload and more tracing, until she starts over" {
   set_time_limit(120s)
-  guest = resume(:friday, 253, has_calls: true)
+  guest = resume(:friday, 253, [])
   guest.click_stall(carousel)
   guest.click_plug(carousel)
   first = patches_on(guest, carousel)
@@ -102,29 +102,29 @@ test "a click on tape is a click on its cord, which she has traced already" {
 }
 
 // Friday 253, won with three stars, as it was saved before there was tape.
-const earlier_win = `[{"pick_up":11},{"touch_plug":11},{"pick_up":13},{"touch_plug":13},`
+const earlier_win = `{"evening":"friday","number":253,"moves":`
+  + `[{"pick_up":11},{"touch_plug":11},{"pick_up":13},{"touch_plug":13},`
   + `{"touch_plug":5},{"pick_up":14},{"touch_plug":14},{"touch_plug":4},{"pick_up":2},`
   + `{"touch_plug":2},{"touch_plug":1},{"pick_up":8},{"touch_plug":8},{"touch_plug":3},`
-  + `{"pick_up":10},{"touch_plug":10},{"touch_plug":3},"push_all_back"]`
+  + `{"pick_up":10},{"touch_plug":10},{"touch_plug":3},"push_all_back"],"has_calls":true}`
 
 test "a game that was won before there was tape shows it when she stands back, and is unchanged" {
   set_time_limit(120s)
-  guest = resume(:friday, 253, moves: earlier_win, has_calls: true)
+  guest = resume_exactly(earlier_win)
   guest.choose("See it all")
   expect guest.tab.texts(css(".stars")) == ["★★★"]
   expect guest.tab.texts(css(".tally li")) == ["10 of 15 cords", "0 wrong plugs", "0 hints"]
   expect taped(guest) == [1, 2, 3, 4, 5, 8, 10, 11, 13, 14] and guest.dark_stalls() == ""
   street = guest.tab.bounding_box("The street")
   expect guest.tab.bounding_boxes(css(".tape rect")).all(box => box.overlaps(street))
-  expect guest.saved()
-    == `{"evening":"friday","number":253,"moves":` + earlier_win + `,"has_calls":true}`
+  expect guest.saved() == earlier_win
 }
 
 test "through a careless Sunday, just the traced cords are taped, each piece where it belongs" {
   set_time_limit(180s)
   var game = Game(Frozen.of(plan_fair(:sunday, 871)))
   var rng = random.new(7), moves = List<Move>()
-  guest = resume(:sunday, 871, has_calls: true)
+  guest = resume(:sunday, 871, [])
   for traced_count in [1, 9, 19, 27] {
     while game.traced_count() < traced_count {
       move = careless_move(edit rng, game)
@@ -132,7 +132,7 @@ test "through a careless Sunday, just the traced cords are taped, each piece whe
       moves.push(move)
     }
 
-    save(guest.tab, :sunday, 871, json.encode(moves), has_calls: true)
+    save(guest.tab, :sunday, 871, moves)
     expect taped(guest) == game.fair.nodes().filter(node => game.is_traced[node])
   }
 

@@ -1,9 +1,9 @@
-import json
 import test_tabs { css, open_tab, wait }
-import ../playing {
-  Guest, arrive, carousel, castle, cotton_candy, fortunes, ice_cream, lemonade, popcorn, resume,
-  save, strip_a, strip_b, strip_c, strip_d, strip_e,
+import ../helpers/games {
+  carousel, castle, cotton_candy, fortunes, ice_cream, lemonade, popcorn, strip_a, strip_b, strip_c,
+  strip_d, strip_e, to_done_call, to_win,
 }
+import ../helpers/guest { Guest, arrive, resume, save }
 import ../rules/game { tracing }
 
 with test_tabs
@@ -50,22 +50,23 @@ test "a whole evening: three errands, the socket, a call, the view of it all, an
   expect tab.is_visible("Saturday on street 253") and tab.count(css(".stall")) == 14
 }
 
-// Traces every cord of the first fair. The last move wins.
-const winning = tracing(List.filled_by(15, i => 15 - i))
-
 fn share_in_view(guest: Guest) -> F64 {
   (world, frame) = (guest.tab.bounding_box(css(".world")), guest.tab.bounding_box("The street"))
   min(frame.width / world.width, 1.0) * min(frame.height / world.height, 1.0)
 }
 
-// These leave her holding strip D's cord, which is the last that any job needs.
-const all_but_strip_d = tracing([popcorn, strip_b, strip_e, carousel, strip_a, castle])
+// In a game from before there were calls, strip D's cord is then all that stands between her and
+// the win. She's holding it.
+fn at_last_job_before_calls() -> Guest {
+  cords = [popcorn, strip_b, strip_e, carousel, strip_a, castle]
+  resume(:friday, 253, tracing(cords), era: :before_calls)
+}
 
 const waiting_words = "Every job is done, but a plug is still out. Plug back in to win."
 
-test "doing the last job in the dark doesn't win, until she plugs back in" {
+test "without calls, doing the last job in the dark doesn't win, until she plugs back in" {
   set_time_limit(120s)
-  guest = resume(:friday, 253, moves: json.encode(all_but_strip_d))
+  guest = at_last_job_before_calls()
   tab = guest.tab
   guest.click_plug(strip_e)
   expect not tab.is_visible(waiting_words)
@@ -84,9 +85,9 @@ test "doing the last job in the dark doesn't win, until she plugs back in" {
   expect tab.is_visible("Friday is saved!") and tab.texts(css(".stars")) == ["★★★"]
 }
 
-test "a hint still counts while the win waits, and the plug itself can be put back to win" {
+test "without calls, a hint counts while the win waits, and the plug itself can be put back to win" {
   set_time_limit(120s)
-  guest = resume(:friday, 253, moves: json.encode(all_but_strip_d))
+  guest = at_last_job_before_calls()
   tab = guest.tab
   for plug in [popcorn, strip_d] { guest.click_plug(plug) }
   expect tab.count(css(".finale")) == 0
@@ -99,9 +100,9 @@ test "a hint still counts while the win waits, and the plug itself can be put ba
   expect not tab.has_text(css(".speech"), "can cost a hint")
 }
 
-test "pulling the big plug doesn't undo the win, even after a reload" {
+test "without calls, pulling the big plug doesn't undo the win, even after a reload" {
   set_time_limit(120s)
-  guest = resume(:friday, 253, moves: json.encode(all_but_strip_d))
+  guest = at_last_job_before_calls()
   tab = guest.tab
   guest.click_plug(strip_d)
   guest.choose("Pull the big plug")
@@ -113,7 +114,7 @@ test "pulling the big plug doesn't undo the win, even after a reload" {
 
 test "starting a won fair again in another tab doesn't leave the whole street in view" {
   set_time_limit(120s)
-  guest = resume(:friday, 253, moves: json.encode(winning))
+  guest = resume(:friday, 253, to_win)
   guest.choose("See it all")
   other = open_tab("/")
   other.click("Friday on street 253")
@@ -124,18 +125,18 @@ test "starting a won fair again in another tab doesn't leave the whole street in
 
 test "until she has won she sees only a patch, whenever a won game is replaced, and by whatever" {
   set_time_limit(180s)
-  guest = resume(:friday, 253)
+  guest = resume(:friday, 253, [])
   guest.tab.set_reduced_motion(false)
   guest.tab.set_frame_rate(4)
-  (all_but_last, number) = (winning[..winning.size - 1], each(253, 254))
+  number = each(253, 254)
 
   // The view pauses after the win, then draws back, and then rests.
   for pause in [500ms, 1900ms, 4s] {
-    save(guest.tab, :friday, 253, json.encode(all_but_last + [:feel(strip_e, 999)]))
-    guest.tab.click("Try this plug")
+    save(guest.tab, :friday, 253, to_done_call)
+    guest.tab.click("Plug back in")
     wait(pause)
-    expect guest.tab.count(css(".done")) == 4
-    save(guest.tab, :friday, number, "[]")
+    expect guest.tab.count(css(".done")) == 5 and guest.tab.is_visible("See it all")
+    save(guest.tab, :friday, number, [])
     for _ in 0..4 {
       expect share_in_view(guest) < 0.2
       wait(700ms)
@@ -163,8 +164,8 @@ fn resize(guest: Guest, size: (Int, Int)) {
 
 test "the finale keeps the whole street in view as the window changes size" {
   set_time_limit(120s)
-  guest = resume(:friday, 253, moves: json.encode(all_but_strip_d))
-  guest.click_plug(strip_d)
+  guest = resume(:friday, 253, to_done_call)
+  guest.click_plug(strip_c)
   expect sees_whole_street(guest)
   for size in [(800, 800), (390, 844), (1280, 500)] {
     resize(guest, size)
@@ -214,10 +215,10 @@ const windows = [(390, 844), (844, 390), (1600, 900), (720, 720)]
 
 test "the whole street stays in view in any window, however she came to see it" {
   set_time_limit(180s)
-  guest = resume(:friday, 253, moves: json.encode(all_but_strip_d + [:feel(strip_d, 999)]))
+  guest = resume(:friday, 253, to_done_call)
   guest.tab.set_reduced_motion(false)
   guest.tab.set_frame_rate(4)
-  guest.tab.click("Try this plug")
+  guest.tab.click("Plug back in")
   pass_time(guest, each(Pastime.all))
   for size in windows {
     resize(guest, size)
@@ -228,7 +229,7 @@ test "the whole street stays in view in any window, however she came to see it" 
 
 test "once she has zoomed in on the finale, changing the window leaves her there" {
   set_time_limit(120s)
-  guest = resume(:friday, 253, moves: json.encode(winning))
+  guest = resume(:friday, 253, to_win)
   guest.choose("See it all")
   for _ in 0..each(1, 4) { guest.tab.press_in("The street", "=") }
   before = guest.tab.bounding_box(css(".world"))

@@ -1,6 +1,6 @@
-import json
 import test_tabs { css, wait }
-import ../playing { Guest, arrive, carousel, popcorn, resume, strip_b, strip_a, strip_e }
+import ../helpers/games { carousel, popcorn, strip_a, strip_b, strip_e }
+import ../helpers/guest { Guest, arrive, resume }
 import ../rules/game { tracing }
 
 with test_tabs
@@ -52,7 +52,7 @@ test "on a phone the notebook goes below the street, and nothing spills over" {
 }
 
 test "on a small phone the notebook fits, either way up, and its longest name is whole" {
-  tab = resume(:friday, 253, moves: json.encode(tracing([popcorn, strip_b]))).tab
+  tab = resume(:friday, 253, tracing([popcorn, strip_b])).tab
   for (width, height) in [(568, 320), (320, 568)] {
     tab.resize(width, height)
     wait(1s)

@@ -1,5 +1,6 @@
 import test_tabs { css, open_blank_tab, open_tab, wait }
-import ../playing { arrive, popcorn, resume, save }
+import ../helpers/games { popcorn }
+import ../helpers/guest { Era, arrive, resume, resume_exactly, save }
 import ../rules/cast { Evening }
 import ../shapes/point { Point }
 
@@ -18,14 +19,15 @@ test "a reload keeps her diagram, and returns to her place" {
   expect guest.sees(".place") and guest.sees("[data-stall=carousel]")
 }
 
-// This has each kind of move, as it's saved today. If it fails, players' saves have changed too.
+// This has each kind of move, as it's saved today, in a game from before there were calls. If it
+// fails, players' saves have changed too.
 test "a saved game still means what it did" {
   moves = """
     [\{"pick_up":16}, \{"touch_plug":16}, \{"pick_up":12}, \{"touch_plug":5}, "push_all_back",
     \{"touch_plug":12}, \{"touch_plug":4}, \{"pick_up":21}, \{"feel":[21,20]}, "tug",
     \{"touch_plug":10}]
     """
-  guest = resume(:sunday, 871, moves: moves)
+  guest = resume_exactly(`{"evening":"sunday","number":871,"moves":` + moves + "}")
   tab = guest.tab
   expect tab.texts(css(".done")) == ["Mabel's popcorn machine (done)", "Gus's Ferris wheel (done)"]
   expect tab.texts(css(".tally li")) == ["3 of 27 cords", "2 wrong plugs", "1 hint"]
@@ -37,13 +39,14 @@ test "a saved game still means what it did" {
   expect Point { x: ring[0], y: ring[1] }.cell() == guest.fair.cord(21).cells[32]
 }
 
+// This game is from before there were calls too.
 test "a save holds only moves, so one that was won in the dark, by guessing, is judged afresh" {
   moves = """
     [\{"pick_up":11}, \{"feel":[13,20]}, \{"touch_plug":11}, \{"pick_up":2}, \{"touch_plug":2},
     \{"touch_plug":1}, \{"pick_up":13}, \{"touch_plug":13}, \{"touch_plug":5}, \{"pick_up":14},
     \{"touch_plug":14}, \{"touch_plug":1}, \{"touch_plug":4}]
     """
-  guest = resume(:friday, 253, moves: moves)
+  guest = resume_exactly(`{"evening":"friday","number":253,"moves":` + moves + "}")
   expect guest.tab.texts(css(".tally li")) == ["7 of 15 cords", "0 wrong plugs", "1 hint"]
   expect guest.tab.count(css(".waiting")) == 1
   guest.choose("Plug back in")
@@ -54,7 +57,7 @@ test "a new game is saved as having calls, and an earlier one never gains them a
   tab = open_tab("/")
   tab.click("Help Mabel")
   expect tab.stored(:local, "game")?.contains(`"has_calls":true`) == true
-  save(tab, :friday, 253, "[]")
+  save(tab, :friday, 253, [], era: :before_calls)
   tab.click("Otto's carousel")
   expect tab.stored(:local, "game")?.contains(`"has_calls":true`) == false
   tab.click(first_fair)
@@ -98,7 +101,7 @@ test "opening the fair that she's playing keeps her game, and only Start over cl
 }
 
 test "the same evening on another street is another fair" {
-  guest = resume(:friday, 253, moves: `[{"pick_up":11}, "tug"]`)
+  guest = resume(:friday, 253, [:pick_up(popcorn), :tug])
   tab = guest.tab
   guest.choose(first_fair)
   tab.type("Street number", "254")
@@ -110,7 +113,7 @@ test "the same evening on another street is another fair" {
 test "the dialog warns as soon as another tab has left the fair that's chosen" {
   guest = arrive()
   guest.choose(first_fair)
-  save(guest.tab, :sunday, 12, "[]")
+  save(guest.tab, :sunday, 12, [])
   expect not guest.tab.is_visible("Start over")
   expect guest.tab.has_text(css(".outcome"), "clears your notebook")
 }
@@ -121,7 +124,7 @@ type Exit = open_button | enter | enter_in_field | stay_here | escape
 test "with her own fair chosen, no ordinary way out of the dialog touches her game" {
   set_time_limit(180s)
   (tab, evening) = (open_blank_tab(), each(Evening.friday, :saturday))
-  save(tab, evening, 253, `[{"pick_up":11}, "tug"]`)
+  save(tab, evening, 253, [:pick_up(11), :tug], era: each(Era.all))
   tab.visit("/")
   before = tab.stored(:local, "game")
   for detour in Detour.all {

@@ -1,10 +1,10 @@
 // These read the drawing back, since no claim says what a view draws.
-import json
 import test_tabs { BrowserTab, css }
+import ../helpers/games { carousel, castle, popcorn, strip_a, strip_c, tracing_every_cord }
+import ../helpers/guest { Guest, arrive, resume, save }
 import ../planner/planner { plan_fair }
-import ../playing { Guest, arrive, resume, save }
 import ../rules/cast { Evening }
-import ../rules/game { tracing }
+import ../rules/game { Move, tracing }
 import ../rules/grid { Cell }
 import ../shapes/curves { Arc, curves_of }
 import ../shapes/point { Point, center_of, street_size }
@@ -36,11 +36,11 @@ test "each cord is drawn from what it powers to a plug of its color, in the stri
   tab = arrive().tab
   plugs = tab.bounding_boxes(css(".plug"))
   cords: List<(Int, Text, Text, Text)> = [
-    (playing.popcorn, "stall=popcorn", "green", "B"),
-    (playing.carousel, "stall=carousel", "green", "A"),
-    (playing.castle, "stall=castle", "orange", "D"),
-    (playing.strip_a, "strip=A", "blue", "B"),
-    (playing.strip_c, "strip=C", "pink", "E"),
+    (popcorn, "stall=popcorn", "green", "B"),
+    (carousel, "stall=carousel", "green", "A"),
+    (castle, "stall=castle", "orange", "D"),
+    (strip_a, "strip=A", "blue", "B"),
+    (strip_c, "strip=C", "pink", "E"),
   ]
   for (node, owner, color, strip) in cords {
     (start, end) = ends_of(tab, node)
@@ -62,9 +62,9 @@ test "each cover is clipped to the plot that the rules know" {
   }
 }
 
-fn arrive_each_evening(moves: Str = "[]") -> Guest {
+fn arrive_each_evening(moves: [Move]) -> Guest {
   (evening, number) = each((Evening.friday, 3), (Evening.saturday, 40), (Evening.sunday, 999))
-  resume(evening, number, moves: moves)
+  resume(evening, number, moves)
 }
 
 // The arcs in a length of cord, whose outline, jacket and marking all have to follow one path.
@@ -121,7 +121,7 @@ fn terminal_of(guest: Guest, node: Int) -> Text {
 
 test "every cord is drawn along its measured curve, from its owner to a plug in its feeder" {
   set_time_limit(180s)
-  guest = arrive_each_evening()
+  guest = arrive_each_evening([])
   (tab, curves, street) = (guest.tab, curves_of(guest.fair), placement(guest))
   fixtures = guest.fair.nodes().map(node => tab.bounding_box(css(terminal_of(guest, node))))
   (plugs, casings) = (tab.bounding_boxes(css(".plug")), tab.bounding_boxes(css(".casing")))
@@ -142,7 +142,7 @@ test "every cord is drawn along its measured curve, from its owner to a plug in 
 
 test "at each crossing, and nowhere else, a piece of just one cord is drawn again, in its color" {
   set_time_limit(180s)
-  guest = arrive_each_evening()
+  guest = arrive_each_evening([])
   var passes = Map<Cell, List<Bool>>()
   for node in 1..guest.fair.fixtures.size {
     (arcs, bridges) = (arcs_of(guest, "cord", node), arcs_of(guest, "bridges", node))
@@ -157,7 +157,7 @@ test "at each crossing, and nowhere else, a piece of just one cord is drawn agai
 }
 
 test "the pieces on top are painted after all of the cords, then the tape, and the covers last" {
-  tab = resume(:friday, 253, moves: json.encode(tracing([playing.popcorn]))).tab
+  tab = resume(:friday, 253, tracing([popcorn])).tab
   layers = ["[data-cord]", "[data-bridges]", ".tape", ":is(.strip, .socket)", ".plug", ".cover"]
   for i in 1..layers.size {
     expect tab.count(css("{layers[i - 1]} + {layers[i]}")) == 1
@@ -171,7 +171,7 @@ test "the pieces on top are painted after all of the cords, then the tape, and t
 
 test "a pulled plug is drawn beside its outlet, where a click finds it" {
   set_time_limit(180s)
-  guest = arrive_each_evening(moves: `[{"touch_plug":1},{"touch_plug":2},{"touch_plug":15}]`)
+  guest = arrive_each_evening([:touch_plug(1), :touch_plug(2), :touch_plug(15)])
   expect guest.tab.count(css(".plug.out")) == 3
   street = placement(guest)
   for node in [1, 2, 15] {
@@ -185,10 +185,10 @@ test "a pulled plug is drawn beside its outlet, where a click finds it" {
 test "each plug darkens just the stalls and strips beyond it" {
   set_time_limit(180s)
   fair = plan_fair(:sunday, 999)
-  mending = tracing(fair.nodes().reversed())
-  guest = resume(:sunday, 999, moves: json.encode(mending))
+  mending = tracing_every_cord(:sunday, 999)
+  guest = resume(:sunday, 999, mending)
   for plug in 1..fair.fixtures.size {
-    save(guest.tab, :sunday, 999, json.encode(mending + [:touch_plug(plug)]))
+    save(guest.tab, :sunday, 999, mending + [:touch_plug(plug)])
     var dark: List<Int> = [plug]
     for node in plug..fair.fixtures.size {
       if dark.has(fair.wiring.feeders[node]) { dark.push(node) }

@@ -1,9 +1,8 @@
 // The diagram's claims are about its layout. This reads back what's drawn from that.
-import json
 import random
 import test_tabs { BoundingBox, css }
+import ../helpers/guest { resume }
 import ../planner/planner { plan_fair }
-import ../playing { resume }
 import ../rules/game { Game, Move, careless_move }
 
 with test_tabs
@@ -24,7 +23,7 @@ test "the diagram draws just the traced cords, each into its own strip, with not
     moves.push(move)
   }
 
-  tab = resume(:sunday, 871, moves: json.encode(moves), has_calls: true).tab
+  tab = resume(:sunday, 871, moves).tab
   shown = lay_out(game).map(symbol => symbol.node)
   traced = game.fair.nodes().filter(node => game.is_traced[node])
   for node in shown {

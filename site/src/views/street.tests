@@ -1,8 +1,7 @@
-import json
 import random
 import test_tabs { BrowserTab, css, open_tab, wait }
-import ../playing { arrive, popcorn, resume, strip_c }
-import ../rules/game { tracing }
+import ../helpers/games { popcorn, strip_c, to_win }
+import ../helpers/guest { arrive, resume }
 import ../rules/grid { Heading, Plot }
 import ../shapes/point { Point, center_of, middle_of }
 
@@ -86,8 +85,7 @@ const panels = ".window > :not(#street, .finale), .finale > :not(.burst)"
 test "no click reaches the street through something that's drawn in front of it" {
   set_time_limit(120s)
   has_won = each(false, true)
-  traced = List.filled_by(if has_won { 15 } else { 0 }, i => 15 - i)
-  guest = resume(:friday, 253, moves: json.encode(tracing(traced)))
+  guest = resume(:friday, 253, if has_won { to_win } else { [] })
   if has_won {
     // She comes close enough for the street to fill the frame, and the finale stays up.
     guest.choose("See it all")
@@ -134,7 +132,7 @@ table arrow(heading: Heading) -> Str {
 
 test "only the arrows move the crosshair, and it stays in sight, in the open and at every edge" {
   set_time_limit(180s)
-  guest = resume(:friday, 253)
+  guest = resume(:friday, 253, [])
   (tab, ground) = (guest.tab, guest.fair.ground)
   street = Plot { ..ground, y: 0, height: ground.y + ground.height }
   tab.press_in("The street", "left")

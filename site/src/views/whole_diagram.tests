@@ -1,8 +1,7 @@
-import json
 import test_tabs { BoundingBox, css, wait }
-import ../calling { having_traced, seven, three, with_every_cord_traced, wrong_plugs }
+import ../helpers/games { to_traced_call, tracing_every_cord }
+import ../helpers/guest { Guest, resume, save }
 import ../planner/planner { plan_fair }
-import ../playing { Guest, resume, save }
 import ../rules/game { Game, Move, tracing }
 import ../shapes/point { center_of }
 
@@ -62,7 +61,7 @@ fn moves_to_last_cord() -> List<Move> {
 test "on a phone, Sunday's third call offers the whole diagram once it's traced, at no cost" {
   set_time_limit(180s)
   moves = moves_to_last_cord()
-  guest = resume(:sunday, 253, moves: json.encode(moves), has_calls: true)
+  guest = resume(:sunday, 253, moves)
   tab = guest.tab
   resize(guest, 390, 844)
   expect tab.has_text(css(".call"), "Trace both to the socket.") and not is_offered(guest)
@@ -89,7 +88,7 @@ test "on a phone, Sunday's third call offers the whole diagram once it's traced,
 
 test "it's offered just while some of the diagram is out of view, whatever has moved it" {
   set_time_limit(180s)
-  guest = having_traced(seven + three)
+  guest = resume(:friday, 253, to_traced_call)
   tab = guest.tab
   expect tab.has_text(css(".call"), "Now choose a plug to pull.") and not is_offered(guest)
   for (height, is_cut_off) in [(450, true), (800, false), (450, true)] {
@@ -122,7 +121,7 @@ fn scroll_page(guest: Guest, distance: F64) {
 
 test "it's offered when the notebook holds the diagram, but runs off a tiny window" {
   set_time_limit(120s)
-  guest = having_traced(seven + three)
+  guest = resume(:friday, 253, to_traced_call)
   resize(guest, 300, 290)
   scroll_page(guest, 1000.0)
   (diagram, notebook) = (css(".notebook .schematic"), css(".notebook"))
@@ -137,7 +136,7 @@ test "it's offered when the notebook holds the diagram, but runs off a tiny wind
 
 test "the largest diagram is all in view with the call's names, in any window" {
   set_time_limit(180s)
-  guest = with_every_cord_traced(:sunday, 871)
+  guest = resume(:sunday, 871, tracing_every_cord(:sunday, 871))
   guest.choose(show)
   for (width, height) in [
     (1280, 800), (1024, 720), (390, 844), (844, 390), (320, 568), (568, 320),
@@ -153,7 +152,7 @@ test "the largest diagram is all in view with the call's names, in any window" {
 
 test "a wrong pull closes it and is counted, and putting a plug back leaves it open" {
   set_time_limit(180s)
-  guest = having_traced(seven + three)
+  guest = resume(:friday, 253, to_traced_call)
   tab = guest.tab
   resize(guest, 390, 844)
   for strip in ["D", "E", "C"] {
@@ -162,7 +161,7 @@ test "a wrong pull closes it and is counted, and putting a plug back leaves it o
     expect not is_shown(guest)
   }
 
-  expect wrong_plugs(guest) == "2 wrong plugs"
+  expect guest.wrong_plugs() == "2 wrong plugs"
   guest.choose(show)
   expect tab.has_text(css(".request"), "Choose just one plug to leave out.")
   before = guest.saved()
@@ -176,12 +175,12 @@ test "a wrong pull closes it and is counted, and putting a plug back leaves it o
 
 test "it closes when another tab does the call, and doesn't come back with the next" {
   set_time_limit(120s)
-  guest = with_every_cord_traced(:saturday, 253)
+  guest = resume(:saturday, 253, tracing_every_cord(:saturday, 253))
   resize(guest, 390, 844)
   guest.choose(show)
   answer: List<Move> = [:touch_plug(guest.fair.calls[0].right_plug), :push_all_back]
-  moves = tracing(guest.fair.nodes().reversed()) + answer
-  save(guest.tab, :saturday, 253, json.encode(moves), has_calls: true)
+  moves = tracing_every_cord(:saturday, 253) + answer
+  save(guest.tab, :saturday, 253, moves)
   wait(1s)
   expect not is_shown(guest) and is_offered(guest)
 }
@@ -189,7 +188,7 @@ test "it closes when another tab does the call, and doesn't come back with the n
 test "the button fits beside all the others, with the call's names still in view" {
   set_time_limit(180s)
   moves = tracing(List.filled_by(26, i => 26 - i)) + [Move.pick_up(27), :touch_plug(1)]
-  guest = resume(:sunday, 253, moves: json.encode(moves), has_calls: true)
+  guest = resume(:sunday, 253, moves)
   for (width, height) in [(1280, 800), (390, 844), (844, 390), (320, 568), (568, 320)] {
     resize(guest, width, height)
     expect guest.tab.count(css(".choices button")) == 4
@@ -206,7 +205,7 @@ test "the button fits beside all the others, with the call's names still in view
 
 test "the rest of a double press that opens or closes it makes no move" {
   set_time_limit(180s)
-  guest = with_every_cord_traced(:sunday, 253)
+  guest = resume(:sunday, 253, tracing_every_cord(:sunday, 253))
   tab = guest.tab
   resize(guest, 390, 844)
   before = guest.saved()
@@ -233,7 +232,7 @@ test "the rest of a double press that opens or closes it makes no move" {
 test "a tap on a strip's letter or a stall's symbol pulls no plug beside it" {
   set_time_limit(180s)
   moves = moves_to_last_cord() + [Move.touch_plug(27)]
-  guest = resume(:sunday, 253, moves: json.encode(moves), has_calls: true)
+  guest = resume(:sunday, 253, moves)
   tab = guest.tab
   resize(guest, 390, 844)
   guest.choose(show)

@@ -1,33 +1,17 @@
-// Helpers for page tests. They play the first fair by the same gestures as a person.
-//
-// socket ── E ─┬─ B ─┬─ A* ── carousel, band
-//              │     └─ popcorn*, wheel
-//              ├─ C ─┬─ D* ── fortunes, castle
-//              │     └─ cotton candy, ducks
-//              └─ ice cream, lemonade                   A star marks a loose plug.
+// Opens a game in a tab, and plays it by the same gestures as a person.
+import json { Json }
 import test_tabs { BrowserTab, css, open_blank_tab, open_tab, wait }
-import ./planner/planner { plan_fair }
-import ./rules/cast { Evening }
-import ./rules/fair { Fair }
-import ./shapes/curves { curves_of }
-import ./shapes/point { Point, center_of, middle_of, street_size }
-import ./state/session { first_fair_number }
-
-pub const strip_e = 1
-pub const strip_b = 2
-pub const strip_c = 3
-pub const strip_d = 4
-pub const strip_a = 5
-pub const ice_cream = 6
-pub const lemonade = 7
-pub const cotton_candy = 8
-pub const fortunes = 10
-pub const popcorn = 11
-pub const carousel = 13
-pub const castle = 14
+import ../planner/planner { plan_fair }
+import ../rules/cast { Evening }
+import ../rules/fair { Fair }
+import ../rules/game { Move }
+import ../shapes/curves { curves_of }
+import ../shapes/point { Point, center_of, middle_of, street_size }
+import ../state/session { first_fair_number }
 
 pub data Guest { tab: BrowserTab, fair: Fair }
 
+// She comes for the first time, with nothing saved.
 pub fn arrive() -> Guest {
   tab = open_tab("/")
   tab.set_frame_rate(4)
@@ -35,24 +19,38 @@ pub fn arrive() -> Guest {
   Guest { tab, fair: plan_fair(:friday, first_fair_number) }
 }
 
-// Saves a game in any fair, as another tab would. Its moves are in JSON. One that has no calls is
-// written as it was before there were any.
-pub fn save(tab: BrowserTab, evening: Evening, number: Int, moves: Str, has_calls: Bool = false) {
-  calls = if has_calls { `,"has_calls":true` } else { "" }
-  tab.store(
-    :local,
-    "game",
-    "\{\"evening\":\"{evening.name}\",\"number\":{number},\"moves\":{moves}{calls}}",
-  )
+// A game that was saved before there were repair calls goes on without them. A test plays today's
+// game unless it says otherwise.
+pub type Era = today | before_calls
+
+fn text_of_save(evening: Evening, number: Int, moves: [Move], era: Era) -> Text {
+  calls = if era == :today { `,"has_calls":true` } else { "" }
+  "\{\"evening\":\"{evening.name}\",\"number\":{number},\"moves\":{json.encode(moves)}{calls}}"
 }
 
-pub fn resume(evening: Evening, number: Int, moves: Str = "[]", has_calls: Bool = false) -> Guest {
+// Saves a game, as another tab would.
+pub fn save(tab: BrowserTab, evening: Evening, number: Int, moves: [Move], era: Era = :today) {
+  tab.store(:local, "game", text_of_save(evening, number, moves, era))
+}
+
+// She comes back to a saved game, with motion reduced.
+pub fn resume(evening: Evening, number: Int, moves: [Move], era: Era = :today) -> Guest {
+  resume_exactly(text_of_save(evening, number, moves, era))
+}
+
+// The same, for a test that pins a save's text.
+pub fn resume_exactly(text: Str) -> Guest {
   tab = open_blank_tab()
-  save(tab, evening, number, moves, has_calls: has_calls)
+  tab.store(:local, "game", text)
   tab.set_reduced_motion(true)
   tab.visit("/")
-  Guest { tab, fair: plan_fair(evening, number) }
+  saved = json.decode<Save>(text)
+  Guest { tab, fair: plan_fair(saved.evening, saved.number) }
 }
+
+data Save { evening: Evening, number: Int, moves: List<Move> }
+
+Save is Json
 
 pub fn Guest.pixel_of(self, point: Point) -> Point {
   (world, frame) = (@tab.bounding_box(css(".world")), @tab.bounding_box("The street"))
@@ -110,6 +108,10 @@ pub fn Guest.choose(self, button: Str) {
 
 // The saved game, which changes with every move.
 pub fn Guest.saved(self) -> Text? { @tab.stored(:local, "game") }
+
+pub fn Guest.moves(self) -> List<Move> { json.decode<Save>(@saved() else "").moves }
+
+pub fn Guest.wrong_plugs(self) -> Text { @tab.texts(css(".tally li"))[1] }
 
 pub fn Guest.hears(self) -> Text { @tab.texts(css(".words"))[0] }
 
