@@ -8,7 +8,7 @@ import ./helpers/guest { Guest, arrive, resume, save }
 import ./planner/planner { plan_fair }
 import ./rules/cast { Evening }
 import ./rules/game { Move, tracing }
-import ./shapes/point { cell_size, street_size }
+import ./shapes/point { cell_size }
 import ./story/speech
 
 with test_tabs
@@ -122,14 +122,13 @@ test "sparks stay in their stalls and below the cords, and move unless motion is
   guest = resume(:saturday, 253, tracing_every_cord(:saturday, 253))
   tab = guest.tab
   expect tab.count(css(".sparks")) == 2 and tab.count(css("#tangle .sparks")) == 0
-  street = tab.bounding_box(css(".world"))
-  scale = street.width / street_size(guest.fair.ground).x * F64(cell_size)
   for node in [guest.fair.calls[0].first, guest.fair.calls[0].second] {
     (plot, name) = (guest.fair.fixtures[node].plot, guest.fair.appliance(node)?.name else "")
-    box = tab.bounding_box(css("[data-stall={name}] .sparks"))
-    (left, top) = ((box.x - street.x) / scale, (box.y - street.y) / scale)
-    expect F64(plot.x) < left and left + box.width / scale < F64(plot.x + plot.width)
-    expect F64(plot.y) < top and top + box.height / scale < F64(plot.y + plot.height)
+    sparks = guest.placement().patch_under(tab.bounding_box(css("[data-stall={name}] .sparks")))
+    top_left = (sparks.middle - sparks.size / 2.0) / F64(cell_size)
+    bottom_right = (sparks.middle + sparks.size / 2.0) / F64(cell_size)
+    expect F64(plot.x) < top_left.x and bottom_right.x < F64(plot.x + plot.width)
+    expect F64(plot.y) < top_left.y and bottom_right.y < F64(plot.y + plot.height)
   }
 
   // A spark that's animated is almost never at its full size, whatever the browser's clock says.

@@ -1,13 +1,13 @@
 // The street moves by itself after some moves, and after a flick. A press mustn't suffer for it.
 import random
-import test_tabs { BoundingBox, css, wait }
+import test_tabs { css, wait }
 import ./helpers/games { popcorn }
 import ./helpers/guest { Guest, resume, save }
 import ./rules/cast { Evening }
 import ./rules/game { Game, Move }
 import ./shapes/aim { move_at }
 import ./shapes/curves { curves_of }
-import ./shapes/point { Point, center_of, middle_of, street_size }
+import ./shapes/point { Point, center_of, middle_of }
 
 with test_tabs
 
@@ -19,8 +19,6 @@ fn holding(node: Int, evening: Evening, width: Int, height: Int) -> Guest {
   guest.tab.set_frame_rate(25)
   guest
 }
-
-fn world(guest: Guest) -> BoundingBox { guest.tab.bounding_box(css(".world")) }
 
 fn hold_mouse(guest: Guest, pixel: Point, time: Duration) {
   guest.tab.point_at(css("main"), pixel.x, pixel.y)
@@ -45,9 +43,9 @@ fn flick(guest: Guest, by: Point) {
   guest.tab.finger_down("The street", from.x, from.y)
   guest.tab.finger_move("The street", from.x + by.x, from.y + by.y)
   guest.tab.finger_up()
-  let_go_at = world(guest)
+  let_go_at = guest.placement()
   wait(80ms)
-  expect world(guest) != let_go_at
+  expect guest.placement() != let_go_at
 }
 
 const sundays_cotton_candy = 22
@@ -60,11 +58,11 @@ test "a finger that's put down after a flick stops the street, and makes no move
   var rng = random.new(each(0..4))
   for i in 0..10 {
     flick(guest, Point { x: if i % 2 == 0 { 90.0 } else { -90.0 }, y: 40.0 * rng.float() - 20.0 })
-    touched_at = world(guest)
+    touched_at = guest.placement()
     pixel = Point { x: frame.width * rng.float(), y: 60.0 + (frame.height - 80.0) * rng.float() }
     guest.tap_pixel(pixel, lasting: 120ms)
     wait(80ms)
-    expect world(guest) == touched_at and guest.saved() == before
+    expect guest.placement() == touched_at and guest.saved() == before
   }
 
   // A second later, a tap is a tap again.
@@ -80,19 +78,14 @@ test "she can drag on from the touch that stopped a flick" {
   guest = holding(popcorn, :friday, 390, 844)
   before = guest.saved()
   flick(guest, Point { x: 90.0 })
-  touched_at = world(guest)
+  touched_at = guest.placement()
   guest.tab.finger_down("The street", 200.0, 200.0)
   wait(120ms)
   guest.tab.finger_move("The street", 140.0, 200.0)
   wait(1s)
   guest.tab.finger_up()
   wait(1s)
-  expect world(guest).x == touched_at.x - 60.0 and guest.saved() == before
-}
-
-fn point_under(guest: Guest, picture: BoundingBox, pixel: Point) -> Point {
-  (pixel - Point { x: picture.x, y: picture.y })
-    * (street_size(guest.fair.ground).x / picture.width)
+  expect guest.placement().corner.x == touched_at.corner.x - 60.0 and guest.saved() == before
 }
 
 // Each sets the street gliding. After a job is done, it waits a little first.
@@ -121,7 +114,7 @@ test "whatever sets the street gliding, a press makes the move that was under it
   for i in 0..6 {
     set_gliding(guest, cause)
     wait(Duration.from_ms(40 * rng.below(8)))
-    (before, picture) = (guest.moves(), world(guest))
+    (before, picture) = (guest.moves(), guest.placement())
     game = Game.replay(Frozen.of(guest.fair), before)
 
     // The picture is drawn on whole pixels, so she aims where one either way makes no difference.
@@ -134,7 +127,7 @@ test "whatever sets the street gliding, a press makes the move that was under it
       }
 
       near = [(-1.0, -1.0), (-1.0, 1.0), (1.0, -1.0), (1.0, 1.0)].map(((x, y)) => {
-        move_at(game, curves, point_under(guest, picture, pixel + Point { x, y }))
+        move_at(game, curves, picture.point_under(pixel + Point { x, y }))
       })
 
       if near.all(it => it == near[0]) { aimed = near[0] }
@@ -143,7 +136,7 @@ test "whatever sets the street gliding, a press makes the move that was under it
     time = Duration.from_ms(80 + rng.below(200))
     if i % 2 == 0 { hold_mouse(guest, pixel, time) } else { guest.tap_pixel(pixel, lasting: time) }
     expect guest.moves().size == before.size + 1 and guest.moves().last() == aimed
-    if world(guest) != picture { presses_on_the_move += 1 }
+    if guest.placement() != picture { presses_on_the_move += 1 }
     wait(600ms)
   }
 

@@ -2,11 +2,11 @@
 import random
 import test_tabs { css }
 import ./helpers/games { carousel, popcorn, strip_a, strip_b }
-import ./helpers/guest { Guest, arrive, resume, resume_exactly, save }
+import ./helpers/guest { Guest, Patch, arrive, resume, resume_exactly, save }
 import ./planner/planner { plan_fair }
 import ./rules/game { Game, Move, careless_move }
 import ./shapes/curves { curves_of }
-import ./shapes/point { Point, street_size }
+import ./shapes/point { Point }
 import ./shapes/tape { tape_of }
 
 with test_tabs
@@ -15,16 +15,10 @@ fn taped(guest: Guest) -> List<Int> {
   guest.fair.nodes().filter(node => guest.tab.count(css("[data-tape='{node}'] rect")) > 0)
 }
 
-// Where a piece is painted, in the street's own units, and the size of the box around it.
-data Patch { middle: Point, size: Point }
-
+// Where each piece of this cord's tape is painted.
 fn patches_on(guest: Guest, node: Int) -> List<Patch> {
-  world = guest.tab.bounding_box(css(".world"))
-  scale = world.width / street_size(guest.fair.ground).x
-  guest.tab.bounding_boxes(css("[data-tape='{node}'] rect")).map(box => {
-    size = Point { x: box.width, y: box.height } / scale
-    Patch { middle: Point { x: box.x - world.x, y: box.y - world.y } / scale + size / 2.0, size }
-  })
+  street = guest.placement()
+  guest.tab.bounding_boxes(css("[data-tape='{node}'] rect")).map(box => street.patch_under(box))
 }
 
 fn expect_alike(found: [Patch], wanted: [Patch]) {

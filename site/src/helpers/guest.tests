@@ -1,6 +1,6 @@
 // Opens a game in a tab, and plays it by the same gestures as a person.
 import json { Json }
-import test_tabs { BrowserTab, css, open_blank_tab, open_tab, wait }
+import test_tabs { BoundingBox, BrowserTab, css, open_blank_tab, open_tab, wait }
 import ../planner/planner { plan_fair }
 import ../rules/cast { Evening }
 import ../rules/fair { Fair }
@@ -52,11 +52,29 @@ data Save { evening: Evening, number: Int, moves: List<Move> }
 
 Save is Json
 
-pub fn Guest.pixel_of(self, point: Point) -> Point {
-  (world, frame) = (@tab.bounding_box(css(".world")), @tab.bounding_box("The street"))
+// Where the street's picture is in the window, and how many pixels it has to a unit of the street.
+// This is measured from the page, so that it shares no mistake with the camera.
+pub data Placement { corner: Point, scale: F64 }
+
+pub fn Guest.placement(self) -> Placement {
+  world = @tab.bounding_box(css(".world"))
   scale = world.width / street_size(@fair.ground).x
-  Point { x: world.x - frame.x, y: world.y - frame.y } + point * scale
+  Placement { corner: Point { x: world.x, y: world.y }, scale }
 }
+
+pub fn Placement.pixel_of(self, point: Point) -> Point { @corner + point * @scale }
+
+pub fn Placement.point_under(self, pixel: Point) -> Point { (pixel - @corner) / @scale }
+
+// The part of the street that a box in the window covers, in the street's own units.
+pub data Patch { middle: Point, size: Point }
+
+pub fn Placement.patch_under(self, box: BoundingBox) -> Patch {
+  size = Point { x: box.width, y: box.height } / @scale
+  Patch { middle: @point_under(Point { x: box.x, y: box.y }) + size / 2.0, size }
+}
+
+pub fn Guest.pixel_of(self, point: Point) -> Point { @placement().pixel_of(point) }
 
 // Scrolls a point of the street as near to a pixel as the edges allow, and says where it ends up.
 pub fn Guest.scroll(self, point: Point, to: Point) -> Point {
@@ -129,7 +147,5 @@ pub fn Guest.middle_pixel(self, target: Str) -> Point {
 }
 
 pub fn Guest.under_crosshair(self) -> Point {
-  world = @tab.bounding_box(css(".world"))
-  offset = @middle_pixel(css(".crosshair")) - Point { x: world.x, y: world.y }
-  offset * (street_size(@fair.ground).x / world.width)
+  @placement().point_under(@middle_pixel(css(".crosshair")))
 }

@@ -7,20 +7,14 @@ import ../rules/cast { Evening }
 import ../rules/game { Move, tracing }
 import ../rules/grid { Cell }
 import ../shapes/curves { Arc, curves_of }
-import ../shapes/point { Point, center_of, street_size }
+import ../shapes/point { Point, center_of }
 
 with test_tabs
 
 // The two ends of a cord's path, in the window's pixels.
-fn ends_of(tab: BrowserTab, node: Int) -> (Point, Point) {
-  path = tab.attribute(css("[data-cord='{node}'] .jacket"), "d") else panic("every cord is drawn")
-  numbers = path[1..].replace("Q", " ").split(' ').list().filter_map(word => word.to_float())
-  world = tab.bounding_box(css(".world"))
-  (corner, scale) = (Point { x: world.x, y: world.y }, world.width / 2560.0)
-  (
-    corner + Point { x: numbers[0], y: numbers[1] } * scale,
-    corner + Point { x: numbers[numbers.size - 2], y: numbers[numbers.size - 1] } * scale,
-  )
+fn ends_of(guest: Guest, node: Int) -> (Point, Point) {
+  (arcs, street) = (arcs_in(guest.tab, "[data-cord='{node}']"), guest.placement())
+  (street.pixel_of(arcs[0].from), street.pixel_of(arcs[arcs.size - 1].to))
 }
 
 fn is_on(point: Point, box: test_tabs.BoundingBox) -> Bool {
@@ -33,7 +27,8 @@ fn is_on(point: Point, box: test_tabs.BoundingBox) -> Bool {
 }
 
 test "each cord is drawn from what it powers to a plug of its color, in the strip that feeds it" {
-  tab = arrive().tab
+  guest = arrive()
+  tab = guest.tab
   plugs = tab.bounding_boxes(css(".plug"))
   cords: List<(Int, Text, Text, Text)> = [
     (popcorn, "stall=popcorn", "green", "B"),
@@ -43,7 +38,7 @@ test "each cord is drawn from what it powers to a plug of its color, in the stri
     (strip_c, "strip=C", "pink", "E"),
   ]
   for (node, owner, color, strip) in cords {
-    (start, end) = ends_of(tab, node)
+    (start, end) = ends_of(guest, node)
     plug = plugs[node - 1]
     expect is_on(start, tab.bounding_box(css("[data-{owner}]"))) and is_on(end, plug)
     expect plug.overlaps(tab.bounding_box(css("[data-strip={strip}]")))
@@ -94,17 +89,6 @@ fn are_alike(a: Arc, b: Arc) -> Bool {
   [a.from - b.from, a.control - b.control, a.to - b.to].all(gap => gap.length() < 0.1)
 }
 
-// Where the street is in the window.
-data Placement { corner: Point, scale: F64 }
-
-fn placement(guest: Guest) -> Placement {
-  world = guest.tab.bounding_box(css(".world"))
-  scale = world.width / street_size(guest.fair.ground).x
-  Placement { corner: Point { x: world.x, y: world.y }, scale }
-}
-
-fn Placement.pixel(self, point: Point) -> Point { @corner + point * @scale }
-
 fn tag_of(guest: Guest, node: Int) -> Text {
   match guest.fair.fixtures[node].role {
     :the_socket => ".socket"
@@ -122,17 +106,17 @@ fn terminal_of(guest: Guest, node: Int) -> Text {
 test "every cord is drawn along its measured curve, from its owner to a plug in its feeder" {
   set_time_limit(180s)
   guest = arrive_each_evening([])
-  (tab, curves, street) = (guest.tab, curves_of(guest.fair), placement(guest))
+  (tab, curves, street) = (guest.tab, curves_of(guest.fair), guest.placement())
   fixtures = guest.fair.nodes().map(node => tab.bounding_box(css(terminal_of(guest, node))))
   (plugs, casings) = (tab.bounding_boxes(css(".plug")), tab.bounding_boxes(css(".casing")))
   for node in 1..curves.size {
     arcs = arcs_of(guest, "cord", node)
     expect arcs.size == guest.fair.cord(node).cells.size - 2
     for step, arc in arcs { expect are_alike(arc, curves[node].arc(step)) }
-    expect is_on(street.pixel(arcs[0].from), fixtures[node])
-    expect is_on(street.pixel(arcs[arcs.size - 1].to), plugs[node - 1])
+    expect is_on(street.pixel_of(arcs[0].from), fixtures[node])
+    expect is_on(street.pixel_of(arcs[arcs.size - 1].to), plugs[node - 1])
 
-    outlet = street.pixel(center_of(guest.fair.plug_cell(node)))
+    outlet = street.pixel_of(center_of(guest.fair.plug_cell(node)))
     expect is_on(outlet, casings[node - 1])
     expect is_on(outlet, fixtures[guest.fair.wiring.feeders[node]])
     color = ".cord-{guest.fair.cord(node).color.name}"
@@ -173,12 +157,12 @@ test "a pulled plug is drawn beside its outlet, where a click finds it" {
   set_time_limit(180s)
   guest = arrive_each_evening([:touch_plug(1), :touch_plug(2), :touch_plug(15)])
   expect guest.tab.count(css(".plug.out")) == 3
-  street = placement(guest)
+  street = guest.placement()
   for node in [1, 2, 15] {
     casing = guest.tab.bounding_box(css(".out[data-plug='{node}'] .casing"))
     cells = guest.fair.cord(node).cells
-    expect is_on(street.pixel(center_of(cells[cells.size - 2])), casing)
-    expect not is_on(street.pixel(center_of(cells[cells.size - 1])), casing)
+    expect is_on(street.pixel_of(center_of(cells[cells.size - 2])), casing)
+    expect not is_on(street.pixel_of(center_of(cells[cells.size - 1])), casing)
   }
 }
 
