@@ -281,8 +281,7 @@ test "both names stay in view on any phone, and on most the street doesn't shift
   )
   guest = resume(:friday, 253, to_open_call)
   tab = guest.tab
-  tab.resize(width, height)
-  wait(1s)
+  guest.resize((width, height))
   street = tab.bounding_box("The street")
   var moves = to_open_call
   for move in [

@@ -9,14 +9,7 @@ import ./shapes/point { Point }
 
 with test_tabs
 
-fn with_motion(moves: [Move], window: (Int, Int)) -> Guest {
-  guest = resume(:friday, 253, moves)
-  guest.tab.set_reduced_motion(false)
-  guest.tab.set_frame_rate(10)
-  guest.tab.resize(window.0, window.1)
-  wait(500ms)
-  guest
-}
+const frames_a_second = 10
 
 fn lower_half(guest: Guest, button: Str) -> Point {
   guest.middle_pixel(button) + Point { y: guest.tab.bounding_box(button).height / 4.0 }
@@ -24,12 +17,13 @@ fn lower_half(guest: Guest, button: Str) -> Point {
 
 test "two taps on See it all keep her won game, however far apart they are" {
   set_time_limit(180s)
-  guest = with_motion(to_win, each((1024, 768), (390, 844), (375, 667)))
+  window = each((1024, 768), (390, 844), (375, 667))
+  guest = resume(:friday, 253, to_win).in_motion(frames_a_second, window: window)
   won = guest.saved()
   for pause in [250ms, 450ms, 700ms, 1500ms] {
     pixel = lower_half(guest, "See it all")
     for _ in 0..2 {
-      guest.tap_pixel(pixel)
+      guest.press(:finger, pixel)
       wait(pause)
     }
 
@@ -43,7 +37,7 @@ test "two taps on See it all keep her won game, however far apart they are" {
 
 test "a click meant for See it all keeps her won game, after the view has drawn back by itself" {
   set_time_limit(120s)
-  guest = with_motion(to_done_call, (1280, 800))
+  guest = resume(:friday, 253, to_done_call).in_motion(frames_a_second)
   guest.tab.click("Plug back in")
   (won, pixel) = (guest.saved(), lower_half(guest, "See it all"))
   wait(each(1800ms, 3s))
@@ -58,7 +52,7 @@ test "a click meant for See it all keeps her won game, after the view has drawn 
 fn expect_game_to_outlast_taps(guest: Guest, pixel: Point) {
   cords = guest.tab.texts(css(".tally li"))[0]
   for pause in [600ms, 2500ms, 600ms, 600ms] {
-    guest.tap_pixel(pixel)
+    guest.press(:finger, pixel)
     wait(pause)
     expect guest.tab.texts(css(".tally li"))[0] == cords
   }
@@ -128,7 +122,7 @@ test "going on takes two presses from any won game, and only the second clears i
 }
 
 test "the question about going on is dropped by Enter, by Escape, and when another tab moves on" {
-  guest = with_motion(to_win, (1280, 800))
+  guest = resume(:friday, 253, to_win).in_motion(frames_a_second)
   (tab, won) = (guest.tab, guest.saved())
   for key in ["enter", "escape"] {
     tab.press_in("On to Saturday", "enter")
@@ -146,11 +140,12 @@ const chooser = "Friday on street 253"
 
 test "on a small phone, a second tap where she opened the dialog keeps her game" {
   set_time_limit(180s)
-  guest = with_motion(to_traced_call, each((375, 667), (360, 640), (390, 664)))
+  window = each((375, 667), (360, 640), (390, 664))
+  guest = resume(:friday, 253, to_traced_call).in_motion(frames_a_second, window: window)
   for pause in [600ms, 1200ms] {
     pixel = guest.middle_pixel(chooser)
     for _ in 0..2 {
-      guest.tap_pixel(pixel)
+      guest.press(:finger, pixel)
       wait(pause)
     }
 
@@ -175,8 +170,7 @@ test "no number of taps on the button that opens the dialog clears her game, whe
     (720, [320, 400, 480, 560, 800], 0),
   )
   for height in heights {
-    tab.resize(width, height)
-    wait(1s)
+    guest.resize((width, height))
     for _ in 0..divider_steps { tab.press_in(css("[role=separator]"), "up") }
     box = tab.bounding_box(chooser)
     for share in [0.2, 0.8] {

@@ -2,8 +2,7 @@
 import random
 import test_tabs { css, wait }
 import ./helpers/games { popcorn }
-import ./helpers/guest { Guest, resume, save }
-import ./rules/cast { Evening }
+import ./helpers/guest { Guest, Pointer, resume, save }
 import ./rules/game { Game, Move }
 import ./shapes/aim { move_at }
 import ./shapes/curves { curves_of }
@@ -11,29 +10,16 @@ import ./shapes/point { Point, center_of, middle_of }
 
 with test_tabs
 
-fn holding(node: Int, evening: Evening, width: Int, height: Int) -> Guest {
-  guest = resume(evening, 253, [Move.pick_up(node)])
-  guest.tab.resize(width, height)
-  wait(100ms)
-  guest.tab.set_reduced_motion(false)
-  guest.tab.set_frame_rate(25)
-  guest
-}
-
-fn hold_mouse(guest: Guest, pixel: Point, time: Duration) {
-  guest.tab.point_at(css("main"), pixel.x, pixel.y)
-  guest.tab.pointer_down()
-  wait(time)
-  guest.tab.pointer_up()
-}
+// It takes this many frames a second for a press to fall in the middle of a glide.
+const smooth = 25
 
 test "a press on her plug traces the cord, while the street still glides to her mark" {
   set_time_limit(120s)
-  guest = holding(popcorn, :friday, 1280, 800)
+  guest = resume(:friday, 253, [:pick_up(popcorn)]).in_motion(smooth, window: (1280, 800))
   mark = curves_of(guest.fair)[popcorn].point_at(guest.fair.last_step(popcorn) - 10)
-  hold_mouse(guest, guest.scroll(mark, Point { x: 200.0, y: 200.0 }), 0s)
+  guest.press(:mouse, guest.scroll(mark, Point { x: 200.0, y: 200.0 }))
   wait(each(200ms, 300ms, 800ms))
-  hold_mouse(guest, guest.pixel_of(center_of(guest.fair.plug_cell(popcorn))), 100ms)
+  guest.press(:mouse, guest.pixel_of(center_of(guest.fair.plug_cell(popcorn))), lasting: 100ms)
   expect guest.tab.texts(css(".tally li")) == ["1 of 15 cords", "0 wrong plugs", "0 hints"]
 }
 
@@ -52,7 +38,8 @@ const sundays_cotton_candy = 22
 
 test "a finger that's put down after a flick stops the street, and makes no move" {
   set_time_limit(300s)
-  guest = holding(sundays_cotton_candy, :sunday, 390, 844)
+  guest =
+    resume(:sunday, 253, [:pick_up(sundays_cotton_candy)]).in_motion(smooth, window: (390, 844))
   (tab, before) = (guest.tab, guest.saved())
   frame = tab.bounding_box("The street")
   var rng = random.new(each(0..4))
@@ -60,7 +47,7 @@ test "a finger that's put down after a flick stops the street, and makes no move
     flick(guest, Point { x: if i % 2 == 0 { 90.0 } else { -90.0 }, y: 40.0 * rng.float() - 20.0 })
     touched_at = guest.placement()
     pixel = Point { x: frame.width * rng.float(), y: 60.0 + (frame.height - 80.0) * rng.float() }
-    guest.tap_pixel(pixel, lasting: 120ms)
+    guest.press(:finger, pixel, lasting: 120ms)
     wait(80ms)
     expect guest.placement() == touched_at and guest.saved() == before
   }
@@ -68,14 +55,14 @@ test "a finger that's put down after a flick stops the street, and makes no move
   // A second later, a tap is a tap again.
   stall = guest.scroll(middle_of(guest.fair.fixtures[27].plot), guest.middle_pixel("The street"))
   flick(guest, Point { x: 40.0 })
-  guest.tap_pixel(stall)
+  guest.press(:finger, stall)
   wait(1s)
-  guest.tap_pixel(guest.pixel_of(middle_of(guest.fair.fixtures[27].plot)))
+  guest.press(:finger, guest.pixel_of(middle_of(guest.fair.fixtures[27].plot)))
   expect guest.saved()?.contains(`[{"pick_up":22},{"pick_up":27}]`) == true
 }
 
 test "she can drag on from the touch that stopped a flick" {
-  guest = holding(popcorn, :friday, 390, 844)
+  guest = resume(:friday, 253, [:pick_up(popcorn)]).in_motion(smooth, window: (390, 844))
   before = guest.saved()
   flick(guest, Point { x: 90.0 })
   touched_at = guest.placement()
@@ -108,7 +95,8 @@ fn set_gliding(guest: Guest, cause: Cause) {
 
 test "whatever sets the street gliding, a press makes the move that was under it as it went down" {
   set_time_limit(300s)
-  (guest, cause) = (holding(popcorn, :friday, 1024, 600), each(Cause.all))
+  guest = resume(:friday, 253, [:pick_up(popcorn)]).in_motion(smooth, window: (1024, 600))
+  cause = each(Cause.all)
   (curves, frame) = (curves_of(guest.fair), guest.tab.bounding_box("The street"))
   var rng = random.new(Int(cause)), presses_on_the_move = 0
   for i in 0..6 {
@@ -134,7 +122,7 @@ test "whatever sets the street gliding, a press makes the move that was under it
     }
 
     time = Duration.from_ms(80 + rng.below(200))
-    if i % 2 == 0 { hold_mouse(guest, pixel, time) } else { guest.tap_pixel(pixel, lasting: time) }
+    guest.press(Pointer.all[i % 2], pixel, lasting: time)
     expect guest.moves().size == before.size + 1 and guest.moves().last() == aimed
     if guest.placement() != picture { presses_on_the_move += 1 }
     wait(600ms)

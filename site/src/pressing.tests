@@ -1,7 +1,7 @@
 // People press twice by habit, and the second press mustn't be taken for another move.
-import test_tabs { css, role, wait }
+import test_tabs { css, wait }
 import ./helpers/games { carousel, cotton_candy, popcorn, strip_c }
-import ./helpers/guest { Guest, arrive, resume, save }
+import ./helpers/guest { Guest, Pointer, arrive, resume, save }
 import ./shapes/point { Point, center_of, middle_of }
 
 with test_tabs
@@ -27,10 +27,8 @@ test "an unhurried double click on the right plug doesn't pull it out again" {
   guest = arrive()
   guest.choose("Help Mabel")
   pixel = guest.scroll(center_of(guest.fair.plug_cell(popcorn)), Point { x: 200.0, y: 200.0 })
-  guest.tab.point_at("The street", pixel.x, pixel.y)
   for _ in 0..2 {
-    guest.tab.pointer_down()
-    guest.tab.pointer_up()
+    guest.press(:mouse, pixel)
     wait(420ms)
   }
 
@@ -49,9 +47,11 @@ test "a double click on Stay here doesn't pull a plug that the dialog was hiding
   expect guest.tab.texts(css(".tally li")) == ["0 of 15 cords", "0 wrong plugs", "0 hints"]
 }
 
-type Way = mouse | finger | keys
+type Way = by(Pointer) | keys
 
-// Brings a point of the street to the middle of the frame, where `press` will touch it.
+const ways: List<Way> = [:by(:mouse), :by(:finger), :keys]
+
+// Brings a point of the street to the middle of the frame, where `press_middle` will touch it.
 fn aim(guest: Guest, way: Way, point: Point) {
   middle = guest.middle_pixel("The street")
   expect guest.scroll(point, middle).distance(middle) < 2.0
@@ -59,18 +59,9 @@ fn aim(guest: Guest, way: Way, point: Point) {
 }
 
 // A hand never comes down twice on quite the same pixel, so `slip` moves it sideways.
-fn press(guest: Guest, way: Way, slip: F64 = 0.0) {
-  pixel = guest.middle_pixel("The street") + Point { x: slip }
+fn press_middle(guest: Guest, way: Way, slip: F64 = 0.0) {
   match way {
-    :mouse => {
-      guest.tab.point_at(css("main"), pixel.x, pixel.y)
-      guest.tab.pointer_down()
-      guest.tab.pointer_up()
-    }
-    :finger => {
-      guest.tab.finger_down(css("main"), pixel.x, pixel.y)
-      guest.tab.finger_up()
-    }
+    :by(pointer) => guest.press(pointer, guest.middle_pixel("The street") + Point { x: slip })
     :keys => guest.tab.press("enter")
   }
 }
@@ -82,7 +73,7 @@ fn start_afresh(guest: Guest) {
 
 test "quick presses on the street make just one move, however they're made and whatever is there" {
   set_time_limit(180s)
-  (guest, way) = (resume(:friday, 253, []), each(Way.all))
+  (guest, way) = (resume(:friday, 253, []), each(ways))
   targets = [
     center_of(guest.fair.plug_cell(popcorn)),
     center_of(guest.fair.plug_cell(strip_c)),
@@ -93,12 +84,12 @@ test "quick presses on the street make just one move, however they're made and w
     start_afresh(guest)
     before = guest.saved()
     aim(guest, way, target)
-    press(guest, way)
+    press_middle(guest, way)
     once = guest.saved()
     expect once != before
     for pause in [480ms, 30ms, 250ms] {
       wait(pause)
-      press(guest, way, slip: 5.0)
+      press_middle(guest, way, slip: 5.0)
       expect guest.saved() == once
     }
   }
@@ -114,11 +105,8 @@ test "the rest of a double press that closes the dialog doesn't reach the street
     expect guest.scroll(center_of(guest.fair.plug_cell(strip_c)), pixel).distance(pixel) < 2.0
     before = guest.saved()
     guest.choose("Friday on street 253")
-    dialog = guest.tab.bounding_box(role(:dialog))
-    guest.tab.point_at(role(:dialog), pixel.x - dialog.x, pixel.y - dialog.y)
     for _ in 0..2 {
-      guest.tab.pointer_down()
-      guest.tab.pointer_up()
+      guest.press(:mouse, pixel)
       wait(300ms)
     }
 
@@ -131,19 +119,19 @@ test "the rest of a double press that closes the dialog doesn't reach the street
 
 test "a press counts after a pause, and at once if she has aimed again" {
   set_time_limit(180s)
-  (guest, way) = (resume(:friday, 253, []), each(Way.all))
+  (guest, way) = (resume(:friday, 253, []), each(ways))
   aim(guest, way, center_of(guest.fair.plug_cell(strip_c)))
-  press(guest, way)
+  press_middle(guest, way)
   expect guest.tab.count(css(".plug.out")) == 1
   wait(520ms)
-  press(guest, way)
+  press_middle(guest, way)
   expect guest.tab.count(css(".plug.out")) == 0
 
   // The next outlet has a plug too. She goes to it, and then brings the first one back.
   if way == :keys { guest.tab.press("right") }
-  press(guest, way, slip: 35.0)
+  press_middle(guest, way, slip: 35.0)
   expect guest.tab.count(css(".plug.out")) == 1
   if way == :keys { guest.tab.press("left") } else { guest.tab.scroll_by("The street", -35.0, 0.0) }
-  press(guest, way, slip: 35.0)
+  press_middle(guest, way, slip: 35.0)
   expect guest.tab.count(css(".plug.out")) == 2
 }

@@ -52,6 +52,19 @@ data Save { evening: Evening, number: Int, moves: List<Move> }
 
 Save is Json
 
+pub fn Guest.resize(self, window: (Int, Int)) {
+  @tab.resize(window.0, window.1)
+  wait(500ms)
+}
+
+// Turns motion on, so that the street glides. With fewer frames, a test is quicker.
+pub fn Guest.in_motion(self, frames_a_second: Int, window: (Int, Int)? = none) -> Guest {
+  if window is some(size) { @resize(size) }
+  @tab.set_reduced_motion(false)
+  @tab.set_frame_rate(frames_a_second)
+  self
+}
+
 // Where the street's picture is in the window, and how many pixels it has to a unit of the street.
 // This is measured from the page, so that it shares no mistake with the camera.
 pub data Placement { corner: Point, scale: F64 }
@@ -83,24 +96,32 @@ pub fn Guest.scroll(self, point: Point, to: Point) -> Point {
   @pixel_of(point)
 }
 
-// Clicks whatever is uppermost at this pixel of the window.
-pub fn Guest.click_pixel(self, pixel: Point, times: Int = 1) {
-  @tab.point_at(css("main"), pixel.x, pixel.y)
-  for _ in 0..times {
-    @tab.pointer_down()
-    @tab.pointer_up()
-  }
+pub type Pointer = mouse | finger
 
-  wait(2s)
-}
-
-// Touches whatever is uppermost at this pixel of the window, and doesn't wait afterward.
-pub fn Guest.tap_pixel(self, pixel: Point, lasting: Duration = 0s) {
+// Presses whatever is uppermost at this pixel of the window, and doesn't wait afterward.
+pub fn Guest.press(self, pointer: Pointer, pixel: Point, lasting: Duration = 0s) {
   front = css(if @tab.count(css("dialog")) == 0 { "main" } else { "dialog" })
   box = @tab.bounding_box(front)
-  @tab.finger_down(front, pixel.x - box.x, pixel.y - box.y)
-  wait(lasting)
-  @tab.finger_up()
+  (x, y) = (pixel.x - box.x, pixel.y - box.y)
+  match pointer {
+    :mouse => {
+      @tab.point_at(front, x, y)
+      @tab.pointer_down()
+      wait(lasting)
+      @tab.pointer_up()
+    }
+    :finger => {
+      @tab.finger_down(front, x, y)
+      wait(lasting)
+      @tab.finger_up()
+    }
+  }
+}
+
+// This and the clicks below wait for the street to come to rest, as `choose` does.
+pub fn Guest.click_pixel(self, pixel: Point, times: Int = 1) {
+  for _ in 0..times { @press(:mouse, pixel) }
+  wait(2s)
 }
 
 pub fn Guest.click_at(self, point: Point, times: Int = 1) {

@@ -125,9 +125,7 @@ test "starting a won fair again in another tab doesn't leave the whole street in
 
 test "until she has won she sees only a patch, whenever a won game is replaced, and by whatever" {
   set_time_limit(180s)
-  guest = resume(:friday, 253, [])
-  guest.tab.set_reduced_motion(false)
-  guest.tab.set_frame_rate(4)
+  guest = resume(:friday, 253, []).in_motion(4)
   number = each(253, 254)
 
   // The view pauses after the win, then draws back, and then rests.
@@ -157,18 +155,13 @@ fn sees_whole_street(guest: Guest) -> Bool {
     and world.y + world.height < frame.y + frame.height + 1.0
 }
 
-fn resize(guest: Guest, size: (Int, Int)) {
-  guest.tab.resize(size.0, size.1)
-  wait(500ms)
-}
-
 test "the finale keeps the whole street in view as the window changes size" {
   set_time_limit(120s)
   guest = resume(:friday, 253, to_done_call)
   guest.click_plug(strip_c)
   expect sees_whole_street(guest)
   for size in [(800, 800), (390, 844), (1280, 500)] {
-    resize(guest, size)
+    guest.resize(size)
     expect sees_whole_street(guest)
   }
 }
@@ -215,13 +208,11 @@ const windows = [(390, 844), (844, 390), (1600, 900), (720, 720)]
 
 test "the whole street stays in view in any window, however she came to see it" {
   set_time_limit(180s)
-  guest = resume(:friday, 253, to_done_call)
-  guest.tab.set_reduced_motion(false)
-  guest.tab.set_frame_rate(4)
+  guest = resume(:friday, 253, to_done_call).in_motion(4)
   guest.tab.click("Plug back in")
   pass_time(guest, each(Pastime.all))
   for size in windows {
-    resize(guest, size)
+    guest.resize(size)
     wait(2s)
     expect sees_whole_street(guest)
   }
@@ -234,10 +225,10 @@ test "once she has zoomed in on the finale, changing the window leaves her there
   for _ in 0..each(1, 4) { guest.tab.press_in("The street", "=") }
   before = guest.tab.bounding_box(css(".world"))
   for size in windows {
-    resize(guest, size)
+    guest.resize(size)
     if size.0 <= size.1 { expect not sees_whole_street(guest) }
   }
 
-  resize(guest, (1280, 800))
+  guest.resize((1280, 800))
   expect guest.tab.bounding_box(css(".world")) == before
 }

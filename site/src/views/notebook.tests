@@ -1,4 +1,4 @@
-import test_tabs { css, wait }
+import test_tabs { css }
 import ../helpers/games { carousel, popcorn, strip_a, strip_b, strip_e }
 import ../helpers/guest { Guest, arrive, resume }
 import ../rules/game { tracing }
@@ -52,10 +52,10 @@ test "on a phone the notebook goes below the street, and nothing spills over" {
 }
 
 test "on a small phone the notebook fits, either way up, and its longest name is whole" {
-  tab = resume(:friday, 253, tracing([popcorn, strip_b])).tab
+  guest = resume(:friday, 253, tracing([popcorn, strip_b]))
+  tab = guest.tab
   for (width, height) in [(568, 320), (320, 568)] {
-    tab.resize(width, height)
-    wait(1s)
+    guest.resize((width, height))
     (notebook, diagram) = (tab.bounding_box(css(".notebook")), tab.bounding_box(css(".schematic")))
     name = tab.bounding_box(css(".schematic text", text: "Bouncy castle"))
     expect notebook.x + notebook.width <= F64(width)

@@ -15,11 +15,6 @@ fn is_shown(guest: Guest) -> Bool { guest.tab.count(css("dialog .schematic")) ==
 
 fn plug(label: Str) -> Text { css("dialog [aria-label='{label}']") }
 
-fn resize(guest: Guest, width: Int, height: Int) {
-  guest.tab.resize(width, height)
-  wait(1s)
-}
-
 fn is_within(box: BoundingBox, frame: BoundingBox) -> Bool {
   frame.x <= box.x
     and box.x + box.width <= frame.x + frame.width
@@ -63,7 +58,7 @@ test "on a phone, Sunday's third call offers the whole diagram once it's traced,
   moves = moves_to_last_cord()
   guest = resume(:sunday, 253, moves)
   tab = guest.tab
-  resize(guest, 390, 844)
+  guest.resize((390, 844))
   expect tab.has_text(css(".call"), "Trace both to the socket.") and not is_offered(guest)
   some(:pick_up(last)) = moves.last() else panic("she holds the last cord")
   street = tab.bounding_box("The street")
@@ -92,7 +87,7 @@ test "it's offered just while some of the diagram is out of view, whatever has m
   tab = guest.tab
   expect tab.has_text(css(".call"), "Now choose a plug to pull.") and not is_offered(guest)
   for (height, is_cut_off) in [(450, true), (800, false), (450, true)] {
-    resize(guest, 1280, height)
+    guest.resize((1280, height))
     expect is_offered(guest) == is_cut_off
   }
 
@@ -101,7 +96,7 @@ test "it's offered just while some of the diagram is out of view, whatever has m
   expect not is_offered(guest)
 
   // On a phone she can scroll past its top, or drag the divider to make room.
-  resize(guest, 390, 844)
+  guest.resize((390, 844))
   tab.scroll_by(css(".notebook"), 0.0, 1000.0)
   wait(1s)
   expect is_offered(guest)
@@ -122,7 +117,7 @@ fn scroll_page(guest: Guest, distance: F64) {
 test "it's offered when the notebook holds the diagram, but runs off a tiny window" {
   set_time_limit(120s)
   guest = resume(:friday, 253, to_traced_call)
-  resize(guest, 300, 290)
+  guest.resize((300, 290))
   scroll_page(guest, 1000.0)
   (diagram, notebook) = (css(".notebook .schematic"), css(".notebook"))
   distance = guest.tab.bounding_box(diagram).y - guest.tab.bounding_box(notebook).y
@@ -141,12 +136,12 @@ test "the largest diagram is all in view with the call's names, in any window" {
   for (width, height) in [
     (1280, 800), (1024, 720), (390, 844), (844, 390), (320, 568), (568, 320),
   ] {
-    resize(guest, width, height)
+    guest.resize((width, height))
     expect_all_in_view(guest, 18, width, height)
   }
 
   // It stays, even where the notebook would now do.
-  resize(guest, 1280, 1400)
+  guest.resize((1280, 1400))
   expect is_shown(guest) and not is_offered(guest)
 }
 
@@ -154,7 +149,7 @@ test "a wrong pull closes it and is counted, and putting a plug back leaves it o
   set_time_limit(180s)
   guest = resume(:friday, 253, to_traced_call)
   tab = guest.tab
-  resize(guest, 390, 844)
+  guest.resize((390, 844))
   for strip in ["D", "E", "C"] {
     guest.choose(show)
     guest.choose(plug("Unplug strip {strip}"))
@@ -176,7 +171,7 @@ test "a wrong pull closes it and is counted, and putting a plug back leaves it o
 test "it closes when another tab does the call, and doesn't come back with the next" {
   set_time_limit(120s)
   guest = resume(:saturday, 253, tracing_every_cord(:saturday, 253))
-  resize(guest, 390, 844)
+  guest.resize((390, 844))
   guest.choose(show)
   answer: List<Move> = [:touch_plug(guest.fair.calls[0].right_plug), :push_all_back]
   moves = tracing_every_cord(:saturday, 253) + answer
@@ -190,7 +185,7 @@ test "the button fits beside all the others, with the call's names still in view
   moves = tracing(List.filled_by(26, i => 26 - i)) + [Move.pick_up(27), :touch_plug(1)]
   guest = resume(:sunday, 253, moves)
   for (width, height) in [(1280, 800), (390, 844), (844, 390), (320, 568), (568, 320)] {
-    resize(guest, width, height)
+    guest.resize((width, height))
     expect guest.tab.count(css(".choices button")) == 4
 
     // In the lowest window the street keeps its least height, so the bar has to scroll a little.
@@ -207,7 +202,7 @@ test "the rest of a double press that opens or closes it makes no move" {
   set_time_limit(180s)
   guest = resume(:sunday, 253, tracing_every_cord(:sunday, 253))
   tab = guest.tab
-  resize(guest, 390, 844)
+  guest.resize((390, 844))
   before = guest.saved()
   tab.double_click(show)
   wait(1s)
@@ -234,11 +229,11 @@ test "a tap on a strip's letter or a stall's symbol pulls no plug beside it" {
   moves = moves_to_last_cord() + [Move.touch_plug(27)]
   guest = resume(:sunday, 253, moves)
   tab = guest.tab
-  resize(guest, 390, 844)
+  guest.resize((390, 844))
   guest.choose(show)
   before = guest.saved()
   for target in [css("dialog text", text: "E"), css("dialog [data-branch='22'] circle.body")] {
-    guest.tap_pixel(guest.middle_pixel(target))
+    guest.press(:finger, guest.middle_pixel(target))
     wait(1s)
     expect is_shown(guest) and guest.saved() == before
 
@@ -246,7 +241,7 @@ test "a tap on a strip's letter or a stall's symbol pulls no plug beside it" {
     expect tab.count(css("dialog .schematic :focus")) == 0
   }
 
-  guest.tap_pixel(guest.middle_pixel(css("dialog [aria-label='Unplug strip E'] .plug-symbol")))
+  guest.press(:finger, guest.middle_pixel(css("dialog [aria-label='Unplug strip E'] .plug-symbol")))
   expect tab.count(css(".jobs .done", showing: "Repair")) == 3
   wait(1s)
   guest.choose("Plug back in")
