@@ -1,6 +1,6 @@
 // Her game is cleared only when she has chosen to clear it.
 import test_tabs { BoundingBox, css, wait }
-import ./helpers/games { answering_every_call, to_done_call, to_traced_call, to_win }
+import ./helpers/games { answering_every_call, to_done_call, to_traced_call, to_win, winning }
 import ./helpers/guest { Guest, resume, save }
 import ./planner/planner { plan_fair }
 import ./rules/cast { Evening }
@@ -119,6 +119,14 @@ test "going on takes two presses from any won game, and only the second clears i
     guest.choose("Go on")
     expect guest.tab.is_visible(next) and guest.tab.count(css("dialog, .done")) == 0
   }
+}
+
+test "after the last street's Sunday, she goes on to the first street's" {
+  set_time_limit(120s)
+  guest = resume(:sunday, 999, winning(:sunday, 999))
+  for button in ["On to street 1", "Go on"] { guest.choose(button) }
+  expect guest.saved() == `{"evening":"sunday","number":1,"moves":[],"has_calls":true}`
+  expect guest.tab.is_visible("Sunday on street 1")
 }
 
 test "the question about going on is dropped by Enter, by Escape, and when another tab moves on" {

@@ -24,11 +24,26 @@ test "a press on her plug traces the cord, while the street still glides to her 
 }
 
 // She flicks from the middle of the street's frame, and it's still sliding when this returns.
-fn flick(guest: Guest, by: Point) {
-  from = guest.middle_pixel("The street")
-  guest.tab.finger_down("The street", from.x, from.y)
-  guest.tab.finger_move("The street", from.x + by.x, from.y + by.y)
-  guest.tab.finger_up()
+fn flick(guest: Guest, pointer: Pointer, by: Point) {
+  (tab, from) = (guest.tab, guest.middle_pixel("The street"))
+  match pointer {
+    :mouse => {
+      tab.point_at("The street", from.x, from.y)
+      tab.pointer_down()
+      for share in [0.25, 0.5, 0.75, 1.0] {
+        wait(10ms)
+        tab.point_at("The street", from.x + share * by.x, from.y + share * by.y)
+      }
+
+      tab.pointer_up()
+    }
+    :finger => {
+      tab.finger_down("The street", from.x, from.y)
+      tab.finger_move("The street", from.x + by.x, from.y + by.y)
+      tab.finger_up()
+    }
+  }
+
   let_go_at = guest.placement()
   wait(80ms)
   expect guest.placement() != let_go_at
@@ -44,7 +59,11 @@ test "a finger that's put down after a flick stops the street, and makes no move
   frame = tab.bounding_box("The street")
   var rng = random.new(each(0..4))
   for i in 0..10 {
-    flick(guest, Point { x: if i % 2 == 0 { 90.0 } else { -90.0 }, y: 40.0 * rng.float() - 20.0 })
+    flick(guest, :finger, Point {
+      x: if i % 2 == 0 { 90.0 } else { -90.0 },
+      y: 40.0 * rng.float() - 20.0,
+    })
+
     touched_at = guest.placement()
     pixel = Point { x: frame.width * rng.float(), y: 60.0 + (frame.height - 80.0) * rng.float() }
     guest.press(:finger, pixel, lasting: 120ms)
@@ -54,17 +73,32 @@ test "a finger that's put down after a flick stops the street, and makes no move
 
   // A second later, a tap is a tap again.
   stall = guest.scroll(middle_of(guest.fair.fixtures[27].plot), guest.middle_pixel("The street"))
-  flick(guest, Point { x: 40.0 })
+  flick(guest, :finger, Point { x: 40.0 })
   guest.press(:finger, stall)
   wait(1s)
   guest.press(:finger, guest.pixel_of(middle_of(guest.fair.fixtures[27].plot)))
   expect guest.saved()?.contains(`[{"pick_up":22},{"pick_up":27}]`) == true
 }
 
+test "a press of the mouse after its flick stops the street at once, and makes no move" {
+  set_time_limit(120s)
+  guest = resume(:friday, 253, [:pick_up(popcorn)]).in_motion(smooth)
+  flick(guest, :mouse, Point { x: 90.0 })
+  pressed_at = guest.placement()
+
+  // At rest, a press on this stall would make a move.
+  stall = pressed_at.pixel_of(middle_of(guest.fair.fixtures[popcorn].plot))
+  guest.press(:mouse, stall, lasting: 120ms)
+  wait(1s)
+  expect guest.placement() == pressed_at and guest.moves() == [:pick_up(popcorn)]
+  guest.press(:mouse, stall)
+  expect guest.moves().size == 2
+}
+
 test "she can drag on from the touch that stopped a flick" {
   guest = resume(:friday, 253, [:pick_up(popcorn)]).in_motion(smooth, window: (390, 844))
   before = guest.saved()
-  flick(guest, Point { x: 90.0 })
+  flick(guest, :finger, Point { x: 90.0 })
   touched_at = guest.placement()
   guest.tab.finger_down("The street", 200.0, 200.0)
   wait(120ms)

@@ -1,6 +1,6 @@
 // People press twice by habit, and the second press mustn't be taken for another move.
 import test_tabs { css, wait }
-import ./helpers/games { carousel, cotton_candy, popcorn, strip_c }
+import ./helpers/games { carousel, cotton_candy, popcorn, strip_c, strip_d, to_traced_call }
 import ./helpers/guest { Guest, Pointer, arrive, resume, save }
 import ./shapes/point { Point, center_of, middle_of }
 
@@ -134,4 +134,19 @@ test "a press counts after a pause, and at once if she has aimed again" {
   if way == :keys { guest.tab.press("left") } else { guest.tab.scroll_by("The street", -35.0, 0.0) }
   press_middle(guest, way, slip: 35.0)
   expect guest.tab.count(css(".plug.out")) == 2
+}
+
+test "a held key that puts a plug back in the diagram doesn't pull it again during a call" {
+  guest = resume(:friday, 253, to_traced_call)
+  (tab, key) = (guest.tab, each("space", "enter"))
+  tab.press_in("Unplug strip D", key)
+  expect tab.count(css(".plug.out")) == 1 and guest.wrong_plugs() == "1 wrong plug"
+  tab.key_down(key)
+  for _ in 0..3 {
+    tab.key_repeat(key)
+    expect tab.count(css(".plug.out")) == 0 and guest.wrong_plugs() == "1 wrong plug"
+  }
+
+  tab.key_up(key)
+  expect guest.moves() == to_traced_call + [:touch_plug(strip_d), :touch_plug(strip_d)]
 }

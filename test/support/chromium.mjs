@@ -1,5 +1,5 @@
-// Drives the built site in Chromium, for what a page test can't set: a finger's breadth, and the
-// browser's font.
+// Drives the built site in Chromium, for what a page test can't set: a finger's breadth, the mouse's
+// middle button, Ctrl with the wheel, and the browser's font.
 import { spawn } from "node:child_process";
 import { once } from "node:events";
 import { mkdtempSync, readFile, rmSync } from "node:fs";
@@ -116,9 +116,9 @@ class Phone {
     await this.settle();
   }
 
-  async click({ x, y }) {
+  async click({ x, y }, button = "left") {
     for (const type of ["mousePressed", "mouseReleased"]) {
-      await this.send("Input.dispatchMouseEvent", { type, x, y, button: "left", clickCount: 1 });
+      await this.send("Input.dispatchMouseEvent", { type, x, y, button, clickCount: 1 });
     }
     await this.settle();
   }

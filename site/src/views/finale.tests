@@ -50,6 +50,34 @@ test "a whole evening: three errands, the socket, a call, the view of it all, an
   expect tab.is_visible("Saturday on street 253") and tab.count(css(".stall")) == 14
 }
 
+test "six hints leave her two stars, and seven leave one" {
+  set_time_limit(120s)
+  (hints, stars, words) = each(
+    (6, "★★☆", "For the third star, use no hints and pull no wrong plugs."),
+    (7, "★☆☆", "You got there in the end, and that's what counts."),
+  )
+  guest = resume(:friday, 253, [:pick_up(popcorn)])
+  for _ in 0..hints { guest.click_middle_of_cord(carousel) }
+  save(guest.tab, :friday, 253, guest.moves() + to_done_call)
+  guest.choose("Plug back in")
+  expect guest.tab.texts(css(".tally li")) == ["10 of 15 cords", "0 wrong plugs", "{hints} hints"]
+  expect guest.tab.texts(css(".verdict p")) == [stars, words]
+}
+
+test "the big plug can be pulled and put back, with a reload before each" {
+  set_time_limit(120s)
+  guest = resume(:friday, 253, to_done_call)
+  guest.choose("Plug back in")
+  guest.tab.reload()
+  expect guest.buttons() == ["Pull the big plug", "See it all", "On to Saturday"]
+  guest.choose("Pull the big plug")
+  guest.tab.reload()
+  expect guest.buttons() == ["Plug back in", "On to Saturday"]
+  guest.choose("Plug back in")
+  expect guest.hears() == "Phew. That brought back the whole fair."
+  expect guest.buttons() == ["Pull the big plug", "See it all", "On to Saturday"]
+}
+
 fn share_in_view(guest: Guest) -> F64 {
   (world, frame) = (guest.tab.bounding_box(css(".world")), guest.tab.bounding_box("The street"))
   min(frame.width / world.width, 1.0) * min(frame.height / world.height, 1.0)

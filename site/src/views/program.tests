@@ -2,6 +2,7 @@ import test_tabs { css, open_blank_tab, open_tab, wait }
 import ../helpers/games { popcorn }
 import ../helpers/guest { Era, arrive, resume, resume_exactly, save }
 import ../rules/cast { Evening }
+import ../rules/game { tracing }
 import ../shapes/point { Point }
 
 with test_tabs
@@ -171,6 +172,24 @@ test "a number that's out of range opens nothing, and leaving the dialog changes
   expect guest.tab.is_disabled("Open the fair")
   guest.tab.click("Stay here")
   expect guest.tab.is_visible(first_fair) and guest.tab.count(css(".place")) == 1
+}
+
+test "Surprise me only fills in a street's number" {
+  set_time_limit(120s)
+  guest = resume(:friday, 253, tracing([popcorn]))
+  before = guest.saved()
+  guest.choose(first_fair)
+  var numbers = Set<Int>()
+  for _ in 0..20 {
+    guest.tab.click("Surprise me")
+    number = guest.tab.value("Street number").to_int() else panic("it's a number")
+    expect 1 <= number <= 999
+    numbers.add(number)
+  }
+
+  expect numbers.size > 1
+  guest.choose("Stay here")
+  expect guest.saved() == before and not guest.tab.is_visible("Choose a fair")
 }
 
 test "a save that can't be read gives the first fair" {
