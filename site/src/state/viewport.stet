@@ -3,7 +3,6 @@ import extra/gestures { Motion }
 import ../rules/grid { Heading }
 import ../shapes/camera { Camera, widest_zoom }
 import ../shapes/point { Point, center_of, middle_of, street_size }
-import ./presses
 import ./session
 
 const glide_ms = 550.0
@@ -17,6 +16,9 @@ var wanted_zoom = Zoom.level(1.0)
 
 // Whether the latest glide came of a flick.
 var was_flicked = false
+
+// How often she has moved the view herself.
+pub var times_steered = 0
 
 live street = street_size(session.fair.ground)
 live zoom_to_see_all = Camera { frame: @frame, street: @street }.zoom_to_see_all()
@@ -66,7 +68,7 @@ pub fn resize(size: Point) {
 // She's moving the view herself.
 fn take_over() {
   glide.stop()
-  presses.forget()
+  @times_steered += 1
 }
 
 pub fn follow(motion: Motion) {

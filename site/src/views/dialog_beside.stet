@@ -1,8 +1,7 @@
 // A dialog that can clear the game. It opens above or below whatever opened it, so another press on
 // that spot, however late, can only close it.
 import page
-import widgets/dialog { Dialog }
-import ../state/presses
+import ./modal { Modal }
 
 pub view DialogBeside(opener: Str, on.close, children: view(), ...dialog) {
   var room = room_beside(page.rect(opener))
@@ -11,16 +10,15 @@ pub view DialogBeside(opener: Str, on.close, children: view(), ...dialog) {
     await page.watch_rect(opener, box => @room = room_beside(box))
   }
 
-  <Dialog
+  <Modal
     class="beside light"
     style.--above="{@room.above}px"
     style.--below="{@room.below}px"
     on.close={on.close()}
-    on.pointerdown={presses.note_pointer(event)}
     ...
   >
     children()
-  </Dialog>
+  </Modal>
 }
 
 // How much of the window's height the dialog has to leave alone, at its top and at its foot.

@@ -6,8 +6,8 @@ import ../rules/cast { Appliance }
 import ../rules/wiring { socket }
 import ../shapes/diagram { Symbol, lay_out }
 import ../state/player
+import ../state/presses { Stroke }
 import ../state/session
-import ../state/taps
 import ../story/speech { name_of }
 
 const row_height = 33.0
@@ -67,9 +67,8 @@ view TracedCord(node: Int, length: Int, on.pull) {
   live is_out = session.game.plugs[node] == :out
   live tip = (if @is_out { 9 } else { 0 }) - length
 
-  // During a call a pull can cost a star, so it takes a press of its own.
-  fn touch(is_repeat: Bool) {
-    if is_repeat and not @is_out and session.game.open_call is not none { return }
+  fn touch(stroke: Stroke) {
+    if not presses.counts_on_plug(stroke, node) { return }
     player.play(:touch_plug(node))
     if @is_out { on.pull() }
   }
@@ -121,23 +120,16 @@ view Figure(symbol: Symbol) {
   }
 }
 
-// SVG has no button of its own. A press says whether it's the rest of a double click or a held key.
-view Button(label: Str, children: view(), on.press: Bool) {
-  fn take_back_taps(button: Element) {
-    document.on_click(
-      click => if taps.has_strayed_from(button) { on.press(click.detail > 1) },
-      capture: true,
-    )
-  }
-
+// SVG has no button of its own.
+view Button(label: Str, children: view(), on.press: Stroke) {
   <g
     role="button"
     tabindex="0"
     aria-label={label}
-    on.mount={take_back_taps(element)}
-    on.click={on.press(event.click_count > 1)}
-    on.keydown.enter={on.press(event.repeat)}
-    on.keydown.space.prevent={on.press(event.repeat)}
+    on.mount={presses.hand_back_taps(element, stroke => on.press(stroke))}
+    on.click={on.press(presses.stroke_of_click(event.click_count))}
+    on.keydown.enter={on.press(presses.stroke_of_key(event))}
+    on.keydown.space.prevent={on.press(presses.stroke_of_key(event))}
   >
     children()
   </g>

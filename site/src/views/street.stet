@@ -37,28 +37,15 @@ pub fn steer(event: KeyEvent) {
   viewport.step(heading, if event.shift { stride } else { 1 })
 }
 
-fn touch_crosshair(event: KeyEvent) {
-  if event.repeat or not @is_using_keys { return }
-  presses.note_key(event)
-  touch(viewport.camera.focus)
-}
-
-fn touch(point: Point) {
-  if presses.is_repeat { return }
+fn touch(pressed: Point?) {
+  point = pressed else return
   if move_at(session.game, session.curves, point) is some(aimed) { player.play(aimed) }
-}
-
-fn point_of(event: PointerEvent) -> Point {
-  viewport.camera.point_under(Point { x: event.x, y: event.y })
 }
 
 pub view Street() {
   var pointers = gestures.Pointers()
   var flick = gestures.Flick()
   var is_over_target = false
-
-  // What was under the latest press as it went down. One that stopped a flick is aimed at nothing.
-  var pressed: Point? = none
   live scale = viewport.camera.scale()
   live shift = viewport.camera.corner() * -@scale
 
@@ -69,24 +56,23 @@ pub view Street() {
   }
 
   fn press(event: PointerEvent) {
-    if event.button != 0 { return }
-    presses.note_pointer(event)
-    @pressed = if viewport.stop_coasting() { none } else { point_of(event) }
+    if not presses.pointer_down(event) { return }
     @is_using_keys = false
     @flick = gestures.Flick()
     @pointers.press(event)
   }
 
   fn move(event: PointerEvent) {
+    point = viewport.camera.point_under(Point { x: event.x, y: event.y })
     @is_over_target =
-      @pointers.count() == 0 and move_at(session.game, session.curves, point_of(event)) is not none
+      @pointers.count() == 0 and move_at(session.game, session.curves, point) is not none
     motion = @pointers.move(event) else return
     @flick.add(motion, event.time_stamp)
     viewport.follow(motion)
   }
 
   fn lift(event: PointerEvent) {
-    if @pointers.lift(event) { return touch(@pressed else return) }
+    if @pointers.lift(event) { return touch(presses.pointer_up()) }
     (x, y) = @flick.speed(event.time_stamp) else return
     viewport.coast(Point { x, y } * coasting_ms)
   }
@@ -102,7 +88,7 @@ pub view Street() {
     on.pointermove={move(event)}
     on.pointerup={lift(event)}
     on.pointercancel={@pointers.cancel(event)}
-    on.keydown.enter={touch_crosshair(event)}
+    on.keydown.enter={if @is_using_keys { touch(presses.enter_down(event)) }}
     on.wheel.prevent={viewport.follow(gestures.wheel(event))}
   >
     <div
