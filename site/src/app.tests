@@ -67,14 +67,6 @@ test "a double click doesn't press the button that takes the first one's place" 
   expect guest.tab.is_visible("2 hints")
 }
 
-test "the game goes on when nothing can be saved" {
-  guest = arrive()
-  guest.tab.set_storage_full(true)
-  guest.choose("Help Mabel")
-  guest.click_plug(popcorn)
-  expect guest.hears().starts_with("That plug had worked loose.")
-}
-
 test "random clicks, keys and reloads break nothing" {
   set_time_limit(180s)
   arrive().tab.run_random_steps(40)

@@ -86,7 +86,7 @@ test "the button and the notebook's line each lead through a call's cords, and n
 
   before = guest.saved()
   guest.choose(job)
-  expect guest.saved() == before and guest.tab.count(css(".choices button")) == 0
+  expect guest.saved() == before and guest.tab.count(css(".bar-buttons button")) == 0
 }
 
 test "the right plug does the call, and plugging back in wins" {

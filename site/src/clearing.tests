@@ -94,7 +94,7 @@ test "no number of taps on one spot of the bar clears a won game, on any evening
       save(tab, evening, 253, moves)
       expect tab.count(css("dialog, .finale")) == 0
       if ending == :standing_back { guest.choose("See it all") }
-      box = tab.bounding_boxes(css(".choices button")).get(button) else break
+      box = tab.bounding_boxes(css(".bar-buttons button")).get(button) else break
       pixel = Point { x: box.x + 0.5 * box.width, y: box.y + 0.75 * box.height }
       expect_game_to_outlast_taps(guest, pixel)
       button += 1

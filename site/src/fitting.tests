@@ -7,7 +7,7 @@ import ./rules/game { Move, tracing }
 with test_tabs
 
 const parts = "#street, .locator, .verdict, .speech, .notebook, .schematic, .tally li, button"
-const containers = "html, main, main > *, .talk, .choices, .notebook, dialog"
+const containers = "html, main, main > *, .talk, .bar-buttons, .notebook, dialog"
 
 // The widths of real phones, and those on each side of where the layout has to change.
 const widths = [320, 360, 479, 480, 568, 620, 639, 640, 719, 720, 1024]
@@ -35,7 +35,7 @@ test "the street, the buttons and the notebook fit across any window from 320 px
   tab = resume(:sunday, 871, moves).tab
   divider = css("[role=separator]")
   match scene {
-    :three_buttons => expect tab.count(css(".choices button")) == 3
+    :three_buttons => expect tab.count(css(".bar-buttons button")) == 3
     :finale => tab.click("See it all")
     :dialog => tab.click("Sunday on street 871")
     :wide_street => tab.press_in(divider, "end")

@@ -153,7 +153,7 @@ pub fn Guest.moves(self) -> List<Move> { json.decode<Save>(@saved() else "").mov
 pub fn Guest.wrong_plugs(self) -> Text { @tab.texts(css(".tally li"))[1] }
 
 // The labels of the bar's buttons, in order.
-pub fn Guest.buttons(self) -> List<Text> { @tab.texts(css(".choices button")) }
+pub fn Guest.buttons(self) -> List<Text> { @tab.texts(css(".bar-buttons button")) }
 
 pub fn Guest.hears(self) -> Text { @tab.texts(css(".words"))[0] }
 

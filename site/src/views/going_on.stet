@@ -21,11 +21,11 @@ pub view GoingOn(question: Str, on.accept, on.close) {
 // The dialog keeps clear of all the bar's buttons. Those that have been scrolled up out of the bar
 // don't count, since they could leave it no room at all.
 fn buttons_in_view() -> Text {
-  if page.rect(".choices") is some(buttons)
+  if page.rect(".bar-buttons") is some(buttons)
       and page.rect(".bar") is some(bar)
       and buttons.y < bar.y {
     ".bar"
   } else {
-    ".choices"
+    ".bar-buttons"
   }
 }

@@ -5,7 +5,7 @@ import ../state/player
 import ../state/session
 import ../state/sound
 import ../story/speech { machines_of }
-import ./program { Program }
+import ./fair_chooser { FairChooser }
 import ./schematic { Schematic }
 
 pub view Notebook() {
@@ -14,7 +14,7 @@ pub view Notebook() {
   <aside class="notebook light" aria-label="Notebook">
     <header>
       <h1>"Follow That " <span>"Extension Cord"</span></h1>
-      <button id="chooser" class="small" on.click={@is_choosing = true}>
+      <button id="open-fair-chooser" class="small" on.click={@is_choosing = true}>
         "{session.evening.title} on street {session.number}"<Icon name={icons.chevron_down}/>
       </button>
       <button
@@ -26,7 +26,7 @@ pub view Notebook() {
       </button>
     </header>
     if @is_choosing {
-      <Program opener="#chooser" on.close={@is_choosing = false}/>
+      <FairChooser opener="#open-fair-chooser" on.close={@is_choosing = false}/>
     }
     <section><h2>"Jobs"</h2><Jobs/></section>
     <section>

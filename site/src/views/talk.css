@@ -17,7 +17,7 @@ p { margin: 0; max-width: none; }
 .words { font-size: 1.1rem; line-height: 1.3; color: var(--paper); }
 .hint { margin-top: 0.25rem; font-size: 0.8rem; color: #b4aed0; }
 .waiting, .call { font-weight: 700; color: #f2c14e; }
-.choices { display: grid; gap: 0.3rem; outline: none; }
+.bar-buttons { display: grid; gap: 0.3rem; outline: none; }
 
 @container (width < 46rem) {
   .talk {
@@ -31,7 +31,7 @@ p { margin: 0; max-width: none; }
   .portrait { width: 3rem; }
   .words { font-size: 0.9rem; }
   .hint { font-size: 0.7rem; line-height: 1.25; }
-  .choices { display: flex; flex-wrap: wrap; justify-content: end; grid-column: 1 / -1; }
+  .bar-buttons { display: flex; flex-wrap: wrap; justify-content: end; grid-column: 1 / -1; }
 }
 
 @media (height < 480px) {

@@ -1,9 +1,9 @@
-// The bar below the street, where someone speaks and the player's choices are.
+// The bar below the street, where someone speaks and the player's buttons are.
 import ../art/people { Person }
 import ../art/stalls { Keeper }
 import ../state/session
 import ../story/speech { color_of, request_of, rule_of_calls, speakers_of, speech_for }
-import ./choices { Choices }
+import ./bar_buttons { BarButtons }
 
 const organizer_look = 13
 
@@ -48,7 +48,7 @@ pub view Talk() {
         }
       </p>
     </div>
-    <div class="choices" tabindex="-1"><Choices/></div>
+    <div class="bar-buttons" tabindex="-1"><BarButtons/></div>
   </section>
 }
 

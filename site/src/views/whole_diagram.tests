@@ -9,7 +9,7 @@ with test_tabs
 
 const show = "Show the diagram"
 
-fn is_offered(guest: Guest) -> Bool { guest.tab.count(css(".choices button", text: show)) == 1 }
+fn is_offered(guest: Guest) -> Bool { guest.tab.count(css(".bar-buttons button", text: show)) == 1 }
 
 fn is_shown(guest: Guest) -> Bool { guest.tab.count(css("dialog .schematic")) == 1 }
 
@@ -186,13 +186,13 @@ test "the button fits beside all the others, with the call's names still in view
   guest = resume(:sunday, 253, moves)
   for (width, height) in [(1280, 800), (390, 844), (844, 390), (320, 568), (568, 320)] {
     guest.resize((width, height))
-    expect guest.tab.count(css(".choices button")) == 4
+    expect guest.tab.count(css(".bar-buttons button")) == 4
 
     // In the lowest window the street keeps its least height, so the bar has to scroll a little.
     if height == 320 { guest.tab.scroll_by(css(".bar"), 0.0, 20.0) }
     bar = guest.tab.bounding_box(css(".bar"))
     expect bar.y + bar.height <= F64(height)
-    for box in guest.tab.bounding_boxes(css(".call, .choices button")) {
+    for box in guest.tab.bounding_boxes(css(".call, .bar-buttons button")) {
       expect is_within(box, bar)
     }
   }

@@ -5,7 +5,7 @@ import ../state/player
 import ../state/session { FairNumber }
 import ./dialog_beside { DialogBeside }
 
-pub view Program(opener: Str, on.close) {
+pub view FairChooser(opener: Str, on.close) {
   var evening = session.evening
   var number: FairNumber? = session.number
   live is_her_fair = @evening == session.evening and @number == session.number

@@ -14,7 +14,7 @@ const pulled: List<Move> = [:touch_plug(ice_cream)]
 // The bar's buttons in order, with a star on each that stands out.
 fn bar_after(guest: Guest, moves: [Move]) -> Text {
   save(guest.tab, :friday, 253, moves)
-  primary = guest.tab.texts(css(".choices .primary"))
+  primary = guest.tab.texts(css(".bar-buttons .primary"))
   guest.buttons().map(label => if primary.has(label) { "{label}*" } else { label }).join(", ")
 }
 

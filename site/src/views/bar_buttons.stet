@@ -1,5 +1,5 @@
 // The buttons beside the speech. Which ones there are depends on how the game stands.
-import icons { Drawing, Icon }
+import icons
 import page
 import ../rules/cast { Evening, fair_count }
 import ../rules/fair { Call }
@@ -7,30 +7,35 @@ import ../state/player
 import ../state/session
 import ../state/viewport
 import ../story/speech { next_job }
+import ./bar_button { BarButton }
 import ./going_on { GoingOn }
 import ./whole_diagram { WholeDiagram }
 
-pub view Choices() {
+pub view BarButtons() {
   live has_pulled = not session.game.pulled_plugs().is_empty()
 
   if @has_pulled {
-    <Choice
+    <BarButton
       label="Plug back in"
       icon={icons.plug}
       is_primary
-      on.choose={player.play(:push_all_back)}
+      on.press={player.play(:push_all_back)}
     />
   } else if session.game.is_won {
     // Unless she holds a cord, the buttons stay put as the view draws back, which it may do by
     // itself.
     if viewport.is_standing_back or session.game.held is none {
-      <Choice label="Pull the big plug" icon={icons.unplug} on.choose={player.pull_the_big_plug()}/>
+      <BarButton
+        label="Pull the big plug"
+        icon={icons.unplug}
+        on.press={player.pull_the_big_plug()}
+      />
     }
-    <Choice
+    <BarButton
       label="See it all"
       icon={icons.telescope}
       is_primary={not viewport.is_standing_back}
-      on.choose={viewport.stand_back()}
+      on.press={viewport.stand_back()}
     />
   }
 
@@ -44,22 +49,22 @@ pub view Choices() {
   if viewport.is_standing_back { return }
   if session.game.held is some(held) {
     if session.game.is_at_plug() {
-      <Choice
+      <BarButton
         label="Try this plug"
         icon={icons.plug_zap}
         is_primary
-        on.choose={player.play(:touch_plug(held))}
+        on.press={player.play(:touch_plug(held))}
       />
     } else {
-      <Choice label="Tug for a hint" icon={icons.hand} on.choose={player.play(:tug)}/>
+      <BarButton label="Tug for a hint" icon={icons.hand} on.press={player.play(:tug)}/>
     }
-    <Choice label="My place" icon={icons.locate_fixed} on.choose={player.return_to_place()}/>
+    <BarButton label="My place" icon={icons.locate_fixed} on.press={player.return_to_place()}/>
   } else if next_job(session.game) is some((label, move)) {
-    <Choice
+    <BarButton
       label={label}
       icon={icons.footprints}
       is_primary={not @has_pulled}
-      on.choose={player.play(move)}
+      on.press={player.play(move)}
     />
   }
 
@@ -89,7 +94,7 @@ view ShowDiagram(call: Call) {
   }
 
   if @diagram is some(box) and @notebook is some(frame) and is_cut_off(box, frame, @window.1) {
-    <Choice label="Show the diagram" icon={icons.network} on.choose={@is_shown = true}/>
+    <BarButton label="Show the diagram" icon={icons.network} on.press={@is_shown = true}/>
   }
   if @is_shown { <WholeDiagram call={call} on.close={@is_shown = false}/> }
 }
@@ -108,11 +113,11 @@ view Onward(is_primary: Bool) {
   live number = if @tomorrow is none { session.number % fair_count + 1 } else { session.number }
   live name = if @tomorrow is none { "street {@number}" } else { "{@evening.title}" }
 
-  <Choice
+  <BarButton
     label="On to {@name}"
     icon={icons.footprints}
     is_primary={is_primary}
-    on.choose={@is_asking = true}
+    on.press={@is_asking = true}
   />
   if @is_asking {
     <GoingOn
@@ -121,8 +126,4 @@ view Onward(is_primary: Bool) {
       on.close={@is_asking = false}
     />
   }
-}
-
-view Choice(label: Str, icon: Drawing, is_primary: Bool = false, on.choose) {
-  <button class.primary={is_primary} on.click={on.choose()}><Icon name={icon}/>{label}</button>
 }
