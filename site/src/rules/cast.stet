@@ -13,6 +13,19 @@ pub table Evening | title: Str | stall_count: Int | color_count: Int | errand_co
 
 pub Evening is Json
 
+// The evening and the street that a won game leads to. After Sunday, the fair moves to the next
+// street, and it's Sunday there too.
+pub fn fair_after(evening: Evening, street: Int) -> (Evening, Int) {
+  match evening {
+    :friday => (:saturday, street)
+    :saturday => (:sunday, street)
+    :sunday => (:sunday, street % fair_count + 1)
+  }
+}
+
+expect fair_after(:friday, 999) == (:saturday, 999) and fair_after(:saturday, 1) == (:sunday, 1)
+expect fair_after(:sunday, 998) == (:sunday, 999) and fair_after(:sunday, 999) == (:sunday, 1)
+
 // A fair has fewer repair calls than this if it runs out of pairs of stalls.
 pub table most_calls(evening: Evening) -> Int {
   :friday   => 1

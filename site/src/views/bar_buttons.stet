@@ -1,7 +1,6 @@
 // The buttons beside the speech. Which ones there are depends on how the game stands.
 import icons
 import page
-import ../rules/cast { Evening, fair_count }
 import ../rules/fair { Call }
 import ../state/player
 import ../state/session
@@ -40,7 +39,7 @@ pub view BarButtons() {
   }
 
   if session.game.is_won {
-    <Onward
+    <GoingOn
       key={(session.evening, session.number)}
       is_primary={viewport.is_standing_back and not @has_pulled}
     />
@@ -103,27 +102,4 @@ view ShowDiagram(call: Call) {
 fn is_cut_off(box: page.Rect, frame: page.Rect, window_height: Int) -> Bool {
   (top, bottom) = (max(frame.y, 0.0), min(frame.y + frame.height, F64(window_height)))
   box.y < top - 1.0 or box.y + box.height > bottom + 1.0
-}
-
-// Going on clears her won game, so it asks first. After Sunday, the fair moves to the next street.
-view Onward(is_primary: Bool) {
-  var is_asking = false
-  live tomorrow = Evening.all.get(Int(session.evening) + 1)
-  live evening = @tomorrow else session.evening
-  live number = if @tomorrow is none { session.number % fair_count + 1 } else { session.number }
-  live name = if @tomorrow is none { "street {@number}" } else { "{@evening.title}" }
-
-  <BarButton
-    label="On to {@name}"
-    icon={icons.footprints}
-    is_primary={is_primary}
-    on.press={@is_asking = true}
-  />
-  if @is_asking {
-    <GoingOn
-      question="On to {@name}?"
-      on.accept={player.start(@evening, @number)}
-      on.close={@is_asking = false}
-    />
-  }
 }

@@ -1,8 +1,39 @@
-// Asks before a won game is cleared for the next fair.
+// The button that goes on to the next fair. That clears her won game, so it asks first.
+import icons
 import page
+import ../rules/cast { fair_after }
+import ../state/player
+import ../state/session
+import ./bar_button { BarButton }
 import ./dialog_beside { DialogBeside }
 
-pub view GoingOn(question: Str, on.accept, on.close) {
+pub view GoingOn(is_primary: Bool) {
+  var is_asking = false
+  live next = fair_after(session.evening, session.number)
+  live evening = @next.0
+  live number = @next.1
+  live label = if @evening == session.evening {
+    "On to street {@number}"
+  } else {
+    "On to {@evening.title}"
+  }
+
+  <BarButton
+    label={@label}
+    icon={icons.footprints}
+    is_primary={is_primary}
+    on.press={@is_asking = true}
+  />
+  if @is_asking {
+    <Question
+      question="{@label}?"
+      on.accept={player.start(@evening, @number)}
+      on.close={@is_asking = false}
+    />
+  }
+}
+
+view Question(question: Str, on.accept, on.close) {
   var opener = buttons_in_view()
 
   <DialogBeside opener={@opener} aria-label={question} on.close={on.close()}>
