@@ -1,26 +1,11 @@
 import extra/panes { Pane, Panes }
-import extra/panes/sizes { Pixels }
+import ./state/screen { Layout }
 import ./state/viewport
 import ./views/finale { Finale }
 import ./views/locator { Locator }
 import ./views/notebook { Notebook }
 import ./views/street { Street, steer }
 import ./views/talk { Talk }
-
-// These are the panes' widths, or their heights when they're stacked. A tiny window scrolls down.
-table Layout | is_stacked: Bool | least_fair: Pixels | notebook: Pixels | least_notebook: Pixels {
-  roomy      | false            | 340                | 360              | 280
-  snug       | false            | 270                | 240              | 200
-  upright    | true             | 340                | 190              | 48
-  tiny       | true             | 280                | 190              | 190
-}
-
-// The panes go side by side only where their least widths fit, with the divider between.
-fn layout_for_window() -> Layout {
-  if Window.matches_media("(width < 720px) and (orientation: portrait)") { return :upright }
-  if Window.matches_media("(width < 480px)") { return :tiny }
-  if Window.matches_media("(width < 640px)") { :snug } else { :roomy }
-}
 
 fn panes_of(layout: Layout) -> List<Pane> {
   [
@@ -30,17 +15,8 @@ fn panes_of(layout: Layout) -> List<Pane> {
 }
 
 view Page() {
-  var layout = layout_for_window()
-
-  task follow_window {
-    loop {
-      await Window.wait_for(["resize"])
-      @layout = layout_for_window()
-    }
-  }
-
   <main>
-    <Panes panes={panes_of(@layout)} is_stacked={@layout.is_stacked}>
+    <Panes panes={panes_of(screen.layout)} is_stacked={screen.layout.is_stacked}>
       view pane(index) {
         if index == 0 { <Stage/> } else { <Notebook/> }
       }
