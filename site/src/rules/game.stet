@@ -16,7 +16,8 @@ pub type Move =
 
 pub Move is Json
 
-// What came of the latest move. The lists are of appliances.
+// What came of the latest move. The lists are of appliances. A move that finishes a call is news as
+// a repair, whose cause is what the news would have been otherwise.
 pub type News =
   | arrived
   | picked_up(node: Int)
@@ -27,6 +28,7 @@ pub type News =
   | traced(node: Int, lit: List<Int>)
   | pulled(node: Int, darkened: List<Int>, is_mistake: Bool)
   | pushed(lit: List<Int>)
+  | repaired(call: Call, cause: News)
 
 // Each list has an item for every node.
 pub type Game {
@@ -41,8 +43,6 @@ pub type Game {
   // The fair's calls are done in order, so this many of the first ones are.
   pub readonly calls_done: Int = 0,
   pub readonly open_call: Call? = none,
-  // The call that the latest move has done.
-  pub readonly just_mended: Call? = none,
   pub readonly is_won: Bool = false,
   pub readonly news: News = :arrived,
 }
@@ -62,6 +62,8 @@ pub type Game {
   claim 0 <= @calls_done <= @fair.calls.size
   claim @open_call is none or @open_call == @fair.calls.get(@calls_done)
   claim if @is_won { @calls_done == @fair.calls.size }
+  // A move does one call at most.
+  claim cause_of(@news) is not :repaired(_, _)
 
 spec fn was_loose(fair: Fair, node: Int) -> Bool {
   any errand in fair.errands { errand.loose_plug == node }
@@ -176,14 +178,14 @@ pub fn Game.play(edit self, move: Move) {
 
   // An open call is done at the first move after which both its cords are traced to the socket, and
   // the right plug is the only one out.
-  claim @just_mended
+  claim call_repaired(@news)
     == if old @open_call is some(call) and is_answered(self, call) { some(call) } else { none }
-  claim @calls_done == old @calls_done + if @just_mended is none { 0 } else { 1 }
+  claim @calls_done == old @calls_done + if call_repaired(@news) is none { 0 } else { 1 }
 
   // A call opens at the first move after which every earlier job is done and no plug is out. It
   // stays open until it's done.
   claim (@open_call is not none)
-    == ((old @open_call is not none and @just_mended is none)
+    == ((old @open_call is not none and call_repaired(@news) is none)
       or (@are_errands_and_socket_done() and not @plugs.has(:out) and not @are_jobs_done()))
 
   // She wins at the first move after which every job is done and no plug is out, and that lasts.
@@ -194,8 +196,17 @@ pub fn Game.play(edit self, move: Move) {
 }
 
 spec fn names_what_changed(before: Game, now: Game) -> Bool {
-  now.news is :traced(_, named) | :pulled(_, named, _) | :pushed(named)
+  cause_of(now.news) is :traced(_, named) | :pulled(_, named, _) | :pushed(named)
     and named == now.fair.appliances().filter(node => now.power()[node] != before.power()[node])
+}
+
+// What the move itself did, whether or not that has finished a call.
+spec fn cause_of(news: News) -> News {
+  if news is :repaired(_, cause) { cause } else { news }
+}
+
+spec fn call_repaired(news: News) -> Call? {
+  if news is :repaired(call, _) { call } else { none }
 }
 
 spec fn is_answered(game: Game, call: Call) -> Bool {
@@ -205,29 +216,45 @@ spec fn is_answered(game: Game, call: Call) -> Bool {
   }
 }
 
+// After a move, the open call may be done. If none is open, the next may open, or she may win. No
+// move does two of those, since a call is done with its plug out, and the rest need every plug in.
 fn Game.review_jobs(edit self) {
+  // These say what this step leaves alone, and repeat a claim of `play`. The proof of `play` can
+  // do without them, but then takes nearly twice as long.
   claim identical(@fair, old @fair)
     and identical(@plugs, old @plugs)
     and identical(@is_traced, old @is_traced)
-  claim @news == old @news
+  claim cause_of(@news) == cause_of(old @news)
     and @held == old @held
     and @hints == old @hints
     and @wrong_plugs == old @wrong_plugs
-  claim @just_mended
+  claim call_repaired(@news)
     == if old @open_call is some(call) and is_answered(self, call) { some(call) } else { none }
 
-  @just_mended = none
+  // A repair is news for one move only, even if the next does nothing.
+  if @news is :repaired(_, cause) { @news = cause }
+
   if @open_call is some(call) {
-    if not @is_only_plug_out(call.right_plug) or @lead_on(call) is not none { return }
-    @just_mended = @open_call.take()
-    @calls_done += 1
+    if @is_only_plug_out(call.right_plug) and @lead_on(call) is none { @finish_call(call) }
   } else if not @plugs.has(:out) and @are_errands_and_socket_done() {
-    @open_call = @fair.calls.get(@calls_done)
-    if @open_call is none { @is_won = true }
+    if @calls_done == @fair.calls.size {
+      @is_won = true
+    } else {
+      @open_call = @fair.calls[@calls_done]
+    }
   }
 }
 
+fn Game.finish_call(edit self, call: Call) {
+  proved require @open_call == call and @news is not :repaired(_, _)
+
+  @news = :repaired(call, @news)
+  @open_call = none
+  @calls_done += 1
+}
+
 fn Game.carry_out(edit self, move: Move) {
+  // This repeats a claim of `play`, which can't be proved without it.
   claim if move == :push_all_back or (move is :touch_plug(plug) and @fair.wiring.has_cord(plug)) {
     names_what_changed(old self, self)
   }

@@ -32,7 +32,8 @@ fn answer_call(edit game: Game) {
 
   expect game.open_call == call
   game.play(:touch_plug(call.right_plug))
-  expect game.just_mended == call and game.calls_done == done_before + 1
+  expect game.news is :repaired(done, :pulled(_, _, false)) and done == call
+  expect game.calls_done == done_before + 1
   expect game.is_waiting_for_lights() and not game.is_won
 }
 

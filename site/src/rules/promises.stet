@@ -55,7 +55,7 @@ pub fn she_can_always_win(before: Game) -> Bool {
     follow_leads(edit game)
     prove game.fair.is_on_call(call.right_plug, call) and game.is_traced[call.right_plug]
     game.play(:touch_plug(call.right_plug))
-    prove game.just_mended == call
+    prove game.news is :repaired(_, _)
     prove game.are_errands_and_socket_done()
     game.play(:push_all_back)
   }

@@ -1,7 +1,7 @@
 // Makes the player's moves, and takes the view to wherever each one leads.
 import ../rules/cast { Evening }
 import ../rules/fair { Call }
-import ../rules/game { Move }
+import ../rules/game { Move, News }
 import ../rules/wiring { socket }
 import ../shapes/point { middle_of }
 import ../story/speech { speech_for }
@@ -31,8 +31,12 @@ pub fn play(move: Move) {
   session.record(move)
   sound.announce(session.game)
   if session.game.is_won and not had_won { return viewport.stand_back(delay: pause_before_finale) }
+  follow(session.game.news)
+}
 
-  match session.game.news {
+fn follow(news: News) {
+  match news {
+    :repaired(_, cause) => follow(cause)
     :picked_up(_) | :moved_along(_) => return_to_place()
     :traced(_, []) => return_to_place()
     :traced(_, _) => visit(speech_for(session.game).speaker, delay: pause_before_thanks)

@@ -29,7 +29,6 @@ pub fn announce(game: Game) {
 }
 
 fn tune_for(game: Game) -> Tune {
-  if game.just_mended is not none { return Tune { notes: fanfare } }
   match game.news {
     :traced(_, lit) | :pushed(lit)
       if lit.any(node => game.fair.appliance(node) == :carousel) => Tune {
@@ -37,7 +36,7 @@ fn tune_for(game: Game) -> Tune {
         seconds_each: 0.17,
       }
     :traced(_, []) => Tune { notes: [7, 12, 16] }
-    :traced(_, _) => Tune { notes: fanfare }
+    :traced(_, _) | :repaired(_, _) => Tune { notes: fanfare }
     :pushed(_) => Tune { notes: [0, 7, 12] }
     :pulled(_, _, _) => Tune { notes: [-5, -8, -12, -17], voice: :sawtooth }
     :picked_up(_) | :moved_along(_) => Tune { notes: [12] }

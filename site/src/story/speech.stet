@@ -7,19 +7,16 @@ import ./lines { plea, thanks }
 const organizer = "Hattie"
 
 // The speaker is a node's keeper. The organizer keeps the strips and the socket. A second keeper
-// may join in.
-pub data Speech { speaker: Int = socket, second: Int? = none, words: Text }
+// may join in. A keeper looks glum while her stall is dark, unless she's glad anyway.
+pub data Speech {
+  speaker: Int = socket,
+  second: Int? = none,
+  is_glad_anyway: Bool = false,
+  words: Text,
+}
 
 pub fn speech_for(game: Game) -> Speech {
   fair = game.fair
-  if game.just_mended is some(call) {
-    return Speech {
-      speaker: call.first,
-      second: call.second,
-      words: "That's the plug! We've mended {machines_of(fair, call)}. Thank you from us both!",
-    }
-  }
-
   match game.news {
     :arrived => Speech {
       words: "The whole fair runs from one socket, and nobody remembers where it is. "
@@ -50,18 +47,17 @@ pub fn speech_for(game: Game) -> Speech {
       words: "You've traced {name_of(fair, node)} already. It's plugged into {feeder_of(fair, node)}.",
     }
     :traced(node, lit) => on_tracing(game, node, lit)
-    :pulled(plug, _, is_mistake) if game.open_call is some(call) => Speech {
-      words: (if is_mistake { "Wrong plug! " } else { "" })
-        + on_pulling(game, call, plug, is_mistake),
-    }
-    :pulled(_, darkened, is_mistake) => Speech {
-      speaker: darkened.first() else socket,
-      words: (if is_mistake { "Wrong plug! " } else { "" }) + blackout(fair, darkened),
-    }
+    :pulled(plug, darkened, is_mistake) => on_pulling(game, plug, darkened, is_mistake)
     :pushed([]) => Speech { words: "It's back as you found it." }
     :pushed(lit) => Speech {
       speaker: lit[0],
       words: "Phew. That brought back {list_of(fair, lit)}.",
+    }
+    :repaired(call, _) => Speech {
+      speaker: call.first,
+      second: call.second,
+      is_glad_anyway: true,
+      words: "That's the plug! We've mended {machines_of(fair, call)}. Thank you from us both!",
     }
   }
 }
@@ -126,24 +122,17 @@ fn on_tracing(game: Game, node: Int, lit: [Int]) -> Speech {
   }
 }
 
-pub const rule_of_calls =
-  "Pull the plug that cuts off both and the fewest others. Any other counts as a wrong plug."
-
-// The open call's names, and what it still needs.
-pub fn request_of(game: Game, call: Call) -> Text {
-  task = if game.lead_on(call) is not none {
-    "Trace both to the socket."
-  } else if game.pulled_plugs().size > 1 {
-    "Choose just one plug to leave out."
-  } else {
-    "Now choose a plug to pull."
+// During a call the organizer judges each pull. Otherwise someone who has been put out speaks up.
+fn on_pulling(game: Game, plug: Int, darkened: [Int], is_mistake: Bool) -> Speech {
+  (speaker, words) = match game.open_call {
+    some(call) => (socket, why_call_is_not_done(game, call, plug, is_mistake))
+    none => (darkened.first() else socket, blackout(game.fair, darkened))
   }
 
-  "Sparks from {machines_of(game.fair, call)}! {task}"
+  Speech { speaker, words: if is_mistake { "Wrong plug! {words}" } else { words } }
 }
 
-// Why this pull hasn't done the call.
-fn on_pulling(game: Game, call: Call, plug: Int, is_mistake: Bool) -> Text {
+fn why_call_is_not_done(game: Game, call: Call, plug: Int, is_mistake: Bool) -> Text {
   fair = game.fair
   missed = [call.first, call.second].filter(node => not fair.wiring.is_beyond(node, plug))
   if not missed.is_empty() {
@@ -167,6 +156,22 @@ fn blackout(fair: Fair, darkened: [Int]) -> Text {
   }
 
   "You've put out {list_of(fair, darkened)}!"
+}
+
+pub const rule_of_calls =
+  "Pull the plug that cuts off both and the fewest others. Any other counts as a wrong plug."
+
+// The open call's names, and what it still needs.
+pub fn request_of(game: Game, call: Call) -> Text {
+  task = if game.lead_on(call) is not none {
+    "Trace both to the socket."
+  } else if game.pulled_plugs().size > 1 {
+    "Choose just one plug to leave out."
+  } else {
+    "Now choose a plug to pull."
+  }
+
+  "Sparks from {machines_of(game.fair, call)}! {task}"
 }
 
 fn list_of(fair: Fair, appliances: [Int]) -> Text {

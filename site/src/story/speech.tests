@@ -92,6 +92,16 @@ test "the right plug is told what's still missing, and then both keepers thank h
     == "Otto and Kit: That's the plug! We've mended the carousel and the lemon squeezer. Thank you from us both!"
 }
 
+test "the keepers are glad of a repair though it leaves them dark, and thank her just once" {
+  repair = tracing([lemonade]) + [:touch_plug(strip_b)]
+  expect speech_for(on_call(repair)).is_glad_anyway
+
+  // A tug with no cord in hand does nothing.
+  expect said_in(on_call(repair + [:tug]))
+    == "Otto: You've put out the carousel and the lemon squeezer!"
+  expect not speech_for(on_call(repair + [:tug])).is_glad_anyway
+}
+
 test "the keeper of a sparking machine doesn't say that it's working" {
   expect said_in(on_call([:pick_up(lemonade)]))
     == "Kit: It's spitting sparks! Which plug is mine? It's the white cord."

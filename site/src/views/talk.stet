@@ -2,7 +2,7 @@
 import ../art/people { Person }
 import ../art/stalls { Keeper }
 import ../state/session
-import ../story/speech { color_of, request_of, rule_of_calls, speakers_of, speech_for }
+import ../story/speech { Speech, color_of, request_of, rule_of_calls, speakers_of, speech_for }
 import ./bar_buttons { BarButtons }
 
 const organizer_look = 13
@@ -15,7 +15,7 @@ pub view Talk() {
     and not session.game.is_won
 
   <section class="talk" class.tall={@is_time_for_calls} aria-label="Conversation">
-    <Portrait speaker={@said.speaker}/>
+    <Portrait said={@said}/>
     <div class="speech">
       <div role="status">
         <h2>{speakers_of(session.fair, @said)}</h2>
@@ -52,12 +52,10 @@ pub view Talk() {
   </section>
 }
 
-view Portrait(speaker: Int) {
+view Portrait(said: Speech) {
   <svg class="portrait" viewBox="-22 -76 44 44" aria-hidden="true">
-    if session.fair.appliance(speaker) is some(appliance) {
-      // Her machine has to be dark to be mended, but that's no reason to look glum.
-      is_glad = session.power[speaker] or session.game.just_mended is not none
-      <Keeper appliance={appliance} is_live={is_glad}/>
+    if session.fair.appliance(said.speaker) is some(appliance) {
+      <Keeper appliance={appliance} is_live={session.power[said.speaker] or said.is_glad_anyway}/>
     } else {
       <Person look={organizer_look}/>
     }
