@@ -1,5 +1,5 @@
-import extra/panes { Pane, Panes }
-import ./state/screen { Layout }
+import extra/panes { Panes }
+import ./state/screen
 import ./state/viewport
 import ./views/finale { Finale }
 import ./views/locator { Locator }
@@ -7,16 +7,9 @@ import ./views/notebook { Notebook }
 import ./views/street { Street, steer }
 import ./views/talk { Talk }
 
-fn panes_of(layout: Layout) -> List<Pane> {
-  [
-    Pane { label: "Fair", least: layout.least_fair },
-    Pane { label: "Notebook", size: layout.notebook, least: layout.least_notebook },
-  ]
-}
-
 view Page() {
   <main>
-    <Panes panes={panes_of(screen.layout)} is_stacked={screen.layout.is_stacked}>
+    <Panes panes={screen.panes} is_stacked={screen.is_stacked}>
       view pane(index) {
         if index == 0 { <Stage/> } else { <Notebook/> }
       }
