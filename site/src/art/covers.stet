@@ -1,5 +1,6 @@
 // The things that cords vanish under, and the poles that they climb.
 import ../rules/cast { Cover }
+import ../rules/fair { poles_of }
 import ../rules/grid { Plot }
 import ../shapes/curves { pole_rise }
 import ../shapes/point { cell_size }
@@ -193,7 +194,8 @@ pub view Poles(span: Plot) {
   live top = F64(cell_size / 2) - pole_rise - 8.0
 
   <g transform={at_corner(span)}>
-    for x in [cell_size / 2, span.width * cell_size - cell_size / 2] {
+    for pole in poles_of(span) key pole.x {
+      x = (pole.x - span.x) * cell_size + cell_size / 2
       <ellipse cx={x} cy={@foot} rx="17" ry="7" fill="#0005"/>
       <path d="M{x} {@foot}V{@top}m-14 12h28" stroke="#3d2a22" stroke-width="13"/>
       <path d="M{x} {@foot}V{@top}m-14 12h28" stroke="#a3764a" stroke-width="9"/>

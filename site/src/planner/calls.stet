@@ -47,6 +47,5 @@ fn pairs_of(wiring: Wiring, stalls: [Int]) -> List<Call> {
 }
 
 fn cord_count(wiring: Wiring, call: Call) -> Int {
-  cords = List.filled_by(wiring.node_count() - 1, i => i + 1)
-  cords.count(cord => wiring.is_beyond(call.first, cord) or wiring.is_beyond(call.second, cord))
+  wiring.nodes().count(node => wiring.has_cord(node) and call.needs(node, wiring))
 }

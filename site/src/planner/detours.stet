@@ -1,6 +1,7 @@
 // Sets out the things that make a cord hard to follow: covers, knots and poles.
 import random { Rng }
 import ../rules/cast { Cover }
+import ../rules/fair { poles_of }
 import ../rules/grid { Cell, Plot }
 import ./lots { Lots }
 
@@ -72,8 +73,7 @@ pub fn strand_over(span: Plot) -> List<Cell> {
 
 // The poles, and the cells around their tops, where the cord is drawn higher than its own row.
 pub fn cells_to_keep_clear(span: Plot) -> List<Cell> {
-  [span.x, span.x + span.width - 1].flat_map(x => {
-    Plot { ..span, x, width: 1 }.cells()
-      + Plot { x: x - 2, y: span.y - 1, width: 5, height: 2 }.cells()
+  poles_of(span).flat_map(pole => {
+    pole.cells() + Plot { x: pole.x - 2, y: pole.y - 1, width: 5, height: 2 }.cells()
   })
 }

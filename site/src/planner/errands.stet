@@ -36,7 +36,6 @@ pub fn choose_errands(
 
 // A loose plug darkens just one asker, so that each errand stands alone, and only part of the fair.
 fn can_be_loose(plug: Int, wiring: Wiring, askers: [Int]) -> Bool {
-  nodes = List.filled_by(wiring.node_count(), node => node)
   askers.count(asker => wiring.is_beyond(asker, plug)) == 1
-    and nodes.count(node => wiring.is_beyond(node, plug)) <= nodes.size / 3
+    and wiring.nodes().count(node => wiring.is_beyond(node, plug)) <= wiring.node_count() / 3
 }

@@ -25,6 +25,16 @@ pub data Call { first: Int, second: Int, right_plug: Int }
 
 pub fn Call.names(self, node: Int) -> Bool { node == @first or node == @second }
 
+// Whether this node is on the path from either stall to the socket, so its cord has to be traced.
+pub fn Call.needs(self, node: Int, wiring: Wiring) -> Bool {
+  wiring.is_beyond(@first, node) or wiring.is_beyond(@second, node)
+}
+
+// A span has a pole at each side, as high as itself. The left one comes first.
+pub fn poles_of(span: Plot) -> List<Plot> {
+  [Plot { ..span, width: 1 }, Plot { ..span, x: span.x + span.width - 1, width: 1 }]
+}
+
 pub data Fair {
   ground: Plot,
   wiring: Wiring,
@@ -57,10 +67,9 @@ fn runs_between(cord: Cord, from: Plot, to: Plot) -> Bool {
 // Someone asks, and each asker is an appliance whose path has her loose plug on it.
 fn errands_can_be_done(errands: [Errand], wiring: Wiring, fixtures: [Fixture]) -> Bool {
   not errands.is_empty() and errands.all(errand => {
-    wiring.has_cord(errand.asker)
+    is_stall(errand.asker, wiring, fixtures)
       and wiring.has_cord(errand.loose_plug)
       and wiring.is_beyond(errand.asker, errand.loose_plug)
-      and fixtures.get(errand.asker)?.role is some(:appliance(_))
   })
 }
 
@@ -86,8 +95,7 @@ fn cuts_off_both(plug: Int, call: Call, wiring: Wiring) -> Bool {
 }
 
 fn stalls_fed(plug: Int, wiring: Wiring, fixtures: [Fixture]) -> Int {
-  nodes = List.filled_by(wiring.node_count(), node => node)
-  nodes.count(node => is_stall(node, wiring, fixtures) and wiring.is_beyond(node, plug))
+  wiring.nodes().count(node => is_stall(node, wiring, fixtures) and wiring.is_beyond(node, plug))
 }
 
 pub fn Fair.cord(self, node: Int) -> read Cord { @tangle.cords[node - 1] }
@@ -99,7 +107,7 @@ pub fn Fair.plug_cell(self, node: Int) -> Cell { @cord(node).cells[@last_step(no
 pub fn Fair.nodes(self) -> List<Int> {
   claim result.size == @fixtures.size and every node in 0..result.size { result[node] == node }
 
-  List.filled_by(@fixtures.size, node => node)
+  @wiring.nodes()
 }
 
 pub fn Fair.appliance(self, node: Int) -> Appliance? {
@@ -117,7 +125,4 @@ pub fn Fair.is_on_errand(self, node: Int, errand: Errand) -> Bool {
   @wiring.is_beyond(errand.asker, node) and @wiring.is_beyond(node, errand.loose_plug)
 }
 
-// Whether the call needs this node's cord to be traced.
-pub fn Fair.is_on_call(self, node: Int, call: Call) -> Bool {
-  @wiring.is_beyond(call.first, node) or @wiring.is_beyond(call.second, node)
-}
+pub fn Fair.is_on_call(self, node: Int, call: Call) -> Bool { call.needs(node, @wiring) }

@@ -13,6 +13,12 @@ pub fn Wiring.new() -> Wiring { Wiring { feeders: [socket] } }
 
 pub fn Wiring.node_count(self) -> Int { @feeders.size }
 
+pub fn Wiring.nodes(self) -> List<Int> {
+  claim result.size == @feeders.size and every node in 0..result.size { result[node] == node }
+
+  List.filled_by(@feeders.size, node => node)
+}
+
 pub fn Wiring.has_node(self, node: Int) -> Bool { 0 <= node < @feeders.size }
 
 pub fn Wiring.has_cord(self, node: Int) -> Bool { socket < node < @feeders.size }

@@ -1,5 +1,5 @@
 // Turns each cord's cells into a smooth curve, and decides which cord is on top at each crossing.
-import ../rules/fair { Fair }
+import ../rules/fair { Fair, poles_of }
 import ../rules/grid { Cell, Plot }
 import ../rules/tangle { lie }
 import ./point { Point, center_of }
@@ -93,13 +93,12 @@ fn swaying(center: Point) -> Point {
 pub fn anchor_aloft(cells: [Cell], step: Int, spans: [Plot]) -> Point? {
   cell = cells[step]
   span = try spans.first_where(it => it.has(cell))
-  is_on_pole = cell.x == span.x or cell.x == span.x + span.width - 1
   if cell.y == span.y and lie(cells, step) != :vertical {
     along = F64(cell.x - span.x) / F64(span.width - 1)
     return center_of(cell) + Point { y: 4.0 * sag * along * (1.0 - along) - pole_rise }
   }
 
-  if not is_on_pole { return none }
+  if not poles_of(span).any(pole => pole.has(cell)) { return none }
   center_of(cell) + Point { x: if cell.y % 2 == 0 { slack.x } else { -slack.x } }
 }
 

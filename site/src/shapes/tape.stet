@@ -1,6 +1,6 @@
 // Decides where each cord's tape goes. It's settled for every cord at once, from the fair alone, so
 // no piece shifts as more are traced.
-import ../rules/fair { Fair }
+import ../rules/fair { Fair, poles_of }
 import ../rules/grid { Cell, Plot }
 import ../rules/tangle { lie }
 import ./curves { Curve, anchor_aloft }
@@ -118,10 +118,7 @@ data Spot { point: Point, on_cord: (Int, Int)? = none }
 type Clutter { taken: Set<Cell>, spots: Map<Cell, List<Spot>> = Map() }
 
 fn clutter_of(fair: Fair, curves: [Curve]) -> Clutter {
-  poles = fair.spans.flat_map(span => {
-    [span.x, span.x + span.width - 1].map(x => Plot { ..span, x, width: 1 })
-  })
-
+  poles = fair.spans.flat_map(poles_of)
   plots = poles + fair.tangle.covers + fair.fixtures.map(fixture => fixture.plot)
   people = fair.crowd.people.flat_map(feet => [feet, feet.toward(:north)])
 
