@@ -7,7 +7,10 @@
   --radius: 10px;
   --night: #1b1830;
   --paper: #fbf4e2;
+  --dark-paper: #efe2bf;
   --ink: #2b2540;
+  --faint-ink: #655e7a;
+  --red-ink: #c8400c;
 }
 
 main { height: 100dvh; }

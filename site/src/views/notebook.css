@@ -14,19 +14,19 @@
 }
 
 header { display: flex; flex-wrap: wrap; align-items: center; gap: 0.4rem; }
-header button { background: #efe2bf; }
+header button { background: var(--dark-paper); }
 h1 { flex: 1 0 100%; margin: 0; font-size: 1.1rem; line-height: 1.1; }
-h1 span { display: block; font-size: 2rem; color: #c8400c; }
+h1 span { display: block; font-size: 2rem; color: var(--red-ink); }
 h2 { margin: 0 0 0.4rem; border-bottom: 2px solid; font: 700 1.15rem var(--font-heading); }
 ul { margin: 0; padding: 0; list-style: none; }
 li { margin: 0; }
 
 .jobs button { display: flex; justify-content: start; gap: 0.5rem; width: 100%; padding: 0.2rem 0; }
-.jobs button:hover { color: #c8400c; }
-.to-come { display: flex; align-items: center; gap: 0.5rem; padding: 0.2rem 0; color: #655e7a; }
+.jobs button:hover { color: var(--red-ink); }
+.to-come { display: flex; align-items: center; gap: 0.5rem; padding: 0.2rem 0; color: var(--faint-ink); }
 .done { color: #2c7048; }
 .done span { text-decoration: line-through; }
-.caption { margin: 0.3rem 0 0; font-size: 0.8rem; color: #655e7a; }
+.caption { margin: 0.3rem 0 0; font-size: 0.8rem; color: var(--faint-ink); }
 
 .tally {
   display: flex;

@@ -2,8 +2,8 @@
 .inked { stroke: var(--ink); stroke-width: 1.6; }
 .body { fill: #cfcbd6; transition: fill 0.3s; }
 .powered .body { fill: #ffd966; }
-.rays { fill: none; stroke: #c8400c; stroke-width: 5; stroke-dasharray: 0.45 0.55; stroke-linecap: butt; }
-.called text:not(.lettering) { fill: #c8400c; }
+.rays { fill: none; stroke: var(--red-ink); stroke-width: 5; stroke-dasharray: 0.45 0.55; stroke-linecap: butt; }
+.called text:not(.lettering) { fill: var(--red-ink); }
 .plug-symbol, .loose-end circle { fill: var(--cord); }
 .loose-end:not(.held) { opacity: 0.55; }
 [role="button"] { cursor: pointer; }

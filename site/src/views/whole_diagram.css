@@ -24,9 +24,9 @@
 
 .brief { display: grid; grid-template-columns: minmax(0, 1fr) auto; align-items: start; gap: 0.25rem 0.6rem; }
 p { margin: 0; line-height: 1.25; }
-.request { font-size: 0.9rem; font-weight: 700; color: #c8400c; }
-.rule { grid-column: 1 / -1; font-size: 0.75rem; color: #655e7a; }
-button { grid-area: 1 / 2; background: #efe2bf; }
+.request { font-size: 0.9rem; font-weight: 700; color: var(--red-ink); }
+.rule { grid-column: 1 / -1; font-size: 0.75rem; color: var(--faint-ink); }
+button { grid-area: 1 / 2; background: var(--dark-paper); }
 
 /* In a window that's wide and low, the words go beside it. */
 @media (orientation: landscape) and (height < 720px) {
