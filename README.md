@@ -1,149 +1,176 @@
 # Follow That Extension Cord
 
-A whole street fair runs from one socket, and nobody remembers where it is. Follow tangled cords under tables, up poles and through knots, to find the plug that feeds each dead stall, and then the socket. Each cord that you trace joins a tidy diagram in your notebook.
+This is a puzzle about following a line by eye. A whole street fair runs from one socket, and nobody remembers where it is. You follow tangled cords under tables, up poles and through knots, seeing only a patch of the street at a time, to find the plug that feeds each dead stall. Each cord that you trace joins a tidy diagram in your notebook.
 
 It's a page of HTML and SVG, written in Stet. Stet's pages are experimental, and this one has only been tried in Chromium.
 
-    stet run --watch       # serves it at http://127.0.0.1:8080, and needs Node 22.15 or later
-    stet prove             # proves the claims
-    stet test --scripts    # runs the tests, some of which need Chromium
-    stet release --scripts # writes the site to site/dist
+## Run it and play it
 
-## How to play
+You need Stet, and Node 22.15 or later. Run this in the project's folder, and open http://127.0.0.1:8080.
 
-- Click a stall to pick up its cord, and drag the street to follow it. Pinch or Ctrl-scroll to zoom.
-- Click the plug at the far end. The right one is pressed home. A wrong one comes out, and you'll hear about it.
-- A plug's reach is wider than it looks, since fingers need that. It takes in part of a strip's lamp and, rarely, the edge of a passing cord that you don't hold, so a click there can count as a wrong plug.
-- Click the cord to mark your place, which is free. A tug shows the next stretch, and counts as a hint.
-- Each click on another cord of your color counts as a hint too, even under a cover, unless you've traced that cord or you click right by its start, where cords are picked up. Other colors are free. Where two cords of your color cross, a click on the crossing is taken for yours.
-- If the strip that you reach is dead too, follow its own cord. A loose plug looks like any other, and only tracing its cord mends it.
-- With a keyboard, the arrows move a crosshair (faster with Shift), Enter touches what's under it, and + and - zoom.
-- A double click, tap or Enter on the street counts once. To press the same spot again, wait half a second.
-- While the street glides by itself, a press counts for what was under it when it went down. A press while it's still sliding after a flick stops it, and makes no move. You can drag on from there.
-- Trying a plug that's already out is free.
+    stet run --watch
 
-Help everyone who asks, find the socket, and answer the repair calls. You win only once every job is ticked and no plug is out, and the page says so if that's all that's left. Once you've won you can stand back to see the whole fair, and pull what you like. It stays in view as the window changes size, unless you've zoomed in.
+A first visit opens Friday on street 253. Here is its first errand.
 
-A clean run gets three stars, and up to six hints gets two, where a wrong plug counts as three hints.
+1. Press "Help Mabel". Her popcorn machine is dead, and you're now holding its green cord.
+2. Drag the street to follow that cord, until it ends at the green plug in the power strip marked B.
+3. Click that plug. Mabel says, "That plug had worked loose. Listen to it pop! The first bag is yours." Her stall lights up, and the notebook ticks her job.
 
-There are 999 streets, each with a Friday, a Saturday and a Sunday. Later evenings have more stalls and fewer colors of cord. Each color also has its own marking. A won Friday or Saturday leads to the next evening, and a won Sunday leads to the next street's Sunday. Going on is offered in any won game, and takes two presses, since it asks first.
+If you lose the cord, press "Tug for a hint" until it becomes "Try this plug", and press that. To win, help everyone who asks, find the socket, and answer the repair calls. The bar below the street offers each job in turn.
 
-The browser saves the one game that you're playing. Opening the same fair keeps it. "Start over" clears it, and so does opening another fair or going on. The dialog says which will happen, and there's no undo. Both dialogs open clear of the button that opened them, so another press on that spot only closes them. A save that can't be read opens a new game.
+## What's proved, and what's only tested
 
-### In a diagram
+`stet prove` proves these things for every fair and every position in a game:
 
-- A tap does what a mouse's click at its middle does, however broad the finger.
-- A cord counts as part of its plug, since fingers need that.
-- Two taps that are too slow for the browser's double tap are two presses.
+- Each stall has one path to the socket, and the lights follow the plugs.
+- On the grid that they're laid out on, the cords can be told apart.
+- Jobs, hints and wrong plugs are counted as the rules say, and you can always win.
+- The diagram's layout has the right symbols, and tape is given only to cords in the open.
 
-### Small windows and large text
+In the rules below, **(proved)** covers what comes before it in the same item. All the rest is only tested. In particular, no proof says what's drawn or said, what a press counts for, that a button makes the right move, or that a game is saved and reopened as it was.
 
-The street stays at least 120 px high, with fonts up to 24 px, in any window from 320 by 480, either way up. The bar below it scrolls if its words and buttons need more room. Over a low street the thumbnail shrinks, and the finale's banner covers less than half, and scrolls too. Forced high-contrast colors aren't supported.
+The planner that makes the fairs isn't proved either. Instead, its work is checked every time, and the proofs are about fairs that pass. Each cord is checked against the rules for the grid, and has to run between the things that the wiring joins. Each errand has to come from a stall beyond its loose plug, and each call has to have exactly one right plug. A test makes all 2,997 fairs, to see that they pass and haven't changed.
 
-### Tape
+Most other tests try a few fairs and windows. Only those of the page run the JavaScript that's shipped. They read its paths, classes and boxes, so none looks at the painted pixels or listens to the sounds, and all their touches are emulated.
 
-Each cord is taped down at the move that traces it, so the taped cords are exactly the traced ones, in earlier saves too. Tape stays when you pull the plug. It changes no light, tally or saved game, and a click on it does what a click on that spot would do without it.
+## The rules
 
-- **A piece** is a silver rectangle, about a cell long and half a cell wide, that lies across the cord.
-- **Where.** There's about one to every five cells that lie in the open, from end to end, and every cord gets at least one. There's none on a cover, up a pole or overhead. The ground between two poles gets a piece only where the cord has no better place nearby. The places depend only on the fair, so they never shift.
-- **One cord each.** A piece touches no other cord, which would then look traced. A stretch that's too crowded for that goes without.
-
-### Repair calls
-
-Two machines are sparking, and Hattie wants the one plug that cuts off both, and puts out as few other stalls as it can. That's the plug of their *meeting strip*, the first strip that their paths to the socket share.
-
-- **Which.** Friday has one call, Saturday two and Sunday three, or fewer if no pair is left. Each is the pair of stalls with the most cords on its two paths, counting shared cords once, among those with no errand and no earlier call. A pair is left out if its meeting strip is plugged into the socket, or is an earlier call's. Ties go by the stalls' signs in alphabetical order, each pair's earlier sign first.
-- **When.** Calls come one at a time, after the errands and the socket. Each opens at the first move after which every earlier job is done and no plug is out, and has no names until then. The page says so if only a pulled plug holds it up.
-- **Doing one.** It's done at the first move after which both cords are traced all the way to the socket, and the right plug is the only one out. Cords traced earlier count. Pull in the street or in the diagram, and plug back in yourself. In the diagram, the rest of a double click or a held key pulls nothing while a call is open.
-- **Wrong plugs.** While a call is open, each pull of any other plug is one wrong plug, traced or not, whatever you hold. The right plug is scored as at any other time, so it's a wrong plug only if it's untraced and you hold another cord.
-- **What you see.** Both machines spark while they have power, are marked in the diagram, and are named under the street. The next-job button and the call's line in the notebook pick up the next cord that it needs. Nothing points out the right plug.
-- **"Show the diagram"** is offered while a call has no cord left to trace, and any of the notebook's diagram is out of view. It shows the whole diagram with the call's names, shrunk if the window is too small, until you pull a plug, close it or finish the call. Opening and closing it are no moves. Only its plugs can be pressed, and putting one back leaves it open.
-- **Earlier games.** A game that was saved before there were calls goes on without them, even if it has no moves yet. Starting over, or opening another fair, has them.
-
-## The rules that it keeps
-
-These three must always hold. They're about the page, so they're only tested:
+### What must always hold
 
 - Your game is cleared only when you've chosen to clear it.
 - A press costs you a hint or a wrong plug only for what was under it when you made it.
 - You can always see some of the street, unless you've opened something over it.
 
-These four come from the spec:
+### The fair
 
-| Rule | Proved | Only tested |
-|-|-|-|
-| Every appliance has exactly one path to the socket. | In any wiring there's such a path, and no other, even if cords may be followed backward. | That the page draws each cord and plug where the fair has it. |
-| Pulling a plug darkens exactly what lies beyond it. | After a pull, something has power exactly if it had before and its path doesn't use that plug. | That the street, the diagram and the stallholders' words agree with that. |
-| Crossings are wide enough to read. | Cords lie on a grid. Where two meet, or one meets itself, they cross at a right angle, and each runs straight on for a cell both ways. They never run together, or cross at a plug. | The smoothed curves that are drawn cross at 60° or more, and cords in neighboring cells don't touch. |
-| Two cords of the same color never vanish under the same object. | No two cords of one color enter the plot of the same table, rug or other cover, and no cord enters one twice. | That each cover is drawn within its plot, and no other cord's curve strays under it. |
+- There are 999 streets, each with a Friday, a Saturday and a Sunday. Later evenings have more stalls and fewer colors of cord. Each color also has its own marking.
+- Every stall has exactly one path to the socket, even if cords may be followed backward **(proved)**. Nothing is plugged into a stall.
+- Cords lie on a grid. Where two meet, or one meets itself, they cross at a right angle, and each runs straight on for a cell both ways. They never run together, or cross at a plug **(proved)**.
+- The smoothed curves that are drawn cross at 60° or more, with one on top, and cords don't touch anywhere else.
+- A *cover* is a table, a rug or anything else that a cord can vanish under. No two cords of one color enter the same cover's plot, and no cord enters one twice **(proved)**.
+- Covers stand apart, each is drawn within its plot, and no other cord's curve strays under it. Each plug is in an outlet, clear of covers and other cords.
 
-These are proved for every fair and every position in a game:
+### Cords, plugs and lights
 
-- **Lights.** Something is lit exactly if every plug on its path is in, and none of them is loose. Only tracing its cord mends a loose plug.
-- **Moves.** A plug moves only when you touch it or push them all back. Putting a pulled plug back restores the lights, though a wrong plug stays counted. A cord is traced only by touching its plug while holding it, and then stays traced. Picking up, marking and tugging change no plug and no light, but where they leave your place on the cord is only tested. No move makes the rules hang or crash, short of 2^63 hints or wrong plugs.
-- **Jobs.** An errand is done exactly when the cords from its stall to its loose plug are traced, even if a plug that you pulled keeps the stall dark. The socket is found by tracing a cord into it. No move undoes an errand.
-- **Calls** open in order, and are done, just when "Repair calls" says. At the move that does one, both machines are dark, both are traced to the socket, and only the right plug is out. No move undoes one. The cord that's offered for a call is one that it needs, and that you can pick up. Which stalls are chosen for the calls is only tested.
-- **The win** comes at the first move after which every job is done and no plug is out, and everything is lit at that moment. No later move takes away the win or a star.
-- **You can always win,** from any position, with no further hint or wrong plug. Trace the cords that the next job offers, push the plugs back, and pull each call's right plug. A game starts with no hints or wrong plugs, so every fair has a clean run.
-- **Tallies.** Until you win, each of these is counted once, and nothing else is:
-  - A hint, for a tug short of the plug, or for trying another untraced cord of your color.
-  - A wrong plug, for pulling an untraced plug while you hold another cord, or for pulling any but the right one during a call.
+- Click a stall to pick up its cord. Click the cord to mark your place, or tug it to be shown the next stretch.
+- Picking up, marking and tugging change no plug and no light **(proved)**.
+- Touching the plug of the cord that you hold traces that cord, and nothing else does. It then stays traced **(proved)**. If the strip that you reach is dead too, follow its own cord.
+- Touching any other plug pulls it, or puts it back. A plug moves only then, or when you push them all back **(proved)**.
+- Something is lit exactly if every plug on its path is in, and none of them is loose. Only tracing its cord mends a loose plug **(proved)**. It looks like any other.
+- So pulling a plug darkens exactly what lies beyond it, and putting it back restores the lights. The game's list of the stalls that lit up or went dark is exact **(proved)**.
 
-  So marking your place is free. So are pulling plugs while you hold nothing and no call is open, and trying a plug that's already out, which means that a clean run needn't have followed every cord.
-- **Stars.** You start with three. Trying another untraced cord of your color loses the third, and so does a wrong plug during a call. The rest of the scale is only tested, including that a clean run ends with three.
-- **News.** After you touch a plug or push them all back, the game's list of the stalls that lit up or went dark is exact.
-- **The diagram** has one symbol for each stall with an errand or in the open call, for the cord that you hold, and for each end of a traced cord, and no others. Whatever a traced cord is plugged into is to its left. That the lines meet their strips, and that nothing overlaps, are only tested.
-- **Tape** is never given to a part of a cord that's under a cover, up a pole or overhead. The rest is only tested: that every cord gets some, how much, just where each piece lies, and that only traced cords show theirs.
-- **A click** in a grid cell that your cord runs through is never taken for another cord's plug, or for a try of another cord of its color. The rest is only tested: finding a click's cell, a click where your cord is drawn outside its cells, and that a click reaches the cord, plug or stall that it's on.
+### Jobs and the win
 
-The proofs stop at the grid, the game's rules and the diagram's layout. None says what's drawn or said, that a button makes the right move, or that a game is saved and reopened as it was.
+- An errand is done exactly when the cords from its stall to its loose plug are traced, even if a plug that you pulled keeps the stall dark. The socket is found by tracing a cord into it **(proved)**.
+- You win at the first move after which every job is done and no plug is out, and everything is lit at that moment. No move undoes an errand, a call or the win **(proved)**.
+- The page says so if only a pulled plug holds up the win, or the next call.
+- You can win from any position with no further hint or wrong plug, so every fair has a clean run. No move makes the rules hang or crash, short of 2^63 hints or wrong plugs **(proved)**.
 
-### Checked as a fair is made
+### Repair calls
 
-The planner isn't proved. It proposes cords, and the table's last two rules are checked on every one as it's laid. Each fair is then checked to have cords that run between the things that the wiring joins, and errands that come from appliances beyond their loose plugs. Each call is checked to have exactly one right plug, which cuts off both machines, while any other that does so feeds more stalls. The proofs are about fairs that pass.
+Two machines are sparking, and Hattie wants the one plug that cuts off both, and puts out as few other stalls as it can. That's the plug of their *meeting strip*, the first strip that their paths to the socket share.
 
-### Only tested
+- Friday has one call, Saturday two and Sunday three, or fewer if no pair is left. Each is the pair of stalls with the most cords on its two paths, counting shared cords once, among those with no errand and no earlier call. A pair is left out if its meeting strip is plugged into the socket, or is an earlier call's. Ties go by the stalls' signs in alphabetical order, each pair's earlier sign first.
+- Calls come one at a time, after the errands and the socket. Each opens at the first move after which every earlier job is done and no plug is out **(proved)**. It has no names until then.
+- A call is done at the first move after which both cords are traced all the way to the socket, and the right plug is the only one out. Cords traced earlier count, and both machines are then dark **(proved)**. Pull in the street or in the diagram, and plug back in yourself.
+- Both machines spark while they have power, are marked in the diagram, and are named under the street. The sparks stay inside their stalls and below the cords, and stand still with reduced motion. Nothing points out the right plug.
+- The cord that's offered for a call is one that it needs, and that you can pick up **(proved)**. The next-job button and the call's line in the notebook both pick it up.
 
-| What | Where it's tried |
-|-|-|
-| The planner finishes, passes those checks, and makes the same puzzle and calls that saved games were played in. | All 2,997 fairs, by test/same_fairs.stet |
-| Nothing is plugged into a stall. Each plug is in an outlet, clear of covers and other cords, and a click on it reaches it. A click on either edge of the cord that you hold costs nothing. An answer says when it has cost a hint. Covers stand apart. The curves keep to the table, and the piece on top at a crossing spans the other cord. The diagram stays tidy through random games. The calls are the pairs that a slow model chooses. | Five streets by `stet test`, and all 999 by slow/every_fair.sh |
-| Every cord has tape from end to end, about one piece to five open cells. A piece lies square across its cord, and touches no other cord, piece, cover, pole or plug. | Five streets by `stet test`, and all 999 by slow/every_fair.sh |
-| Just the traced cords are drawn with tape, each piece where it belongs. It stays put through pulls and reloads, shows in an earlier save, and changes no save or tally. A click on it goes to its cord. | Friday 253 and Sunday 871 |
-| "Show the diagram" is offered only when it's needed, shows all of it with the call's names, makes no move, and closes when it should. | Street 253, and Sunday 871 in six windows from 320 px wide |
-| The page draws every cord, plug and piece on top where it belongs, in its color. | Three fairs |
-| The street shows what each plug darkens, and the diagram is drawn as it's laid out. | One Sunday each |
-| A call's names, sparks, marks, help and answers, and the notice that a plug holds it up. Sparks stay inside their stalls, below the cords, and stand still with reduced motion. | Street 253 and Sunday 262. The names in five windows, from 320 px wide |
-| A game from before there were calls goes on without them. | Saves of the first fair |
-| Each kind of saved move means what it did. | One saved game |
-| No click passes through the thumbnail or the finale's banner. A double press on the street makes one move. Zoom keys leave the crosshair still. Only a patch shows until you've won, and the whole street then stays in view as the window changes. | The first fair |
-| With your own fair chosen, only "Start over" clears the game. | Five ways out of the dialog, in two fairs |
-| No number of taps on one spot clears the game, whether on the bar or on the button that opens the dialog. Going on takes two presses. | Street 253. The bar on each evening, in one window each, and the dialog in 15 windows |
-| A press on a gliding street makes the move that was under it. One after a flick stops the street, and makes none. | Four causes of a glide on Friday 253, and 40 flicks on Sunday 253 |
-| In both diagrams, a tap does what a click does. | 44 points on Sunday 253, with fingers of radius 1 and 15 px, by test/fingers.mjs |
-| The street is 120 px high and at least half uncovered, and all of the bar is within reach. | Sunday 253 with fonts of 16 and 24 px, in five scenes and six windows, and its third call in three more, by test/large_text.mjs |
-| The street, the buttons and the notebook fit across any window from 320 px wide. | Eleven widths, either way up, on one Sunday |
-| The order of the layers, the camera, gestures, keys and saving. | Examples, mostly on the first fair |
+### Hints, wrong plugs and stars
 
-The first three rows run as native code, and only the page tests and the two .mjs scripts run the JavaScript that's shipped. Those read paths, classes and boxes, so none looks at the painted pixels, or listens to the sounds. All their touches are emulated.
+Until you win, each of these is counted once and stays counted, and nothing else is **(proved)**:
 
-A saved game is a list of moves, which are judged by today's rules whenever it's opened. If you mean to change what the planner makes, save under a new key, record the new fingerprints in test/same_fairs.stet, and run slow/every_fair.sh.
+- It's a hint to tug short of the plug, or to try another untraced cord of your color.
+- It's a wrong plug to pull an untraced plug while you hold another cord, or to pull any but the right one during a call.
 
-## The code
+So marking your place is free. So is pulling plugs while you hold nothing and no call is open, and so is trying a plug that's already out, which means that a clean run needn't have followed every cord. An answer says when a try has cost a hint.
 
-All of it is in site/src.
+A clean run gets three stars, up to six hints gets two, and more gets one, where a wrong plug counts as three hints. Only this much of that scale is proved: you start with three, a try of another untraced cord of your color or a wrong plug during a call loses the third, and none is lost after the win.
+
+### What a press counts for
+
+On the street:
+
+- Drag to look around, and pinch or Ctrl-scroll to zoom. With a keyboard, the arrows move a crosshair (faster with Shift), Enter touches what's under it, and + and - zoom without moving it. Of a mouse's buttons, only the main one counts.
+- A press counts for what was under it as it went down, even while the street glides. But one that comes while it's still sliding after a flick stops it, and makes no move. You can drag on from there.
+- A double click, tap or Enter counts once, even if its first half closed a dialog. To press the same spot again, wait half a second, or move the view yourself.
+- A plug's reach is wider than it looks, since fingers need that. It takes in part of a strip's lamp and, rarely, the edge of a passing cord that you don't hold, so a click there can count as a wrong plug.
+- A click on another cord is a try of it, even under a cover, unless it's right by the cord's start, where cords are picked up.
+- A click in a grid cell that your cord runs through is never taken for another cord's plug, or for a try of another cord of its color **(proved)**. So a click where two such cords cross is taken for yours. Finding a click's cell is only tested, and so is a click where your cord is drawn outside its cells, which costs nothing either.
+- No click passes through the thumbnail or the finale's banner.
+
+In a diagram:
+
+- A tap does what a mouse's click at its middle does, however broad the finger. A cord counts as part of its plug, since fingers need that.
+- The rest of a double click or a held key pulls nothing while a call is open. Two taps that are too slow for the browser's double tap are two presses.
+
+### The diagram
+
+- It has one symbol for each stall with an errand or in the open call, for the cord that you hold, and for each end of a traced cord, and no others. Whatever a traced cord is plugged into is to its left **(proved)**.
+- Its lines meet their strips, and nothing overlaps.
+- "Show the diagram" is offered while a call has no cord left to trace, and any of the notebook's diagram is out of view. It shows the whole diagram with the call's names, shrunk if the window is too small, until you pull a plug, close it or finish the call. Opening and closing it are no moves. Only its plugs can be pressed, and putting one back leaves it open.
+
+### Tape
+
+- The taped cords are exactly the traced ones, whether their plugs are in or out. Tape is only a picture, so a click on it does what a click on that spot would do without it.
+- A piece is a silver rectangle, about a cell long and half a cell wide, that lies across the cord. There's about one to every five cells that lie in the open, from end to end, and every cord gets at least one. The places depend only on the fair, so they never shift.
+- None is given to a part of a cord that's under a cover, up a pole or overhead **(proved)**. The ground between two poles gets a piece only where the cord has no better place nearby.
+- A piece touches no other cord, which would then look traced, and no other piece, cover, pole or plug. A stretch that's too crowded for that goes without.
+
+### The view
+
+- You see only a patch until you've won. Then you can stand back to see the whole fair, and pull what you like. It stays in view as the window changes size, unless you've zoomed in.
+- The street, the buttons and the notebook fit across any window from 320 px wide.
+- The street stays at least 120 px high, with fonts up to 24 px, in any window from 320 by 480, either way up. The bar below it scrolls if its words and buttons need more room. Over a low street the thumbnail shrinks, and the finale's banner covers less than half, and scrolls too.
+- Forced high-contrast colors aren't supported.
+
+### Saving and going on
+
+- The browser saves the one game that you're playing, as a list of moves, which are judged by today's rules whenever it's opened. A save that can't be read opens a new game.
+- A won Friday or Saturday leads to the next evening, and a won Sunday leads to the next street's Sunday, with street 1 after 999. Going on is offered in any won game, and takes two presses, since it asks first.
+- Opening the same fair keeps your game. "Start over" clears it, and so does opening another fair or going on. The dialog says which will happen, and there's no undo. Both dialogs open clear of the button that opened them, so another press on that spot only closes them.
+- A game that was saved before there were calls goes on without them, even if it has no moves yet. Any new game has them.
+
+## Working on it
+
+    stet prove             # proves the claims
+    stet test --scripts    # runs the tests, many of which need Chromium
+    stet release --scripts # writes the site to site/dist
+
+**A test may stall.** With motion on, headless Chromium on a busy machine now and then stalls, idle, just after reloading a game with a cord in hand. The fault is older than the present handling of presses and glides, and its cause isn't known.
+
+If you mean to change what the planner makes, save under a new key, record the new fingerprints in test/same_fairs.stet, and run slow/every_fair.sh.
+
+Spec functions, slow models, the checks on a new fair and the tests' own measurements may look like copies of the code that they check. Keep them apart from it, since one slip would otherwise change both.
+
+### The code
+
+It's all in site/src, and the page begins in app.stet.
 
 | Folder | What it has |
 |-|-|
 | rules | The wiring, the power, the tangle and the game, with most of the claims. Those about several moves are in promises.stet |
 | planner | Makes a fair from its number: places things, routes cords, gathers a crowd and chooses the errands and calls |
-| shapes | Geometry: curves, the camera, the diagram's layout, where tape goes, and what a click is aimed at |
+| shapes | Geometry: curves, the camera, the diagram's layout, where tape goes, and what a point of the street is aimed at |
 | story | What people say |
-| state | The saved game, the viewport, double presses, taps that the browser has moved, and the sound |
+| state | The saved game, the player's moves, the viewport, the window's size and the sound. presses.stet says what a press counts for |
 | art | The drawings |
-| views | The parts of the page |
+| views | The parts of the page. bar_buttons.stet says which buttons the bar shows, and fair_chooser.stet is "Choose a fair" |
 
-It uses Stet's look, icons, dialog, extra/panes and extra/gestures. These parts might have fitted, and were left:
+### The tests
+
+| Where | What they try |
+|-|-|
+| x.tests, beside x.stet | That module. Those of app.stet and the views open the page, and read back what it shows |
+| The other .tests files in site/src | One theme each, across the page: calling, clearing, fitting, gliding, pressing, saving and taping |
+| site/src/helpers | These are shared by the page tests. games.tests has moves to start from, and guest.tests opens a game and plays it. It's today's game, unless a test says `era: :before_calls` or gives a save's exact text |
+| test/same_fairs.stet | That every fair is still the one that saved games were played in |
+| test/*.mjs | What a page test can't set: a finger's breadth, large text, the mouse's middle button and Ctrl-scroll. They drive Chromium themselves, through test/support |
+| slow/every_fair.sh | All 999 streets, for the tests whose titles begin "in every fair", which otherwise try five. It takes about nine minutes, so you have to run it yourself |
+
+### Stet's parts
+
+The page uses Stet's look, icons, dialog, extra/panes and extra/gestures. These parts might have fitted, and were left:
 
 - **extra/zoomable** can always zoom out to the whole picture, and the player is meant to see only a patch.
 - **extra/gestures' Taps** hears only the street's pointer, so it misses a double Enter, and a double click that begins in the dialog.

@@ -12,6 +12,7 @@ test "Friday has ten stalls and five strips, each with a cord and a plug" {
   expect tab.count(css("[data-cord]")) == 15 and tab.count(css(".plug")) == 15
 }
 
+// This is the example in README.md.
 test "finding Mabel's plug lights her stall, and takes the player back to see it" {
   guest = arrive()
   expect guest.dark_stalls() == dark_at_first and guest.sees("[data-stall=wheel]")
@@ -19,7 +20,8 @@ test "finding Mabel's plug lights her stall, and takes the player back to see it
   expect guest.hears().ends_with("It's the green cord.") and guest.sees("[data-stall=popcorn]")
   expect guest.tab.count(css(".cord-green[data-cord='{popcorn}']")) == 1
   guest.click_plug(popcorn)
-  expect guest.hears().starts_with("That plug had worked loose.")
+  expect guest.hears() == "That plug had worked loose. Listen to it pop! The first bag is yours."
+  expect guest.tab.texts(css(".done")) == ["Mabel's popcorn machine (done)"]
   expect guest.dark_stalls() == "Bouncy castle, Carousel, Fortunes, The Ohms"
   expect guest.sees("[data-stall=popcorn]")
 }
