@@ -166,7 +166,7 @@ It's all in site/src, and the page begins in app.stet.
 | site/src/helpers | These are shared by the page tests. games.tests has moves to start from, and guest.tests opens a game and plays it. It's today's game, unless a test says `era: :before_calls` or gives a save's exact text |
 | test/same_fairs.stet | That every fair is still the one that saved games were played in |
 | test/*.mjs | What a page test can't set: a finger's breadth, large text, the mouse's middle button and Ctrl-scroll. They drive Chromium themselves, through test/support |
-| slow/every_fair.sh | All 999 streets, for the tests whose titles begin "in every fair", which otherwise try five. It takes about nine minutes, so you have to run it yourself |
+| slow/every_fair.sh | All 999 streets, for the tests whose titles begin "in every fair", which otherwise try five. It takes several minutes, so you have to run it yourself |
 
 ### Stet's parts
 
